@@ -1,0 +1,38 @@
+import big { Nat }
+import ./known
+
+fn whole_sum(pace: Pace) -> Fraction { sum_terms(pace, 0, term_count(pace)) }
+
+fn Fraction.as_number(self) -> Nat {
+  Nat.from_bytes(@words.flat_map(word => copy word.be_bytes()[..]))
+}
+
+test "the trailhead has pi's known digits" {
+  digits = whole_sum(0).certain_digits(tolerance(0))
+  expect digits.size >= 60 and known.opening.starts_with(known.as_text(digits))
+}
+
+test "the sum is within its tolerance of pi, as Machin's formula gives it" {
+  pi = known.machin_digits(700)
+  for pace in List.filled_by(70, n => n) + [255, 256, 600] {
+    truth = Nat.parse_radix(pi[pace..pace + digit_count], 16, digit_count) else panic("it's hex")
+    sum = whole_sum(pace).as_number()
+    error = sum.checked_sub(truth) else truth.checked_sub(sum)
+
+    // Machin's digits are cut short too, which takes up to a unit of the tolerance.
+    expect error?.to_u64() is some(units) and units + 1 <= tolerance(pace)
+  }
+}
+
+type Denominator = Int where 1 <= it < 1 << 47
+
+test "a power's fraction is what big numbers give" (bits: u16, denominator: Denominator) {
+  units = Int(bits) % 1024
+  exact = known.divide(Nat.from_u64(1).shl(units), u64(denominator)).low_bits(fraction_bits)
+  expect power_over(units - fraction_bits, denominator).as_number() == exact
+}
+
+test "a modular power is what big numbers give" (exponent: Size, modulus: Denominator) {
+  exact = big.pow_mod(Nat.from_u64(2), Nat.from_u64(u64(exponent)), Nat.from_u64(u64(modulus)))
+  expect exact?.to_u64() == u64(power_of_two(exponent, modulus))
+}
