@@ -9,7 +9,7 @@ fn Fraction.as_number(self) -> Nat {
 
 test "the trailhead has pi's known digits" {
   digits = whole_sum(0).certain_digits(tolerance(0))
-  expect digits.size >= 60 and known.opening.starts_with(known.as_text(digits))
+  expect digits.size >= 60 and known.opening.starts_with(fraction.spell(digits))
 }
 
 test "the sum is within its tolerance of pi, as Machin's formula gives it" {

@@ -115,6 +115,9 @@ pub fn Fraction.certain_digits(self, tolerance: Tolerance) -> List<Digit> {
   digits
 }
 
+// Writes digits in hexadecimal, with capital letters.
+pub fn spell(digits: [Digit]) -> Text { digits.map(digit => digit.hex(1)).join("").upper_ascii() }
+
 // What the claims mean
 
 // The first `count` digits of a number of units, read as one number, with its whole part in front.

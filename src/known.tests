@@ -1,11 +1,9 @@
 // Facts about pi that don't come from the code under test.
 import big { Nat }
-import ./fraction { Digit }
 
 // The 3, and then the digits that begin Blowfish's table of subkeys.
-pub const opening = "3243F6A8885A308D313198A2E03707344A4093822299F31D0082EFA98EC4E6C89452821E638D01377"
-
-pub fn as_text(digits: [Digit]) -> Text { digits.map(digit => digit.hex(1).upper_ascii()).join("") }
+pub const opening =
+  "3243F6A8885A308D313198A2E03707344A4093822299F31D0082EFA98EC4E6C89452821E638D01377"
 
 // Pi's first `count` hexadecimal digits, by Machin's formula: 16 atan(1/5) - 4 atan(1/239).
 pub fn machin_digits(count: Size) -> Text {

@@ -1,0 +1,22 @@
+// These tests run the real main on a simulated machine.
+import server/scenarios { CommandResult, run_command }
+import ./known
+
+fn with_tool(scene: fn()) { scenarios.run(main, autostart: false, scene) }
+
+test "digits prints pi, across several stretches" with scenarios {
+  with_tool(() => {
+    expect run_command("digits 0") == CommandResult { stdout: "{known.opening[..32]}\n" }
+    expect run_command("digits 1 -n 1") == CommandResult { stdout: "2\n" }
+    expect run_command("digits 7 -n 293").stdout == "{known.machin_digits(300)[7..]}\n"
+  })
+}
+
+test "digits refuses what isn't on the trail" with scenarios {
+  with_tool(() => {
+    arguments =
+      each("-1", "10000000000001", "10000000000000 -n 2", "0 -n 0", "1 -n {Int.max_value()}")
+    refusal = run_command("digits {arguments}")
+    expect refusal.exit_code == 2 and refusal.stdout == "" and refusal.stderr != ""
+  })
+}
