@@ -1,10 +1,14 @@
 // A survey is one extraction of digits. It's done a slice at a time, so that a long one can show
 // its progress and be abandoned.
+import parallel
 import ./bbp
 import ./fraction { Digit, Fraction }
+import ./lanes
 import ./pace { Pace }
 
-const slice_terms = 1 << 20
+// A core takes about half a millisecond over a chunk.
+const chunk_terms = 1 << 13
+const slice_terms = 128 * chunk_terms
 
 // The heights of consecutive paces, none of which is in doubt.
 pub data Stretch { start: Pace, heights: List<Digit> }
@@ -24,7 +28,7 @@ pub fn Survey.advance(edit self, max_terms: Size = slice_terms) -> Stretch? {
   claim @terms_done == min(old @terms_done + max_terms, bbp.term_count(@start))
 
   end = min(@terms_done + max_terms, bbp.term_count(@start))
-  @sum = @sum.plus(bbp.sum_terms(@start, @terms_done, end))
+  @sum = @sum.plus(sum_on_all_cores(@start, @terms_done, end))
   @terms_done = end
   if end < bbp.term_count(@start) { return none }
 
@@ -37,4 +41,25 @@ pub fn stretch_from(start: Pace) -> Stretch {
   loop {
     if survey.advance() is some(stretch) { return stretch }
   }
+}
+
+// Adding fractions is exact, so the answer doesn't depend on how the terms are shared out.
+fn sum_on_all_cores(pace: Pace, first: Int, end: Int) -> Fraction {
+  chunk_sums = parallel.filled_by((end - first).ceil_div(chunk_terms), chunk => {
+    from = first + chunk * chunk_terms
+    sum_chunk(pace, from, min(from + chunk_terms, end))
+  })
+
+  var sum = Fraction {}
+  for chunk_sum in chunk_sums { sum = sum.plus(chunk_sum) }
+  sum
+}
+
+// Uses vectors for as many of the terms as it can.
+fn sum_chunk(pace: Pace, first: Int, end: Int) -> Fraction {
+  blocks = (min(end, lanes.term_limit(pace)) - first) / lanes.block_terms
+  if blocks <= 0 { return bbp.sum_terms(pace, first, end) }
+
+  rest = first + blocks * lanes.block_terms
+  lanes.sum_blocks(pace, first, blocks).plus(bbp.sum_terms(pace, rest, end))
 }

@@ -20,3 +20,9 @@ test "how a survey is sliced makes no difference" (start: NearPace, max_terms: S
 
   expect found == stretch_from(start) and survey.percent_done() == 100
 }
+
+test "no term is lost or repeated where chunks meet" {
+  pace = 2 * chunk_terms + 21
+  end = bbp.term_count(pace)
+  expect sum_on_all_cores(pace, 3, end) == bbp.sum_terms(pace, 3, end)
+}

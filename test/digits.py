@@ -1,0 +1,39 @@
+#!/usr/bin/env python3
+"""Checks the built program's digits against other sources, and what a long jump costs."""
+import os
+import subprocess
+import time
+
+
+def digits(pace, count, **env):
+    command = [os.environ["PROGRAM"], "digits", str(pace), "-n", str(count)]
+    return subprocess.check_output(command, env=os.environ | env, text=True).strip()
+
+
+def machin_digits(count):
+    def arctangent_of_inverse(x):
+        total, power, n = 0, (1 << 4 * count + 64) // x, 1
+        while power:
+            total += power // n if n % 4 == 1 else -(power // n)
+            power //= x * x
+            n += 2
+        return total
+
+    return f"{16 * arctangent_of_inverse(5) - 4 * arctangent_of_inverse(239):X}"[:count]
+
+
+assert digits(0, 10_000) == machin_digits(10_000)
+
+# From the table in Bailey, Borwein and Plouffe's paper of 1997.
+assert digits(10**6, 14) == "26C65E52CB4593"
+
+began = time.monotonic()
+jump = digits(10**7, 48)
+assert time.monotonic() - began < 10, "ten million paces should take seconds"
+assert jump.startswith("17AF5863EFED8D")
+
+# A place has the same height on any number of cores, and from any start.
+heights = digits(2_000_000, 48)
+assert digits(2_000_000, 48, STET_CORES="1") == heights
+for back in (1, 17, 50):
+    assert digits(2_000_000 - back, 48 + back)[back:] == heights
