@@ -3,13 +3,15 @@ import cli
 import io
 import ./fraction
 import ./pace { Pace, last_pace }
+import ./place
 import ./survey
 
-// Hike across the hexadecimal digits of pi.
+// Hike across the hexadecimal digits of pi. A PLACE is a pace, such as 1,000,000, 2.5m, 2^20 or
+// 10!.
 data Options { command: Command }
 
 type Command =
-  | digits(place: Pace, DigitsOptions)  // print the heights from a place onward
+  | digits(place: Text, DigitsOptions)  // print the heights from a place onward
 
 data DigitsOptions {
   count: Count = 32,  // how many heights to print
@@ -21,9 +23,7 @@ Options is cli.Cli { command as "COMMAND" }
 DigitsOptions is cli.Cli { count as "-n --count" }
 
 fn print_digits(start: Pace, count: Count) -> u8 {
-  if count - 1 > last_pace - start {
-    return io.report(2, "pi-hike: the trail ends at pace {last_pace}")
-  }
+  if count - 1 > last_pace - start { fail place.Refusal.past_end }
 
   end = start + count
   var at = start
@@ -41,9 +41,13 @@ fn print_digits(start: Pace, count: Count) -> u8 {
   0
 }
 
+fn run(command: Command) -> u8 {
+  match command {
+    :digits(start, digits) => print_digits(place.read(start), digits.count)
+  }
+}
+
 fn main() -> u8 {
   options = cli.read<Options>("pi-hike") catch e { return cli.report(e) }
-  match options.command {
-    :digits(start, digits) => print_digits(start, digits.count)
-  }
+  run(options.command) catch place.Refusal(refusal) { io.report(2, "pi-hike: {refusal.message}") }
 }

@@ -20,3 +20,11 @@ test "digits refuses what isn't on the trail" with scenarios {
     expect refusal.exit_code == 2 and refusal.stdout == "" and refusal.stderr != ""
   })
 }
+
+test "a place on the command line can be written in any of the game's ways" with scenarios {
+  with_tool(() => {
+    expect run_command("digits 2^6 -n 4").stdout == "{known.opening[64..68]}\n"
+    expect run_command("digits 3.14")
+      == CommandResult { exit_code: 2, stderr: "pi-hike: that falls between two paces\n" }
+  })
+}

@@ -1,0 +1,80 @@
+// Reads the ways in which a player can name a pace: 1,000,000, 2.5m, 2^20, 10! or 0xCAFE, and
+// +500 or -500 for a distance from where they stand.
+import ./pace { Pace, last_pace }
+
+pub table Refusal | message: LogLine {
+  unreadable      | "that isn't a place. Try 1,000,000, 2.5m, 2^20, 10!, 0xCAFE or +500"
+  between_paces   | "that falls between two paces"
+  before_start    | "that's before the trailhead, at pace 0"
+  past_end        | "that's past the end of the trail, at pace 10^13"
+}
+
+table Suffix | zeros: Int {
+  k          | 3
+  m          | 6
+  b          | 9
+  t          | 12
+}
+
+pub fn read(typed: Str, here: Pace = 0) -> Pace {
+  text = typed.trim().lower_ascii()
+  if text.strip_prefix("+") is some(distance) { return on_trail(here + amount(distance)) }
+  if text.strip_prefix("-") is some(distance) { return on_trail(here - amount(distance)) }
+  amount(text)
+}
+
+fn amount(spaced: Str) -> Pace {
+  text = spaced.trim()
+  if text.strip_prefix("0x") is some(digits) { return number(digits, 16) }
+  if text.strip_suffix("!") is some(n) { return factorial(decimal(n)) }
+  if text.cut('^') is (base, some(exponent)) { return power(decimal(base), decimal(exponent)) }
+  for suffix in Suffix.all {
+    if text.strip_suffix(suffix.name) is some(n) { return with_point(n.trim(), suffix.zeros) }
+  }
+
+  with_point(text, 0)
+}
+
+// Reads a number that may have a decimal point, and multiplies it by 10^zeros.
+fn with_point(text: Str, zeros: Int) -> Pace {
+  (whole, rest) = text.cut('.')
+  after_point = rest else "0"
+  if not is_number(after_point, 10) { fail Refusal.unreadable }
+  padded = after_point.pad_end(zeros, '0')
+  if padded[zeros..].bytes.any(digit => digit != '0') { fail Refusal.between_paces }
+  number("{decimal(whole)}{padded[..zeros]}", 10)
+}
+
+// Commas have to mark thousands, so that 1,5m isn't taken for 15m.
+fn decimal(text: Str) -> Pace {
+  groups = text.trim().split(',').list()
+  if groups[0].is_empty() or groups[1..].any(group => group.size != 3) { fail Refusal.unreadable }
+  number(groups.join(""), 10)
+}
+
+fn is_number(text: Str, radix: Int) -> Bool {
+  not text.is_empty() and text.bytes.all(digit => digit.to_digit(radix) is not none)
+}
+
+fn number(text: Str, radix: Int) -> Pace {
+  if not is_number(text, radix) { fail Refusal.unreadable }
+  on_trail(text.parse_digits(radix) else fail Refusal.past_end)
+}
+
+fn power(base: Pace, exponent: Pace) -> Pace {
+  on_trail(Int(base).checked_pow(exponent) else fail Refusal.past_end)
+}
+
+fn factorial(n: Pace) -> Pace {
+  var product: Pace = 1
+  for factor in 1..=n { product = on_trail(i128(product) * factor) }
+  product
+}
+
+fn on_trail(n: i128) -> Pace {
+  claim succeeds == (0 <= n <= last_pace)
+  claim if succeeds { result == n }
+
+  if n < 0 { fail Refusal.before_start }
+  Pace.of(n) else fail Refusal.past_end
+}

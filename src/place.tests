@@ -1,0 +1,77 @@
+fn from_1000(text: Str) -> Pace { read(text, here: 1000) }
+
+test from_1000 {
+  "0"               => 0
+  " 42 "            => 42
+  "1,000,000"       => 1_000_000
+  "10M"             => 10_000_000
+  "2.5m"            => 2_500_000
+  "1,234.5 k"       => 1_234_500
+  "1.000001000m"    => 1_000_001
+  "3.0"             => 3
+  "1b"              => 1_000_000_000
+  "10t"             => last_pace
+  "2 ^ 20"          => 1_048_576
+  "1^9999999999999" => 1
+  "10!"             => 3_628_800
+  "0!"              => 1
+  "0xCAFE"          => 51_966
+  "0x1b"            => 27
+  "+500"            => 1500
+  "- 1k"            => 0
+  "+2^10"           => 2024
+}
+
+test "what isn't a place is refused" {
+  text = each(
+    "",
+    "+",
+    "pi",
+    "k",
+    "1,5m",
+    ",100",
+    "1.",
+    ".5m",
+    "1.2.3",
+    "2^",
+    "2^3^4",
+    "--1",
+    "0x",
+    "1 2",
+    "1.é",
+  )
+  expect from_1000(text) fails :unreadable
+}
+
+test "a place has to be a whole pace on the trail" {
+  expect from_1000(each("3.14", "1.0005k")) fails :between_paces
+  expect from_1000("-1001") fails :before_start
+}
+
+test "no number is too large to refuse" {
+  text = each("10000000000001", "+10t", "9999999999999t", "2^44", "2^64", "16!", "9999999999999!")
+  expect from_1000(text) fails :past_end
+  expect from_1000("9".repeat(50)) fails :past_end
+}
+
+test "a pace reads back as the game shows it" (pace: Pace, here: Pace) {
+  expect read(pace.with_commas(), here) == pace
+  expect read("{if pace < here { "-" } else { "+" }}{(pace - here).abs()}", here) == pace
+}
+
+table Piece | text: Str {
+  zero      | "0"
+  nines     | "9999999"
+  comma     | ",000"
+  point     | "."
+  caret     | "^"
+  bang      | "!"
+  trillion  | "t"
+  hex       | "0x"
+  minus     | "-"
+  accent    | "é"
+}
+
+test "any text is read or refused, without a panic" (pieces: List<Piece>, here: Pace) {
+  _ = read(pieces.map(piece => piece.text).join(""), here) catch _ { 0 }
+}
