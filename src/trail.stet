@@ -1,0 +1,70 @@
+// The ground that has been surveyed so far, and where to survey next.
+import ./fraction { Digit }
+import ./pace { Pace }
+import ./survey { Stretch }
+
+// A stretch is at least this long, even at the last pace, unless it meets a run of 0s or Fs.
+pub const usual_stretch = 48
+
+pub type Trail { heights: Map<Int, Digit> = Map(), surveyed_from: Set<Pace> = Set() }
+
+pub fn Trail.new() -> Trail { Trail {} }
+
+// Returns none for ground that's still in fog.
+pub fn Trail.height(self, pace: Int) -> Digit? { @heights.get(pace) }
+
+pub fn Trail.learn(edit self, stretch: Stretch) {
+  // A height that's known is never changed or forgotten.
+  claim every pace: Int {
+    if (old self).height(pace) is some(known) { @height(pace) == known }
+  }
+
+  // The stretch is remembered, and nothing else is.
+  claim every at, height in stretch.heights { @height(stretch.start + at) == height }
+  claim every pace: Int {
+    stretch.start <= pace < stretch.start + stretch.heights.size
+      or @height(pace) == (old self).height(pace)
+  }
+
+  @surveyed_from.add(stretch.start)
+  for at, height in stretch.heights {
+    pace = stretch.start + at
+    if @heights.get_or_insert(pace, height) != height { panic("surveys disagree at pace {pace}") }
+  }
+}
+
+// Where to start a survey that clears the nearest fog within `reach` of `center`. Returns none once
+// there's no fog there that a survey could clear.
+pub fn Trail.next_survey(self, center: Pace, reach: u16) -> Pace? {
+  // No survey is repeated, and none is needed where the ground is known.
+  claim if result is some(start) { not @surveyed_from.has(start) }
+  claim if every pace in center - reach..=center + reach { @height(pace) is not none } {
+    result is none
+  }
+
+  // A stretch is placed so that little of it is likely to be known already.
+  if @survey_for(center, lead: usual_stretch / 2) is some(start) { return start }
+  for distance in 1..=Int(reach) {
+    if @survey_for(center + distance, lead: 0) is some(start) { return start }
+    if @survey_for(center - distance, lead: usual_stretch - 1) is some(start) { return start }
+  }
+
+  none
+}
+
+// Starts `lead` paces early. If that stretch fell short, starts at the pace itself, and if even
+// that left it in doubt, it stays in fog.
+fn Trail.survey_for(self, position: Int, lead: Size) -> Pace? {
+  pace = try Pace.of(position)
+  if @height(pace) is not none { return none }
+
+  early = Pace(max(pace - lead, 0))
+  if not @surveyed_from.has(early) { return early }
+  if not @surveyed_from.has(pace) { return pace }
+  none
+}
+
+// Runs surveys until the fog within `reach` of `center` has cleared.
+pub fn Trail.explore(edit self, center: Pace, reach: u16) {
+  while @next_survey(center, reach) is some(start) { @learn(survey.stretch_from(start)) }
+}
