@@ -1,16 +1,20 @@
 // pi-hike: a hiking game in which each hexadecimal digit of pi is a mountain's height.
 import cli
 import io
+import extra/tui { Frame }
 import ./fraction
+import ./landscape
 import ./pace { Pace, last_pace }
 import ./place
 import ./survey
+import ./trail { Trail }
 
 // Hike across the hexadecimal digits of pi. A PLACE is a pace, such as 1,000,000, 2.5m, 2^20 or
 // 10!.
 data Options { command: Command }
 
 type Command =
+  | look(place: Text)                   // draw the mountains around a place
   | digits(place: Text, DigitsOptions)  // print the heights from a place onward
 
 data DigitsOptions {
@@ -21,6 +25,17 @@ type Count = Int where it >= 1
 
 Options is cli.Cli { command as "COMMAND" }
 DigitsOptions is cli.Cli { count as "-n --count" }
+
+const postcard_columns = 80
+const postcard_rows = 16
+
+fn print_postcard(center: Pace) -> u8 {
+  var trail = Trail(), frame = Frame((postcard_columns, postcard_rows))
+  trail.explore(center, landscape.reach(postcard_columns))
+  landscape.draw(edit frame, trail, center)
+  Console.print(frame.text())
+  0
+}
 
 fn print_digits(start: Pace, count: Count) -> u8 {
   if count - 1 > last_pace - start { fail place.Refusal.past_end }
@@ -43,6 +58,7 @@ fn print_digits(start: Pace, count: Count) -> u8 {
 
 fn run(command: Command) -> u8 {
   match command {
+    :look(center) => print_postcard(place.read(center))
     :digits(start, digits) => print_digits(place.read(start), digits.count)
   }
 }

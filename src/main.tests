@@ -28,3 +28,11 @@ test "a place on the command line can be written in any of the game's ways" with
       == CommandResult { exit_code: 2, stderr: "pi-hike: that falls between two paces\n" }
   })
 }
+
+test "look draws the mountains around a place" with scenarios {
+  with_tool(() => {
+    postcard = run_command("look 3")
+    expect postcard.exit_code == 0 and postcard.stdout.contains("@█")
+    expect postcard.stdout.contains("3    2    4   [3]   F    6    A    8    8    8    5\n")
+  })
+}

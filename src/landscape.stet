@@ -1,0 +1,110 @@
+// Draws the ridge around the hiker, with each pace's digit and a ruler beneath it.
+import extra/tui { Color, Frame, Style }
+import ./fraction { Digit }
+import ./pace { Pace }
+import ./trail { Trail }
+
+const pace_columns = 5
+const ruler_paces = 5
+
+// Above the ridge there's room for the hiker and a label, and below it the digits and the ruler.
+const sky_rows = 2
+const caption_rows = 2
+const max_ridge_rows = 16
+
+const blocks = [" ", "▁", "▂", "▃", "▄", "▅", "▆", "▇", "█"]
+const faint = Style { color: :numbered(244) }
+const bright = Style { color: :numbered(208), bold: true }
+
+// The sun is in the west, so a slope that falls to the east is in shadow.
+table Zone | sunlit: u8 | shaded: u8 {
+  forest   | 28         | 22
+  meadow   | 70         | 64
+  scrub    | 143        | 101
+  rock     | 247        | 242
+  snow     | 231        | 152
+}
+
+// Where things go on a frame. Heights are measured in eighths of a row.
+type Layout { center: Pace, center_column: Int, ground_row: Int, ridge_rows: Int }
+
+fn Layout.column_of(self, pace: Int) -> Int { @center_column + (pace - @center) * pace_columns }
+
+// Even a 0 has some ground under it.
+fn Layout.eighths(self, height: Digit) -> Int { (height + 1) * @ridge_rows / 2 }
+
+fn Layout.row_above(self, eighths: Int) -> Int { @ground_row - eighths.ceil_div(8) }
+
+// How many paces to each side of the hiker are needed to fill a frame of this width.
+pub fn reach(columns: u16) -> u16 { columns / 2 / pace_columns + 1 }
+
+pub fn draw(edit frame: Frame, trail: Trail, hiker: Pace) {
+  layout = Layout {
+    center: hiker,
+    center_column: frame.columns / 2,
+    ground_row: frame.rows - caption_rows - 1,
+    ridge_rows: (frame.rows - caption_rows - sky_rows).clamp(2, max_ridge_rows),
+  }
+
+  paces = Int(reach(u16(frame.columns)))
+  for pace in max(hiker - paces, 0)..=hiker + paces {
+    draw_ground(edit frame, layout, trail, pace)
+    draw_caption(edit frame, layout, trail, pace)
+  }
+
+  feet = if trail.height(hiker) is some(height) {
+    layout.eighths(height)
+  } else {
+    4 * layout.ridge_rows
+  }
+
+  frame.put(layout.center_column, layout.row_above(feet), "@", bright)
+}
+
+// Each pace's own column has its exact height, and those around it slope toward its neighbors.
+fn draw_ground(edit frame: Frame, layout: Layout, trail: Trail, pace: Int) {
+  for offset in -pace_columns / 2..=pace_columns / 2 {
+    column = layout.column_of(pace) + offset
+    height = trail.height(pace) else {
+      draw_fog(edit frame, layout, column)
+      continue
+    }
+
+    // Next to fog the ground is level, so that it suggests nothing about what's there.
+    neighbor = trail.height(pace + if offset > 0 { 1 } else { -1 }) else height
+    rise = layout.eighths(neighbor) - layout.eighths(height)
+    is_shaded = if offset > 0 { rise < 0 } else { rise > 0 }
+    eighths = layout.eighths(height) + rise * offset.abs() / pace_columns
+    for level in 0..eighths.ceil_div(8) {
+      zone = Zone.all[level * Zone.all.size / layout.ridge_rows]
+      color: Color = :numbered(if is_shaded { zone.shaded } else { zone.sunlit })
+      frame.put(column, layout.ground_row - level, blocks[min(eighths - 8 * level, 8)], Style {
+        color,
+      })
+    }
+  }
+}
+
+fn draw_fog(edit frame: Frame, layout: Layout, column: Int) {
+  for level in 0..layout.ridge_rows {
+    if (column + 3 * level).floor_mod(7) < 4 and level % 2 == 0 {
+      frame.put(column, layout.ground_row - level, "~", faint)
+    }
+  }
+}
+
+fn draw_caption(edit frame: Frame, layout: Layout, trail: Trail, pace: Int) {
+  column = layout.column_of(pace)
+  digit = if trail.height(pace) is some(height) { fraction.spell([height]) } else { "?" }
+  if pace == layout.center {
+    frame.put(column - 1, layout.ground_row + 1, "[{digit}]", bright)
+  } else {
+    frame.put(column, layout.ground_row + 1, digit, Style {})
+  }
+
+  // A number that was cut off at the edge would read as another.
+  mark = "└{pace.with_commas()}"
+  if pace % ruler_paces == 0 and 0 <= column <= frame.columns - mark.char_count() {
+    frame.put(column, layout.ground_row + 2, mark, faint)
+  }
+}
