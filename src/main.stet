@@ -1,17 +1,23 @@
 // pi-hike: a hiking game in which each hexadecimal digit of pi is a mountain's height.
 import cli
 import io
+import screen_io { ScreenIo }
+import tasks
+import terminal
+import extra/term_ui as ui
 import extra/tui { Frame }
 import ./fraction
 import ./landscape
 import ./pace { Pace, last_pace }
 import ./place
+import ./scout { Errand, Scout }
 import ./survey
 import ./trail { Trail }
+import ./view { App }
 
-// Hike across the hexadecimal digits of pi. A PLACE is a pace, such as 1,000,000, 2.5m, 2^20 or
-// 10!.
-data Options { command: Command }
+// Hike across the hexadecimal digits of pi. With no command, it starts the game.
+// A PLACE is a pace, such as 1,000,000, 2.5m, 2^20 or 10!
+data Options { command: Command? }
 
 type Command =
   | look(place: Text)                   // draw the mountains around a place
@@ -25,6 +31,33 @@ type Count = Int where it >= 1
 
 Options is cli.Cli { command as "COMMAND" }
 DigitsOptions is cli.Cli { count as "-n --count" }
+
+// How long the game has to finish after a signal such as SIGTERM.
+const time_to_stop = 5s
+
+fn play() -> u8 {
+  (ending, received) = terminal.full_screen(time_to_stop, screen => with ScreenIo = screen.io() {
+    with Scout = Errand() { tasks.cancel_when(run_view, scout.run) }
+  }) catch e {
+    return io.report(1, "pi-hike: can't use the terminal: {e}")
+  }
+
+  // If a signal stopped the game, it exits by that signal once main has returned.
+  if received is some(signal) { Signals.exit_with_signal(signal) }
+  match ending {
+    :quit => 0
+    :interrupted => 130  // as a shell reports Ctrl-C
+  }
+}
+
+fn run_view() -> ui.Ending {
+  var app = App()
+  ui.run(
+    edit app,
+    ui.Options { uses_mouse: false },
+    (edit draft, edit provider) => with ui.View = edit provider { view.show(edit draft) },
+  )
+}
 
 const postcard_columns = 80
 const postcard_rows = 16
@@ -56,10 +89,11 @@ fn print_digits(start: Pace, count: Count) -> u8 {
   0
 }
 
-fn run(command: Command) -> u8 {
+fn run(command: Command?) -> u8 {
   match command {
-    :look(center) => print_postcard(place.read(center))
-    :digits(start, digits) => print_digits(place.read(start), digits.count)
+    none => play()
+    some(:look(center)) => print_postcard(place.read(center))
+    some(:digits(start, digits)) => print_digits(place.read(start), digits.count)
   }
 }
 

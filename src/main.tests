@@ -36,3 +36,10 @@ test "look draws the mountains around a place" with scenarios {
     expect postcard.stdout.contains("3    2    4   [3]   F    6    A    8    8    8    5\n")
   })
 }
+
+test "the game says so if there's no terminal" with scenarios {
+  with_tool(() => {
+    refusal = run_command("")
+    expect refusal.exit_code == 1 and refusal.stderr.contains("can't use the terminal")
+  })
+}

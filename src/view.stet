@@ -1,0 +1,108 @@
+// What the screen shows, and what each key does.
+import extra/term_ui as ui
+import extra/tui { Style }
+import ./hike { Direction, Hike }
+import ./landscape
+import ./pace { Pace }
+import ./place
+import ./scout { Scout }
+
+const scout_period = 25ms
+
+// Surveys run this many paces beyond the screen's edge, so that a walker seldom sees fog.
+const lookahead = 6
+
+const bold = Style { bold: true }
+const warning = Style { color: :yellow }
+
+pub type App { hike: Hike = Hike(), teleport: TeleportForm? = none, notice: Text = "" }
+
+type TeleportForm { typed: Text = "", problem: Text = "" }
+
+pub fn App.new() -> App { App {} }
+
+// This runs again after every key or timer, so it changes the state only inside a handler.
+pub fn show(edit app: App) {
+  ui.with_size((columns, _) => {
+    direct_scout(edit app.hike, landscape.reach(u16(columns)) + lookahead)
+    heading(app.hike)
+    ui.canvas((edit frame) => landscape.draw(edit frame, app.hike.trail, app.hike.pace))
+    status_line(app)
+    ui.key_help()
+  })
+
+  if ui.is_pressed(:left, help: "west") or ui.is_pressed(:char('h')) { app.walk(:west) }
+  if ui.is_pressed(:right, help: "east") or ui.is_pressed(:char('l')) { app.walk(:east) }
+  if ui.is_pressed(:char('t'), help: "teleport") {
+    (app.teleport, app.notice) = (TeleportForm {}, "")
+  }
+
+  if ui.is_pressed(:char('b'), help: "back") {
+    app.notice = if app.hike.go_back() { "" } else { "There's no teleport to go back from." }
+  }
+
+  if ui.is_pressed(:char('q'), help: "quit") { ui.quit() }
+  if app.teleport is not none { teleport_dialog(edit app) }
+}
+
+// The timer stops once the fog has cleared, so a resting hiker costs nothing.
+fn direct_scout(edit hike: Hike, reach: u16) {
+  is_idle = Scout.running() is none and hike.wanted_survey(none, reach) is none
+  if not is_idle and ui.every("scout", scout_period) {
+    if Scout.collect() is some(stretch) { hike.learn(stretch) }
+    Scout.assign(hike.wanted_survey(Scout.running()?.start, reach))
+  }
+}
+
+fn App.walk(edit self, direction: Direction) {
+  @notice = if @hike.step(direction) {
+    ""
+  } else if Pace.of(@hike.pace + direction.paces) is none {
+    "The trail goes no farther {direction.name}."
+  } else {
+    "The fog was too thick to step into."
+  }
+}
+
+fn heading(hike: Hike) {
+  height = if hike.trail.height(hike.pace) is some(digit) { "{digit}" } else { "unknown" }
+  ui.row(gap: 3, () => {
+    ui.label("Hiking Across π", style: bold)
+    ui.label("pace {hike.pace.with_commas()}")
+    ui.label("height {height}")
+  })
+}
+
+fn status_line(app: App) {
+  ui.row(gap: 2, () => {
+    ui.label(app.notice, style: warning)
+    if Scout.running() is some(survey) {
+      ui.label("Surveying {survey.percent_done()}%")
+      ui.progress_bar(survey.percent_done(), 100)
+    }
+  })
+}
+
+fn teleport_dialog(edit app: App) {
+  ui.dialog("teleport", "Teleport to which pace?", width: :fixed(60), () => {
+    edit form = app.teleport else return
+    is_entered = ui.text_input(
+      "place",
+      edit form.typed,
+      placeholder: "10,000,000  2.5m  2^20  10!  0xCAFE  +500",
+    )
+    if not form.problem.is_empty() { ui.text(form.problem, style: warning) }
+    if is_entered {
+      destination = place.read(form.typed, app.hike.pace) catch refusal {
+        form.problem = "Sorry, {refusal.message}."
+        return
+      }
+
+      app.hike.teleport(destination)
+      app.teleport = none
+    }
+
+    if ui.is_pressed(:escape, help: "cancel") { app.teleport = none }
+    ui.key_help()
+  })
+}

@@ -1,0 +1,70 @@
+// A Session runs the view with no terminal, and these tests do the scout's work by hand.
+import ./scout { Errand }
+
+with Scout = Errand()
+
+type Player { app: App = App(), session: ui.Session = ui.Session.new((80, 24)) }
+
+// Returns the screen after these keys are typed.
+fn Player.press(edit self, keys: Str) -> Text {
+  @session.send_keys(keys)
+  @session.render((edit provider) => with ui.View = edit provider { show(edit @app) }).text()
+}
+
+// Returns the screen after the view has next checked on the scout.
+fn Player.tick(edit self) -> Text {
+  @session.advance(scout_period)
+  @press("")
+}
+
+// Returns the screen once the fog has had time to clear.
+fn Player.press_and_wait(edit self, keys: Str) -> Text {
+  _ = @press(keys)
+  for _ in 0..6 {
+    if Scout.has_work() { Scout.work() }
+    _ = @tick()
+  }
+
+  @press("")
+}
+
+test "the game opens at the trailhead, and the arrows walk" {
+  var player = Player {}
+  expect player.press_and_wait("").contains("[3]   2    4    3    F    6    A    8")
+  expect player.press("\x1b[D").contains("no farther west")
+  expect player.press("\x1b[C\x1b[Cll").contains("pace 4   height 15")
+  expect player.press("h").contains("pace 3   height 3")
+}
+
+test "a teleport lands in fog, which then lifts" {
+  var player = Player {}
+  landing = player.press("t2^6\r")
+  expect landing.contains("pace 64   height unknown") and landing.contains("[?]")
+  expect player.press("l").contains("too thick")
+  expect player.press_and_wait("").contains("pace 64   height 9")
+  expect player.press("t-3\r").contains("pace 61   height 6")
+}
+
+test "a place that's refused leaves the hiker where they were, and can be corrected" {
+  var player = Player {}
+  refused = player.press("t2.5\r")
+  expect refused.contains("between two paces") and refused.contains("pace 0 ")
+  expect player.press("k\r").contains("pace 2,500 ")
+}
+
+test "going back abandons a long survey, and the old ground is there at once" {
+  var player = Player {}
+  _ = player.press_and_wait("")
+  _ = player.press("t1t\r")
+  expect player.tick().contains("Surveying 0%")
+  expect player.press("b").contains("pace 0   height 3")
+  expect not player.tick().contains("Surveying") and Scout.running() is none
+  expect player.session.next_timeout() is none
+  expect player.press("b").contains("no teleport to go back from")
+}
+
+test "the game runs on a terminal of any size" (columns: u8, rows: u8) {
+  var player = Player { session: ui.Session.new((columns, rows % 64)) }
+  _ = player.press_and_wait("t40\r")
+  _ = player.press("ltx\r")
+}

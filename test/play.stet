@@ -1,0 +1,50 @@
+// Plays the built game, PROGRAM, on a terminal of its own, while its scout works beside the screen.
+import exec
+import net
+import settings
+import tasks
+import extra/tui
+
+const patience = 30s
+
+// Types the keys, and feeds the game's output to a terminal emulator until that shows some text.
+fn press(terminal: net.Conn, edit screen: tui.Pane, keys: Str, until: Str) {
+  terminal.add(keys.bytes)
+  deadline = Clock.monotonic() + patience
+  while not screen.frame(0).text().contains(until) {
+    output = tasks.limit_waits(patience, () => terminal.next())
+    if output is none or Clock.monotonic() > deadline {
+      panic("it didn't show {until}, but {screen.frame(0).text()}")
+    }
+
+    if output is some(bytes) { _ = screen.push(bytes) }
+  }
+}
+
+fn main() {
+  program = settings.program("PROGRAM") else panic("PROGRAM isn't set")
+  options = exec.Start {
+    input: :terminal,
+    output: :terminal,
+    rows: 24,
+    columns: 80,
+    input_permit: exec.any_input(),
+  }
+
+  :started(game) = exec.start(program, options) else panic("it didn't start")
+  terminal = Exec.stream(game, :input) else panic("it has no terminal")
+  var screen = tui.Pane.new(80, 24, 0)
+  press(terminal, edit screen, "", until: "[3]   2    4    3    F    6    A    8")
+  press(terminal, edit screen, "t10m\r", until: "[1]   7    A    F    5    8    6    3")
+
+  // The last pace would take days to survey, and the keys have to work all the while.
+  press(terminal, edit screen, "t10t\r", until: "Surveying")
+  press(terminal, edit screen, "b\x1b[C", until: "1   [7]   A    F")
+  press(terminal, edit screen, "t10t\r", until: "[?]")
+  press(terminal, edit screen, "", until: "Surveying")
+  terminal.add("q".bytes)
+
+  // It can't end while the terminal's buffer is full.
+  while tasks.limit_waits(patience, () => terminal.next()) is not none {}
+  if not exec.wait_for_end(game) is :exited(0) { panic("it didn't end cleanly") }
+}
