@@ -2,6 +2,7 @@
 import extra/tui { Color, Frame, Style }
 import ./fraction { Digit }
 import ./pace { Pace }
+import ./sights { Sighting }
 import ./trail { Trail }
 
 const pace_columns = 5
@@ -14,6 +15,7 @@ const max_ridge_rows = 16
 
 const blocks = [" ", "▁", "▂", "▃", "▄", "▅", "▆", "▇", "█"]
 const faint = Style { color: :numbered(244) }
+const marked = Style { color: :numbered(170), bold: true }
 const bright = Style { color: :numbered(208), bold: true }
 
 // The sun is in the west, so a slope that falls to the east is in shadow.
@@ -47,10 +49,14 @@ pub fn draw(edit frame: Frame, trail: Trail, hiker: Pace) {
   }
 
   paces = Int(reach(u16(frame.columns)))
+  sightings = sights.between(hiker - paces, hiker + paces, trail)
   for pace in max(hiker - paces, 0)..=hiker + paces {
+    is_marked = sightings.any(sighting => sighting.start <= pace < sighting.end())
     draw_ground(edit frame, layout, trail, pace)
-    draw_caption(edit frame, layout, trail, pace)
+    draw_caption(edit frame, layout, trail, pace, if is_marked { marked } else { Style {} })
   }
+
+  for sighting in sightings { draw_label(edit frame, layout, trail, sighting) }
 
   feet = if trail.height(hiker) is some(height) {
     layout.eighths(height)
@@ -93,13 +99,30 @@ fn draw_fog(edit frame: Frame, layout: Layout, column: Int) {
   }
 }
 
-fn draw_caption(edit frame: Frame, layout: Layout, trail: Trail, pace: Int) {
+// The label clears the sight's highest peak, and the hiker who stands on it.
+fn draw_label(edit frame: Frame, layout: Layout, trail: Trail, sighting: Sighting) {
+  var peak: Digit = 0
+  for pace in sighting.start..sighting.end() {
+    peak = max(peak, trail.height(pace) else panic("a sight is on known ground"))
+  }
+
+  label = "{sighting.sight.emblem} {sighting.sight.name}"
+  middle = (layout.column_of(sighting.start) + layout.column_of(sighting.end() - 1)) / 2
+  frame.put(
+    middle - label.char_count() / 2,
+    layout.row_above(layout.eighths(peak)) - 1,
+    label,
+    marked,
+  )
+}
+
+fn draw_caption(edit frame: Frame, layout: Layout, trail: Trail, pace: Int, style: Style) {
   column = layout.column_of(pace)
   digit = if trail.height(pace) is some(height) { fraction.spell([height]) } else { "?" }
   if pace == layout.center {
     frame.put(column - 1, layout.ground_row + 1, "[{digit}]", bright)
   } else {
-    frame.put(column, layout.ground_row + 1, digit, Style {})
+    frame.put(column, layout.ground_row + 1, digit, style)
   }
 
   // A number that was cut off at the edge would read as another.

@@ -41,3 +41,8 @@ test "any size of frame can be drawn, anywhere" (columns: u8, rows: u8, heights:
   hiker = each(0, last_pace)
   _ = picture(hiker, heights, hiker, (columns, rows % 64))
 }
+
+test "a sight is labeled, with room for the hiker on its peak" {
+  rows = picture(1000, [15, 15, 15], hiker: 1001)
+  expect rows[0].contains("mesa") and rows[1].trim() == "@"
+}
