@@ -1,5 +1,6 @@
 // The game's state and rules. This module knows nothing about the screen or about tasks.
 import ./pace { Pace, last_pace }
+import ./sights { Sight }
 import ./survey { Stretch }
 import ./trail { Trail, usual_stretch }
 
@@ -13,6 +14,8 @@ pub type Hike {
   pub readonly trail: Trail = Trail(),
   // Where each teleport left from, with the latest last.
   pub readonly departures: List<Pace> = [],
+  // Where each sight starts, at the place where the hiker first stood on one.
+  pub readonly journal: Map<Sight, Int> = Map(),
 }
 
 pub fn Hike.new() -> Hike { Hike {} }
@@ -27,6 +30,7 @@ pub fn Hike.step(edit self, direction: Direction) -> Bool {
   next = Pace.of(@pace + direction.paces) else return false
   if @trail.height(next) is none { return false }
   @pace = next
+  @look_underfoot()
   true
 }
 
@@ -36,6 +40,7 @@ pub fn Hike.teleport(edit self, destination: Pace) {
 
   if destination != @pace { @departures.push(@pace) }
   @pace = destination
+  @look_underfoot()
 }
 
 // Undoes the latest teleport. Returns false if there's none left to undo.
@@ -45,6 +50,7 @@ pub fn Hike.go_back(edit self) -> Bool {
   claim identical(@trail, old @trail)
 
   @pace = @departures.pop() else return false
+  @look_underfoot()
   true
 }
 
@@ -52,7 +58,16 @@ pub fn Hike.learn(edit self, stretch: Stretch) {
   claim @pace == old @pace
 
   @trail.learn(stretch)
+  @look_underfoot()
 }
+
+fn Hike.look_underfoot(edit self) {
+  for sighting in sights.between(@pace, @pace, @trail) {
+    if not @journal.has(sighting.sight) { @journal[sighting.sight] = sighting.start }
+  }
+}
+
+pub fn Hike.sights_left(self) -> List<Sight> { Sight.all.filter(sight => not @journal.has(sight)) }
 
 // Where the survey that should be running starts, to clear the fog within `reach` of the hiker.
 pub fn Hike.wanted_survey(self, running: Pace?, reach: u16) -> Pace? {

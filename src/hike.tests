@@ -61,3 +61,24 @@ test "the ground underfoot is pi, however the hiker got there" (moves: Moves) {
     expect hike.pace == expected and hike.trail.height(expected) == pi[expected].to_digit(16)
   }
 }
+
+test "a sight goes in the journal when the hiker stands on it, and stays as first found" {
+  var hike = Hike()
+  hike.teleport(1440)
+  hike.wait_for_surveys()
+  expect hike.journal.is_empty()
+  expect hike.step(:east) and hike.journal.get(:elf) == 1441
+
+  // There is another elf here.
+  hike.teleport(747)
+  hike.wait_for_surveys()
+  expect hike.journal.get(:elf) == 1441 and not hike.sights_left().has(:elf)
+}
+
+test "a sight counts wherever it is, with or without a rumor" {
+  var hike = Hike()
+  hike.teleport(912)
+  expect hike.journal.is_empty()
+  hike.wait_for_surveys()
+  expect hike.journal == Map.of_pairs([(Sight.bee, 911)])
+}

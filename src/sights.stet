@@ -1,19 +1,19 @@
 // What a hiker searches for. A sight is wherever the heights spell it, with 0 for O, 1 for I or L
-// and 5 for S.
+// and 5 for S. Its rumor leads to within 50 paces of one such place.
 import ./trail { Trail }
 
-pub table Sight | spelling: Str | emblem: Str {
-  elf           | "E1F"         | "*<:)"
-  ball          | "BA11"        | "(_)"
-  sea           | "5EA"         | "~^~^~"
-  leaf          | "1EAF"        | "<))-"
-  mesa          | "FFF"         | "/‾‾\\"
-  doe           | "D0E"         | "^(..)^"
-  ice           | "1CE"         | "*.*"
-  lake          | "000"         | "\\~~/"
-  cafe          | "CAFE"        | "c[_]"
-  bee           | "BEE"         | "-=8>"
-  dodo          | "D0D0"        | "<(o )"
+pub table Sight | spelling: Str | emblem: Str | rumor: Str {
+  elf           | "E1F"         | "*<:)"      | "An elf waits just east of the number of minutes in a day."
+  ball          | "BA11"        | "(_)"       | "Euler lost a ball a little west of a thousand times e."
+  sea           | "5EA"         | "~^~^~"     | "A sea lies a fair walk west of Ramanujan's taxicab number."
+  leaf          | "1EAF"        | "<))-"      | "A leaf blew a little east of Pascal's row with a 6 in the middle."
+  mesa          | "FFF"         | "/‾‾\\"     | "Three Fs make a mesa, just east of five to the sixth."
+  doe           | "D0E"         | "^(..)^"    | "A doe grazes a little west of the first power of two past 100,000."
+  ice           | "1CE"         | "*.*"       | "There's ice a little west of the last Fibonacci number below a million."
+  lake          | "000"         | "\\~~/"     | "Three zeros make a lake, a little west of a million times pi."
+  cafe          | "CAFE"        | "c[_]"      | "A cafe is open a little west of the cube of eleven seventeens."
+  bee           | "BEE"         | "-=8>"      | "A bee hums just west of the number of ways to choose 6 from 49."
+  dodo          | "D0D0"        | "<(o )"     | "The last dodo hides a little east of the cube of 309."
 }
 
 pub data Sighting { sight: Sight, start: Int }

@@ -6,6 +6,7 @@ import ./landscape
 import ./pace { Pace }
 import ./place
 import ./scout { Scout }
+import ./sights { Sight }
 
 const scout_period = 25ms
 
@@ -13,9 +14,16 @@ const scout_period = 25ms
 const lookahead = 6
 
 const bold = Style { bold: true }
+const story = Style { color: :cyan }
 const warning = Style { color: :yellow }
 
-pub type App { hike: Hike = Hike(), teleport: TeleportForm? = none, notice: Text = "" }
+pub type App {
+  hike: Hike = Hike(),
+  teleport: TeleportForm? = none,
+  is_journal_open: Bool = false,
+  rumors_skipped: Size = 0,
+  notice: Text = "",
+}
 
 type TeleportForm { typed: Text = "", problem: Text = "" }
 
@@ -26,6 +34,7 @@ pub fn show(edit app: App) {
   ui.with_size((columns, _) => {
     direct_scout(edit app.hike, landscape.reach(u16(columns)) + lookahead)
     heading(app.hike)
+    ui.text(app.story_line(), style: story)
     ui.canvas((edit frame) => landscape.draw(edit frame, app.hike.trail, app.hike.pace))
     status_line(app)
     ui.key_help()
@@ -41,8 +50,11 @@ pub fn show(edit app: App) {
     app.notice = if app.hike.go_back() { "" } else { "There's no teleport to go back from." }
   }
 
+  if ui.is_pressed(:char('r'), help: "next rumor") { app.rumors_skipped += 1 }
+  if ui.is_pressed(:char('j'), help: "journal") { app.is_journal_open = true }
   if ui.is_pressed(:char('q'), help: "quit") { ui.quit() }
   if app.teleport is not none { teleport_dialog(edit app) }
+  if app.is_journal_open { journal_dialog(edit app) }
 }
 
 // The timer stops once the fog has cleared, so a resting hiker costs nothing.
@@ -70,12 +82,27 @@ fn heading(hike: Hike) {
     ui.label("Hiking Across π", style: bold)
     ui.label("pace {hike.pace.with_commas()}")
     ui.label("height {height}")
+    ui.spacer()
+    ui.label("sights {hike.journal.size}/{Sight.all.size}")
   })
 }
 
+fn App.story_line(self) -> Text {
+  left = @hike.sights_left()
+  if left.is_empty() {
+    return "You've seen all {Sight.all.size} sights! Pi, of course, goes on."
+  }
+
+  "Rumor: {left[@rumors_skipped % left.size].rumor}"
+}
+
 fn status_line(app: App) {
-  ui.row(gap: 2, () => {
-    ui.label(app.notice, style: warning)
+  ui.row(height: :fixed(1), gap: 2, () => {
+    if not app.notice.is_empty() { ui.label(app.notice, style: warning) }
+    for sighting in sights.between(app.hike.pace, app.hike.pace, app.hike.trail) {
+      ui.label("You've found the {sighting.sight.name}!", style: bold)
+    }
+
     if Scout.running() is some(survey) {
       ui.label("Surveying {survey.percent_done()}%")
       ui.progress_bar(survey.percent_done(), 100)
@@ -103,6 +130,25 @@ fn teleport_dialog(edit app: App) {
     }
 
     if ui.is_pressed(:escape, help: "cancel") { app.teleport = none }
+    ui.key_help()
+  })
+}
+
+fn journal_dialog(edit app: App) {
+  ui.dialog("journal", "Journal", () => {
+    for sight in Sight.all {
+      entry = "{sight.name.pad_end(5)} {sight.spelling.pad_end(5)}"
+      if app.hike.journal.get(sight) is some(start) {
+        ui.label("{entry} at pace {start.with_commas()}  {sight.emblem}")
+      } else {
+        ui.label("{entry} not found yet", style: Style { dim: true })
+      }
+    }
+
+    if ui.is_pressed(:escape, help: "close") or ui.is_pressed(:char('j')) {
+      app.is_journal_open = false
+    }
+
     ui.key_help()
   })
 }

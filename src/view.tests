@@ -68,3 +68,17 @@ test "the game runs on a terminal of any size" (columns: u8, rows: u8) {
   _ = player.press_and_wait("t40\r")
   _ = player.press("ltx\r")
 }
+
+test "following the first rumor finds the elf, and brings the next rumor" {
+  var player = Player {}
+  expect player.press("").contains("minutes in a day")
+  nearby = player.press_and_wait("t1440\r")
+  expect nearby.contains("*<:) elf") and nearby.contains("sights 0/11")
+  found = player.press("l")
+  expect found.contains("found the elf!")
+    and found.contains("sights 1/11")
+    and found.contains("Euler")
+  expect player.press("r").contains("Ramanujan")
+  expect player.press("j").contains("at pace 1,441")
+  expect not player.press("j").contains("Journal")
+}

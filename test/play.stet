@@ -7,6 +7,21 @@ import extra/tui
 
 const patience = 30s
 
+// What each rumor's riddle comes to, and how far from there its sight is.
+table Rumor | answer: Int                       | walk: Int {
+  elf       | 24 * 60                           | 1
+  ball      | 2718                              | -21
+  sea       | 1729                              | -42
+  leaf      | 14_641                            | 25
+  mesa      | 5 * 5 * 5 * 5 * 5 * 5             | 6
+  doe       | 1 << 17                           | -11
+  ice       | 832_040                           | -17
+  lake      | 3_141_592                         | -20
+  cafe      | 187 * 187 * 187                   | -18
+  bee       | 49 * 48 * 47 * 46 * 45 * 44 / 720 | -1
+  dodo      | 309 * 309 * 309                   | 14
+}
+
 // Types the keys, and feeds the game's output to a terminal emulator until that shows some text.
 fn press(terminal: net.Conn, edit screen: tui.Pane, keys: Str, until: Str) {
   terminal.add(keys.bytes)
@@ -35,6 +50,11 @@ fn main() {
   terminal = Exec.stream(game, :input) else panic("it has no terminal")
   var screen = tui.Pane.new(80, 24, 0)
   press(terminal, edit screen, "", until: "[3]   2    4    3    F    6    A    8")
+  for rumor in Rumor.all {
+    press(terminal, edit screen, "t{rumor.answer + rumor.walk}\r", until: "found the {rumor.name}!")
+  }
+
+  press(terminal, edit screen, "", until: "seen all 11 sights")
   press(terminal, edit screen, "t10m\r", until: "[1]   7    A    F    5    8    6    3")
 
   // The last pace would take days to survey, and the keys have to work all the while.
