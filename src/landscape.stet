@@ -14,6 +14,7 @@ const caption_rows = 2
 const max_ridge_rows = 16
 
 const blocks = [" ", "▁", "▂", "▃", "▄", "▅", "▆", "▇", "█"]
+const water: Color = :numbered(33)
 const faint = Style { color: :numbered(244) }
 const marked = Style { color: :numbered(170), bold: true }
 const bright = Style { color: :numbered(208), bold: true }
@@ -24,7 +25,7 @@ table Zone | sunlit: u8 | shaded: u8 {
   meadow   | 70         | 64
   scrub    | 143        | 101
   rock     | 247        | 242
-  snow     | 231        | 152
+  snow     | 189        | 146
 }
 
 // Where things go on a frame. Heights are measured in eighths of a row.
@@ -36,6 +37,11 @@ fn Layout.column_of(self, pace: Int) -> Int { @center_column + (pace - @center) 
 fn Layout.eighths(self, height: Digit) -> Int { (height + 1) * @ridge_rows / 2 }
 
 fn Layout.row_above(self, eighths: Int) -> Int { @ground_row - eighths.ceil_div(8) }
+
+fn Layout.color_at(self, level: Int, is_shaded: Bool) -> Color {
+  zone = Zone.all[level * Zone.all.size / @ridge_rows]
+  :numbered(if is_shaded { zone.shaded } else { zone.sunlit })
+}
 
 // How many paces to each side of the hiker are needed to fill a frame of this width.
 pub fn reach(columns: u16) -> u16 { columns / 2 / pace_columns + 1 }
@@ -82,8 +88,7 @@ fn draw_ground(edit frame: Frame, layout: Layout, trail: Trail, pace: Int) {
     is_shaded = if offset > 0 { rise < 0 } else { rise > 0 }
     eighths = layout.eighths(height) + rise * offset.abs() / pace_columns
     for level in 0..eighths.ceil_div(8) {
-      zone = Zone.all[level * Zone.all.size / layout.ridge_rows]
-      color: Color = :numbered(if is_shaded { zone.shaded } else { zone.sunlit })
+      color = if eighths == layout.eighths(0) { water } else { layout.color_at(level, is_shaded) }
       frame.put(column, layout.ground_row - level, blocks[min(eighths - 8 * level, 8)], Style {
         color,
       })
