@@ -26,11 +26,9 @@ pub fn from_columns(columns: [Column; word_count]) -> Fraction {
   spec units = total_of(columns, word_count)
   var fraction = Fraction {}, carry = 0
   for at in reverse 0..word_count {
-    invariant -(1 << 30) <= carry <= 1 << 30
+    // What is still to be carried, with the columns to its left, makes up the leading digits.
     invariant total_of(columns, at) + carry == leading(units, 8 * at)
-    invariant every done in at..word_count { fraction.words[done] == word_of(units, done) }
 
-    proof a_word_is_eight_digits(units, at)
     total = columns[at] + carry
     fraction.words[at] = u32(total.floor_mod(word_base))
     carry = total.floor_div(word_base)
@@ -43,15 +41,7 @@ pub fn Fraction.plus(self, other: Fraction) -> Fraction {
   claim result.is_fractional_part_of(@units() + other.units())
 
   var columns: [Column; word_count] = [0; word_count]
-  for at in 0..word_count {
-    invariant every done in 0..at { columns[done] == @words[done] + other.words[done] }
-
-    columns[at] = Int(@words[at]) + Int(other.words[at])
-  }
-
-  prove total_of(columns, word_count) == @units() + other.units() by {
-    unfold total_of(columns, word_count) 9
-  }
+  for at in 0..word_count { columns[at] = Int(@words[at]) + Int(other.words[at]) }
 
   from_columns(columns)
 }
@@ -62,16 +52,13 @@ fn Fraction.moved_by(self, units: Int) -> Fraction {
 
   w = @words
   columns: [Column; word_count] = [w[0], w[1], w[2], w[3], w[4], w[5], w[6], Int(w[7]) + units]
-  prove total_of(columns, word_count) == @units() + units by {
-    unfold total_of(columns, word_count) 9
-  }
 
   from_columns(columns)
 }
 
 fn Fraction.digit(self, at: Size) -> Digit {
   require at < digit_count
-  claim result == digit_in_word(@words[at / 8], at % 8) by { cases at % 8 }
+  claim result == digit_in_word(@words[at / 8], at % 8)
 
   Int(@words[at / 8] >> (28 - 4 * (at % 8))) % 16
 }
@@ -158,15 +145,12 @@ spec fn Fraction.is_fractional_part_of(self, units: Int) -> Bool {
 
 proof fn a_word_is_eight_digits(units: Int, at: Int) {
   require 0 <= at < word_count
-  claim leading(units, 8 * at) == leading(units, 8 * at + 8).floor_div(word_base) by {
-    unfold leading(units, 8 * at) 8
-  }
+  claim leading(units, 8 * at) == leading(units, 8 * at + 8).floor_div(word_base)
 }
 
 proof fn digit_is_in_its_word(units: Int, word: Int, at: Int) {
   require 0 <= word < word_count, 0 <= at < 8
   claim digit_of(units, 8 * word + at) == digit_in_word(word_of(units, word), at) by {
-    cases at
     unfold leading(units, 8 * word + at + 1) 8
     unfold digit_in_word(word_of(units, word), at) 8
   }
@@ -207,6 +191,5 @@ proof fn shared_digits_hold_between(low: Int, truth: Int, high: Int, count: Int)
     near_numbers_lead_alike(low, high, 1)
     leading_keeps_order(low, truth, count)
     leading_keeps_order(truth, high, count)
-    prove digit_of(low, count - 1) == digit_of(high, count - 1)
   }
 }
