@@ -1,7 +1,8 @@
 # Notes
 
 ## Open questions
-None so far.
+- Should "remembered" outlast the game? The spec names no file, so the ground and the journal are kept only until the player quits.
+- The spec gives the trail no end, but exact arithmetic in the vector lanes does: pace 10^13. A jump there would take about three days on four cores. A place beyond it is refused.
 
 ## Rules that must always hold
 1. The land is pi: the height at pace n is the nth hexadecimal digit after the point, and the opening stretch matches the known digits.
@@ -10,3 +11,12 @@ None so far.
 4. Ground that I've seen is remembered, so I never wait for it twice.
 5. A jump of ten million paces takes seconds at most, and hardly any memory.
 6. I arrive exactly where I asked to go, or I'm told why not and stay where I am.
+
+## Other rules that a player would notice
+- A step into fog is refused, and isn't saved up for when the fog lifts.
+- A survey is dropped, with its progress, when the hiker leaves its neighborhood.
+- A pace whose own survey leaves it in doubt stays in fog, and can be passed only by teleporting. `digits` stops there and exits with 1. That would take a run of about fifty 0s or Fs.
+- Teleporting to where you stand isn't a teleport that `b` undoes.
+- A sight counts once all of its paces are out of the fog, and the journal keeps the first place where it was found.
+- A comma in a place has to have three digits after it, and a place has to be a whole pace.
+- A refused command line exits with 2, no terminal with 1, and Ctrl-C in the game with 130.
