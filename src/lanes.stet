@@ -4,7 +4,6 @@
 // multiply-add gives a product's low half. Nothing here is approximate except a guess at a
 // quotient, whose remainder is then exact. That needs denominators below 2^47, which is what sets
 // `last_pace`. A remainder may be negative, and is always within 0.57 of its denominator.
-import arrays
 import cpu/simd512
 import ./bbp { Part }
 import ./fraction { Column, Fraction, word_bits, word_count }
@@ -34,7 +33,9 @@ const first_boosts = row_of((_, term) => 1 << (2 * (block_terms - 1 - term)))
 const second_boosts = row_of((part, term) => 1 << (2 * (block_terms - 1 - term) + part.shift + 1))
 
 fn row_of(value: fn(Part, Int) -> Int) -> Row {
-  arrays.filled_by(lane => F64(value(part_in(lane), lane % block_terms)))
+  var row = [0.0; lane_count]
+  for lane in 0..lane_count { row[lane] = F64(value(part_in(lane), lane % block_terms)) }
+  row
 }
 
 fn part_in(lane: Int) -> Part { Part.all[lane / block_terms] }
