@@ -6,7 +6,7 @@
 // `last_pace`. A remainder may be negative, and is always within 0.57 of its denominator.
 import cpu/simd512
 import ./bbp { Part }
-import ./fraction { Column, Fraction, word_bits, word_count }
+import ./fraction { Column, Fraction, Width, word_bits }
 import ./pace { Pace }
 
 // A block is this many consecutive terms, with a lane for each of their four parts.
@@ -44,11 +44,11 @@ fn part_in(lane: Int) -> Part { Part.all[lane / block_terms] }
 pub fn term_limit(pace: Pace) -> Int { pace - 1 }
 
 // Adds up `count` blocks of terms, from term `first` onward.
-pub fn sum_blocks(pace: Pace, first: Int, count: Int) -> Fraction {
+pub fn sum_blocks(pace: Pace, width: Width, first: Int, count: Int) -> Fraction {
   require first >= 0, 0 <= count <= max_blocks, first + count * block_terms <= term_limit(pace)
 
-  var columns: [Column; word_count] = [0; word_count]
-  for word, row in word_totals(pace, first, count) {
+  var columns = List<Column>.filled(width, 0)
+  for word, row in word_totals(pace, width, first, count) {
     for lane, total in row {
       columns[word] += part_in(lane).sign * (total.to_int() else panic("a total is below 2^48"))
     }
@@ -58,10 +58,10 @@ pub fn sum_blocks(pace: Pace, first: Int, count: Int) -> Fraction {
 }
 
 // For each word of the fractions, each lane's total over all the blocks.
-simd fn word_totals(pace: Pace, first: Int, count: Int) -> [Row; word_count] {
+simd fn word_totals(pace: Pace, width: Width, first: Int, count: Int) -> List<Row> {
   simd512.enable()
 
-  var totals = [[0.0; lane_count]; word_count]
+  var totals = List.filled(width, [0.0; lane_count])
   var moduli = [0.0; lane_count], inverses = [0.0; lane_count], powers = [0.0; lane_count]
   for block in 0..count {
     k = first + block * block_terms
@@ -87,7 +87,7 @@ simd fn word_totals(pace: Pace, first: Int, count: Int) -> [Row; word_count] {
     }
 
     // Long division, in which a word may be negative.
-    for word in 0..word_count {
+    for word in 0..width {
       for lane in 0..lane_count {
         dividend = powers[lane] * F64(1 << word_bits)
         totals[word][lane] += nearest_quotient(dividend, inverses[lane])
@@ -97,7 +97,7 @@ simd fn word_totals(pace: Pace, first: Int, count: Int) -> [Row; word_count] {
 
     // A negative remainder means that the last word was rounded up, and not down.
     for lane in 0..lane_count {
-      totals[word_count - 1][lane] -= if powers[lane] < 0.0 { 1.0 } else { 0.0 }
+      totals[width - 1][lane] -= if powers[lane] < 0.0 { 1.0 } else { 0.0 }
     }
   }
 

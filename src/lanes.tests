@@ -2,11 +2,15 @@ import random
 import ./pace { last_pace }
 
 fn agrees(pace: Pace, first: Int, count: Int) -> Bool {
-  sum_blocks(pace, first, count) == bbp.sum_terms(pace, first, first + count * block_terms)
+  width = 2 + pace % 12
+  sum_blocks(pace, width, first, count)
+    == bbp.sum_terms(pace, width, first, first + count * block_terms)
 }
 
 test "the last pace's denominators are small enough to be exact" {
-  expect Part.all.all(part => part.stride * bbp.term_count(last_pace) + part.offset < 1 << 47)
+  expect Part.all.all(
+    part => part.stride * bbp.term_count(last_pace, fraction.max_width) + part.offset < 1 << 47
+  )
 }
 
 test "blocks agree with the plain sum at each end of the series, at every scale" {
@@ -24,4 +28,4 @@ test "blocks agree with the plain sum anywhere" (seed: u64, scale: u8) {
   expect agrees(pace, rng.below(pace - 32), 2)
 }
 
-test "no blocks add up to nothing" { expect sum_blocks(100, 5, 0) == Fraction {} }
+test "no blocks add up to nothing" { expect sum_blocks(100, 8, 5, 0) == fraction.zero(8) }

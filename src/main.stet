@@ -76,7 +76,7 @@ fn print_digits(start: Pace, count: Count) -> u8 {
   end = start + count
   var at = start
   while at < end {
-    heights = survey.stretch_from(at).heights.first_items(end - at)
+    heights = survey.stretch_from(at, survey.width_for(at, end - at)).heights.first_items(end - at)
     if heights.is_empty() {
       return io.report(1, "pi-hike: rounding leaves the height at pace {at} in doubt")
     }

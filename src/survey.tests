@@ -23,6 +23,17 @@ test "how a survey is sliced makes no difference" (start: NearPace, max_terms: S
 
 test "no term is lost or repeated where chunks meet" {
   pace = 2 * chunk_terms + 21
-  end = bbp.term_count(pace)
-  expect sum_on_all_cores(pace, 3, end) == bbp.sum_terms(pace, 3, end)
+  end = bbp.term_count(pace, usual_width)
+  expect sum_on_all_cores(pace, usual_width, 3, end) == bbp.sum_terms(pace, usual_width, 3, end)
+}
+
+test "a wide survey gives a long stretch" {
+  heights = stretch_from(300, 40).heights
+  expect heights.size >= 312
+    and known.machin_digits(620)[300..].starts_with(fraction.spell(heights))
+}
+
+test "a walk's surveys are as wide as it needs, where that pays" {
+  expect width_for(10_000_000, 2000) == 252 and width_for(10_000_000, 1) == usual_width
+  expect width_for(0, 2000) == usual_width and width_for(1_000_000_000, 1 << 40) == max_width
 }
