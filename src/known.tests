@@ -1,4 +1,4 @@
-// Facts about pi that don't come from the code under test.
+// Facts about pi and about primes that don't come from the code under test.
 import big { Nat }
 
 // The 3, and then the digits that begin Blowfish's table of subkeys.
@@ -29,3 +29,24 @@ pub fn divide(dividend: Nat, divisor: u64) -> Nat {
 }
 
 expect machin_digits(opening.size) == opening
+
+pub fn power_modulo(base: Int, exponent: Int, modulus: Int) -> Int {
+  var power = i128(1 % modulus)
+  for bit in reverse 0..exponent.bit_width() {
+    power = power * power % modulus
+    if (exponent >> bit) & 1 == 1 { power = power * base % modulus }
+  }
+
+  Int(power)
+}
+
+// Miller and Rabin's test, whose first seven bases make no mistake below 3.4 * 10^14.
+pub fn is_prime(number: Int) -> Bool {
+  bases = [2, 3, 5, 7, 11, 13, 17]
+  if number < 2 or bases.any(base => number % base == 0) { return bases.has(number) }
+  twos = (number - 1).trailing_zeros()
+  bases.all(base => power_modulo(base, (number - 1) >> twos, number) == 1
+    or not every step in 1..=twos { power_modulo(base, (number - 1) >> step, number) != number - 1 })
+}
+
+expect is_prime(2) and is_prime((1 << 31) - 1) and not is_prime(1) and not is_prime(3_215_031_751)

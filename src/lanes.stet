@@ -109,7 +109,7 @@ inline fn nearest_quotient(dividend: F64, inverse: F64) -> F64 {
 }
 
 // The remainder is a whole number below 2^53, so the one rounding in `mul_add` doesn't change it.
-inline fn reduce(dividend: F64, modulus: F64, inverse: F64) -> F64 {
+pub inline fn reduce(dividend: F64, modulus: F64, inverse: F64) -> F64 {
   (-nearest_quotient(dividend, inverse)).mul_add(modulus, dividend)
 }
 
@@ -120,3 +120,6 @@ inline fn multiply(a: F64, b: F64, modulus: F64, inverse: F64) -> F64 {
   low = a.mul_add(b, -high)
   reduce(high, modulus, inverse) + low
 }
+
+// Adding the rounder leaves a whole number in a float's last bits.
+pub inline fn to_u32(whole: F64) -> u32 { u32.wrap((whole + rounder).bits()) }

@@ -1,0 +1,46 @@
+import random
+import ./known
+
+// A segment's primes, from index `from` to before `to`.
+fn primes_in(segment: Segment, first: Int, stride: Int, from: Int, to: Int) -> List<Int> {
+  var primes = List<Int>()
+  segment.each_batch(from, to, indexes => {
+    if primes.size % batch_size != 0 or indexes.is_empty() { panic("a batch wasn't full") }
+    for index in indexes { primes.push(first + stride * Int(index)) }
+  })
+
+  primes
+}
+
+test "the odd primes are those that nothing divides" {
+  for limit in 0..200 {
+    expect odd_primes(limit)
+      == List.filled_by(limit + 1, n => u32(n)).filter(n => n > 2 and known.is_prime(n))
+  }
+}
+
+test "there are as many primes below two million as the tables say" {
+  primes = odd_primes(2_000_000)
+  expect primes.size + 1 == 148_933 and primes.sum(prime => Int(prime)) + 2 == 142_913_828_922
+}
+
+test "any part of any segment has just its primes" (seed: u64) {
+  var rng = random.new(seed)
+  stride = [2, 4, 420, 13_860][rng.below(4)]
+  count = 1 + rng.below(max_candidates >> rng.below(12))
+  var first = 100_000 + rng.below(1 << (10 + rng.below(21)))
+  while first.gcd(stride) != 1 { first += 1 }
+  segment = Sieve(stride, odd_primes((first + count * stride).isqrt())).segment(first, count)
+  for from in [0, rng.below(count), max(count - 100, 0)] {
+    to = min(from + 100, count)
+    candidates = List.filled_by(to - from, at => first + (from + at) * stride)
+    expect primes_in(segment, first, stride, from, to) == candidates.filter(known.is_prime)
+  }
+}
+
+test "a segment beyond the last pace's largest denominator has just its primes" {
+  first = 81_000_000_000_011
+  segment = Sieve(420, odd_primes(9_000_100)).segment(first, 4000)
+  expect primes_in(segment, first, 420, 0, 4000)
+    == List.filled_by(4000, at => first + 420 * at).filter(known.is_prime)
+}
