@@ -1,5 +1,6 @@
 // Facts about pi and about primes that don't come from the code under test.
 import big { Nat }
+import ./fraction { Fraction }
 
 // The 3, and then the digits that begin Blowfish's table of subkeys.
 pub const opening =
@@ -50,3 +51,25 @@ pub fn is_prime(number: Int) -> Bool {
 }
 
 expect is_prime(2) and is_prime((1 << 31) - 1) and not is_prime(1) and not is_prime(3_215_031_751)
+
+pub fn prime_from(start: Int) -> Int {
+  var number = start
+  while not is_prime(number) { number += 1 }
+  number
+}
+
+// Whether `sum` is within `tolerance` units of the fractional part of these numerators over these
+// denominators. It works with 64 more bits, so that its own rounding doesn't count.
+pub fn is_sum_of(sum: Fraction, fractions: [(Int, Int)], tolerance: Int) -> Bool {
+  bits = 32 * sum.words.size + 64
+  var exact = Nat.zero()
+  for (numerator, denominator) in fractions {
+    exact = exact.add(divide(Nat.from_u64(u64(numerator)).shl(bits), u64(denominator)))
+  }
+
+  // The whole part wraps away, so this adds 1 before it subtracts.
+  margin = Nat.from_u64(u64(tolerance)).shl(64)
+  found = Nat.from_bytes(sum.words.flat_map(word => copy word.be_bytes()[..])).shl(64)
+  raised = exact.add(margin).add(Nat.from_u64(1).shl(bits)).checked_sub(found) else panic("it's below 1")
+  raised.low_bits(bits).compare(margin.shl(1)) <= 0
+}

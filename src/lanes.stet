@@ -20,9 +20,19 @@ pub const max_blocks = 1 << 16
 const seed_bits = 5
 
 // Floats near 1.5 * 2^52 are whole numbers, so adding it rounds anything below 2^51.
-const rounder = F64(3 << 51)
+pub const rounder = F64(3 << 51)
 
-type Row = [F64; lane_count]
+// A row is one vector. Eight of them side by side keep the processor busy, and fit in its registers.
+pub const row_size = 8
+pub const row_count = 8
+pub const rows_size = row_size * row_count
+pub type Row = [F64; row_size]
+pub type Rows = [Row; row_count]
+pub const no_rows = [[0.0; row_size]; row_count]
+
+pub const max_modulus = 3 << 45
+
+type BlockRow = [F64; lane_count]
 
 const strides = row_of((part, _) => part.stride)
 const offsets = row_of((part, term) => part.stride * term + part.offset)
@@ -32,7 +42,7 @@ const offsets = row_of((part, term) => part.stride * term + part.offset)
 const first_boosts = row_of((_, term) => 1 << (2 * (block_terms - 1 - term)))
 const second_boosts = row_of((part, term) => 1 << (2 * (block_terms - 1 - term) + part.shift + 1))
 
-fn row_of(value: fn(Part, Int) -> Int) -> Row {
+fn row_of(value: fn(Part, Int) -> Int) -> BlockRow {
   var row = [0.0; lane_count]
   for lane in 0..lane_count { row[lane] = F64(value(part_in(lane), lane % block_terms)) }
   row
@@ -58,7 +68,7 @@ pub fn sum_blocks(pace: Pace, width: Width, first: Int, count: Int) -> Fraction 
 }
 
 // For each word of the fractions, each lane's total over all the blocks.
-simd fn word_totals(pace: Pace, width: Width, first: Int, count: Int) -> List<Row> {
+simd fn word_totals(pace: Pace, width: Width, first: Int, count: Int) -> List<BlockRow> {
   simd512.enable()
 
   var totals = List.filled(width, [0.0; lane_count])
@@ -115,11 +125,17 @@ pub inline fn reduce(dividend: F64, modulus: F64, inverse: F64) -> F64 {
 
 // The product is exactly `high + low`. Its quotient is below 2^47, so the roundings of `high` and
 // of `inverse` move that by less than 1/16, on top of the 1/2 from choosing a whole number.
-inline fn multiply(a: F64, b: F64, modulus: F64, inverse: F64) -> F64 {
+pub inline fn multiply(a: F64, b: F64, modulus: F64, inverse: F64) -> F64 {
   high = a * b
   low = a.mul_add(b, -high)
   reduce(high, modulus, inverse) + low
 }
 
 // Adding the rounder leaves a whole number in a float's last bits.
-pub inline fn to_u32(whole: F64) -> u32 { u32.wrap((whole + rounder).bits()) }
+pub inline fn to_u64(whole: F64) -> u64 { (whole + rounder).bits() & ((1 << 51) - 1) }
+
+pub inline fn two_to(exponent: Int) -> F64 {
+  require -1022 <= exponent <= 1023
+
+  F64.from_bits(u64(exponent + 1023) << 52)
+}

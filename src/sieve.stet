@@ -104,7 +104,7 @@ simd fn find_starts(primes: [u32], inverses: [u32], first: Int, edit starts: [u3
       prime,
       reciprocal,
     )
-    starts[at] = lanes.to_u32(if start < 0.0 { start + prime } else { start })
+    starts[at] = u32(lanes.to_u64(if start < 0.0 { start + prime } else { start }))
   }
 }
 
