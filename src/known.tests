@@ -46,8 +46,11 @@ pub fn is_prime(number: Int) -> Bool {
   bases = [2, 3, 5, 7, 11, 13, 17]
   if number < 2 or bases.any(base => number % base == 0) { return bases.has(number) }
   twos = (number - 1).trailing_zeros()
-  bases.all(base => power_modulo(base, (number - 1) >> twos, number) == 1
-    or not every step in 1..=twos { power_modulo(base, (number - 1) >> step, number) != number - 1 })
+  bases.all(
+    base => power_modulo(base, (number - 1) >> twos, number) == 1 or not every step in 1..=twos {
+      power_modulo(base, (number - 1) >> step, number) != number - 1
+    }
+  )
 }
 
 expect is_prime(2) and is_prime((1 << 31) - 1) and not is_prime(1) and not is_prime(3_215_031_751)
@@ -70,6 +73,7 @@ pub fn is_sum_of(sum: Fraction, fractions: [(Int, Int)], tolerance: Int) -> Bool
   // The whole part wraps away, so this adds 1 before it subtracts.
   margin = Nat.from_u64(u64(tolerance)).shl(64)
   found = Nat.from_bytes(sum.words.flat_map(word => copy word.be_bytes()[..])).shl(64)
-  raised = exact.add(margin).add(Nat.from_u64(1).shl(bits)).checked_sub(found) else panic("it's below 1")
+  raised =
+    exact.add(margin).add(Nat.from_u64(1).shl(bits)).checked_sub(found) else panic("it's below 1")
   raised.low_bits(bits).compare(margin.shl(1)) <= 0
 }

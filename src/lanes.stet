@@ -22,7 +22,8 @@ const seed_bits = 5
 // Floats near 1.5 * 2^52 are whole numbers, so adding it rounds anything below 2^51.
 pub const rounder = F64(3 << 51)
 
-// A row is one vector. Eight of them side by side keep the processor busy, and fit in its registers.
+// A row is one vector. Eight of them side by side keep the processor busy, and fit in its
+// registers.
 pub const row_size = 8
 pub const row_count = 8
 pub const rows_size = row_size * row_count

@@ -6,6 +6,18 @@ pub fn multiply(a: Int, b: Int, modulus: Int) -> Int {
   Int(i128(a) * b % modulus)
 }
 
+pub fn power(base: Int, exponent: Int, modulus: Int) -> Int {
+  require base >= 0, exponent >= 0, modulus > 0
+
+  var product = 1 % modulus
+  for bit in reverse 0..exponent.bit_width() {
+    product = multiply(product, product, modulus)
+    if (exponent >> bit) & 1 == 1 { product = multiply(product, base, modulus) }
+  }
+
+  product
+}
+
 // Returns the number from 0 to before `modulus` whose product with `number` is -1, by Euclid's
 // algorithm. Adding that many `number`s to 1 reaches a multiple of the modulus.
 pub fn negative_inverse(number: Int, modulus: Int) -> Int {

@@ -60,6 +60,17 @@ pub const capacity = 512
 
 pub type Lanes = [F64; capacity]
 
+pub inline fn rows_at(values: Lanes, first: Int) -> Rows {
+  require 0 <= first <= capacity - rows_size
+
+  var rows = no_rows
+  for row in 0..row_count {
+    for k in 0..row_size { rows[row][k] = values[first + row * row_size + k] }
+  }
+
+  rows
+}
+
 // For each lane, a ratio `numerator / denominator` modulo the power of an odd prime. The lanes
 // after `count` may hold anything.
 pub data Ratios {

@@ -1,0 +1,43 @@
+// A prime power's share, straight from its definition, for the tests to compare with.
+import ./bbp { Part }
+import ./fraction { Fraction }
+import ./known
+
+// The numerator of the share of `modulus`, a power of `prime`, in the terms from `first` to before
+// `terms`.
+pub fn share(terms: Int, prime: Int, modulus: Int, first: Int = 0) -> Int {
+  var sum = 0
+  for part in Part.all {
+    var multiple = modulus * (part.stride * first + part.offset).ceil_div(modulus)
+    while multiple % part.stride != part.offset { multiple += modulus }
+    for denominator in multiple..part.stride * terms + part.offset by part.stride * modulus {
+      cofactor = denominator / modulus
+      if cofactor % prime == 0 { continue }
+      power = known.power_modulo(2, 4 * (terms - denominator / part.stride) + part.shift, modulus)
+      inverse = known.power_modulo(cofactor, modulus - modulus / prime - 1, modulus)
+      sum = (sum + part.sign * Int(i128(power) * inverse % modulus)).floor_mod(modulus)
+    }
+  }
+
+  sum
+}
+
+// The numerator of the nearest fraction with this denominator, which has to be far below 2^32.
+pub fn numerator_of(sum: Fraction, denominator: Int) -> Int {
+  (Int(sum.words[0]) * denominator + (1 << 31)) >> 32
+}
+
+test "the shares add up to the head of the series" {
+  for terms in [0, 1, 2, 13, 100] {
+    var fractions = List<(Int, Int)>()
+    for prime in 3..8 * terms {
+      var modulus = prime
+      while known.is_prime(prime) and modulus < 8 * terms {
+        fractions.push((share(terms, prime, modulus), modulus))
+        modulus *= prime
+      }
+    }
+
+    expect known.is_sum_of(bbp.sum_terms(terms + 1, 8, 0, terms), fractions, tolerance: 4 * terms)
+  }
+}
