@@ -37,3 +37,28 @@ pub fn period_weights(periods: Int, modulus: Int, totient: Int) -> (Int, Int) {
 
   (sum, next)
 }
+
+// Modulo a prime p, 2^p is just 2. So with p divided out of its denominators, p's share is
+// 2^(4 * terms - 1) times the start of a series that's the same for every prime of its class, by
+// its remainder modulo 4. For class 1, that's twice the BBP series itself.
+pub table Class | remainder: Int {
+  one           | 1
+  three         | 3
+}
+
+pub fn class_of(odd: Int) -> Class { if odd % 4 == 1 { :one } else { :three } }
+
+// In round i it's `numerator / (stride * i + offset) / 16^i`, and its cofactor is `8 * i + place`.
+pub data Summand { place: Int, numerator: Int, stride: Int, offset: Int }
+
+pub fn Class.summands(self) -> [Summand; 4] {
+  match self {
+    :one => [summand(1, 8), summand(4, -1), summand(5, -2), summand(6, -1)]
+    :three => [summand(2, -4), summand(3, -4), summand(4, -1), summand(7, 1)]
+  }
+}
+
+fn summand(place: Int, numerator: Int) -> Summand {
+  twos = place.trailing_zeros()
+  Summand { place, numerator, stride: 8 >> twos, offset: place >> twos }
+}
