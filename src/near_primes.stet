@@ -124,7 +124,7 @@ simd fn sum_series(
   for round in reverse rounds.first..min(rounds.end, longest / 8 + 1) {
     pending = merge(edit sums, begun, pending, Step { scale: 16.0 }, room)
     for summand in reverse summands {
-      cofactor = 8 * round + summand.place
+      cofactor = summand.cofactor(round)
       if begun < sums.count and ends[begun] > F64(cofactor) {
         apply(edit sums, begun, replace(edit pending, Step {}))
         joining = begun + ends[begun..sums.count].partition_point(end => end > F64(cofactor))
@@ -133,7 +133,7 @@ simd fn sum_series(
         begun = joining
       }
 
-      denominator = F64(summand.stride * round + summand.offset)
+      denominator = F64(summand.denominator(round))
       step = Step { keep: denominator, add: F64(summand.numerator), scale: denominator }
       while skipped < skips.size and skips[skipped] > cofactor { skipped += 1 }
       if skipped < skips.size and skips[skipped] == cofactor {

@@ -51,6 +51,10 @@ pub fn class_of(odd: Int) -> Class { if odd % 4 == 1 { :one } else { :three } }
 // In round i it's `numerator / (stride * i + offset) / 16^i`, and its cofactor is `8 * i + place`.
 pub data Summand { place: Int, numerator: Int, stride: Int, offset: Int }
 
+pub fn Summand.cofactor(self, round: Int) -> Int { 8 * round + @place }
+
+pub fn Summand.denominator(self, round: Int) -> Int { @stride * round + @offset }
+
 pub fn Class.summands(self) -> [Summand; 4] {
   match self {
     :one => [summand(1, 8), summand(4, -1), summand(5, -2), summand(6, -1)]

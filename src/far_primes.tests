@@ -1,0 +1,58 @@
+import random
+import ./known
+import ./plain_shares
+import ./sieve { Sieve }
+
+// Compares the shares of the primes among 100 candidates, from as close to `near` as is allowed.
+fn agrees(terms: Int, stride: Int, class: Class, near: Int) -> Bool {
+  var first = max(near, (8 * terms).ceil_div(cofactor_limit(class, stride)))
+  while first.gcd(stride) != 1 or first % 4 != class.remainder { first += 1 }
+  candidates = List.filled_by(100, at => first + stride * at)
+  var totals = Totals(4)
+  segment = Sieve(stride, sieve.odd_primes((first + 100 * stride).isqrt())).segment(first, 100)
+  add_shares(edit totals, terms, segment)
+  expected =
+    candidates.filter(known.is_prime).map(prime => (plain_shares.share(terms, prime, prime), prime))
+  known.is_sum_of(totals.sum(), expected, tolerance: expected.size)
+}
+
+test "a wider stride covers more cofactors" {
+  expect Class.all.map(class => cofactor_limit(class, 4)) == [5, 3]
+  expect Class.all.map(class => cofactor_limit(class, 420)) == [9, 11]
+  expect Class.all.map(class => cofactor_limit(class, 13_860)) == [13, 19]
+}
+
+test "the shares are the plain ones on both sides of every band's edge" {
+  (terms, stride) = each((5000, 420), (10_000_019, 420), (1_000_000_000, 13_860))
+  class = each(Class.all)
+  for cofactor in 1..=19 {
+    expect agrees(terms, stride, class, 8 * terms / cofactor - 50 * stride)
+  }
+}
+
+test "the shares are the plain ones at both ends of the widest band, for the largest primes" {
+  terms = max_prime / 8 - each(0, 1)
+  expect agrees(terms, 4, :one, 2 * terms + 1) and agrees(terms, 4, :one, 8 * terms - 400)
+}
+
+test "the shares are the plain ones anywhere" (seed: u64) {
+  var rng = random.new(seed)
+  terms = 100_000 + rng.below(max_prime >> (4 + rng.below(20)))
+  stride = [4, 60, 420, 4620, 13_860][rng.below(5)]
+  expect agrees(terms, stride, Class.all[rng.below(2)], rng.below((8 * terms) >> rng.below(4)))
+}
+
+test "a residue keeps its size and its value through any squarings" (seed: u64) {
+  var rng = random.new(seed)
+  limit = 400 + rng.below((max_prime - 400) >> (3 * rng.below(11)))
+  prime = [limit / 4 + 1, limit - 1, limit / 4 + 1 + rng.below(limit / 2)][rng.below(3)] | 1
+  bias = (1 << 47) / limit
+  residue = bias * prime + (rng.below(3) - 1) * (bias * prime / 4 - rng.below(prime))
+  for doubling in [1, 2] {
+    squared =
+      F64(doubling) * square(F64(residue), F64(prime), 1.0 / F64(prime), F64(bias) / F64(doubling))
+    expect squared.to_int() is some(next)
+      and (next - bias * prime).abs() <= bias * prime / 4
+      and next % prime == modular.multiply(doubling * residue, residue, prime)
+  }
+}
