@@ -4,7 +4,7 @@
 //
 // The digits from pace p onward are the fractional part of 16^(p-1) * pi. So each *term* k gives
 // four fractions of the form 2^e / m, whose whole parts a modular power removes.
-import ./fraction { Column, Fraction, Tolerance, Width, word_bits, word_digits }
+import ./fraction { Column, Estimate, Fraction, Width, word_bits, word_digits }
 import ./pace { Pace }
 
 // One of a term's four fractions is sign * 2^shift / (stride * k + offset), in lowest terms.
@@ -19,9 +19,14 @@ pub table Part | sign: Int | shift: Int | stride: Int | offset: Int {
 // most a sixteenth of the one before, so all the rest come to less than one unit.
 pub fn term_count(pace: Pace, width: Width) -> Int { pace - 1 + width * word_digits }
 
-// Each of a term's four fractions is rounded down, by less than a unit. One more unit covers the
-// terms that are left out. Adding fractions is exact, so there's no other error.
-pub fn tolerance(pace: Pace, width: Width) -> Tolerance { 4 * term_count(pace, width) + 1 }
+// Each of a term's four fractions is rounded down, by less than a unit. After the last term, one more
+// unit covers those that are left out. Adding fractions is exact, so there's no other error.
+pub fn estimate(pace: Pace, width: Width, first: Int, end: Int) -> Estimate {
+  Estimate {
+    value: sum_terms(pace, width, first, end),
+    tolerance: 4 * (end - first) + Int(end == term_count(pace, width)),
+  }
+}
 
 // Adds up the terms from `first` to before `end`, one at a time.
 pub fn sum_terms(pace: Pace, width: Width, first: Int, end: Int) -> Fraction {

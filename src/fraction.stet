@@ -103,6 +103,18 @@ pub fn Fraction.certain_digits(self, tolerance: Tolerance) -> List<Digit> {
   digits
 }
 
+// A sum of rounded fractions, and a bound on how far their rounding has moved it.
+pub data Estimate { value: Fraction, tolerance: Tolerance }
+
+pub fn nothing(width: Width) -> Estimate { Estimate { value: zero(width), tolerance: 0 } }
+
+pub fn Estimate.plus(self, other: Estimate) -> Estimate {
+  require other.value.width() == @value.width()
+  claim result.value.width() == @value.width()
+
+  Estimate { value: @value.plus(other.value), tolerance: @tolerance + other.tolerance }
+}
+
 // Writes digits in hexadecimal, with capital letters.
 pub fn spell(digits: [Digit]) -> Text { digits.map(digit => digit.hex(1)).join("").upper_ascii() }
 

@@ -70,10 +70,20 @@ pub fn is_sum_of(sum: Fraction, fractions: [(Int, Int)], tolerance: Int) -> Bool
     exact = exact.add(divide(Nat.from_u64(u64(numerator)).shl(bits), u64(denominator)))
   }
 
-  // The whole part wraps away, so this adds 1 before it subtracts.
-  margin = Nat.from_u64(u64(tolerance)).shl(64)
-  found = Nat.from_bytes(sum.words.flat_map(word => copy word.be_bytes()[..])).shl(64)
-  raised =
-    exact.add(margin).add(Nat.from_u64(1).shl(bits)).checked_sub(found) else panic("it's below 1")
+  wraps_near(exact, as_number(sum).shl(64), Nat.from_u64(u64(tolerance)).shl(64), bits)
+}
+
+// Whether two fractions are within `tolerance` units of each other.
+pub fn is_near(a: Fraction, b: Fraction, tolerance: Int) -> Bool {
+  wraps_near(as_number(a), as_number(b), Nat.from_u64(u64(tolerance)), 32 * a.words.size)
+}
+
+fn as_number(fraction: Fraction) -> Nat {
+  Nat.from_bytes(fraction.words.flat_map(word => copy word.be_bytes()[..]))
+}
+
+// Whether `a` and `b` are within `margin` of each other, modulo 2^bits.
+fn wraps_near(a: Nat, b: Nat, margin: Nat, bits: Size) -> Bool {
+  raised = a.add(margin).add(Nat.from_u64(1).shl(bits)).checked_sub(b) else panic("b is below 2^bits")
   raised.low_bits(bits).compare(margin.shl(1)) <= 0
 }

@@ -1,6 +1,6 @@
 // Adds up fractions whose numerators are only known modulo their denominators, in vector lanes.
 import cpu/simd512
-import ./fraction { Column, Fraction, Width, word_bits }
+import ./fraction { Column, Estimate, Fraction, Width, word_bits }
 import ./lanes { Row, Rows, multiply, no_rows, rounder, row_count, row_size, rows_size }
 
 // The sum of many fractions, as each lane's total for each word.
@@ -44,6 +44,8 @@ pub inline fn Totals.add(edit self, edit remainders: Rows, moduli: Rows, inverse
     }
   }
 }
+
+pub fn Totals.estimate(self) -> Estimate { Estimate { value: @sum(), tolerance: @additions * rows_size } }
 
 pub fn Totals.sum(self) -> Fraction {
   var columns = List<Column>.filled(@words.size, 0)
