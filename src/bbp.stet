@@ -19,8 +19,8 @@ pub table Part | sign: Int | shift: Int | stride: Int | offset: Int {
 // most a sixteenth of the one before, so all the rest come to less than one unit.
 pub fn term_count(pace: Pace, width: Width) -> Int { pace - 1 + width * word_digits }
 
-// Each of a term's four fractions is rounded down, by less than a unit. After the last term, one more
-// unit covers those that are left out. Adding fractions is exact, so there's no other error.
+// Each of a term's four fractions is rounded down, by less than a unit. After the last term, one
+// more unit covers those that are left out. Adding fractions is exact, so there's no other error.
 pub fn estimate(pace: Pace, width: Width, first: Int, end: Int) -> Estimate {
   Estimate {
     value: sum_terms(pace, width, first, end),

@@ -5,7 +5,9 @@ fn whole_sum(pace: Pace, width: Width) -> Fraction {
   sum_terms(pace, width, 0, term_count(pace, width))
 }
 
-fn tolerance(pace: Pace, width: Width) -> Int { estimate(pace, width, 0, term_count(pace, width)).tolerance }
+fn tolerance(pace: Pace, width: Width) -> Int {
+  estimate(pace, width, 0, term_count(pace, width)).tolerance
+}
 
 fn Fraction.as_number(self) -> Nat {
   Nat.from_bytes(@words.flat_map(word => copy word.be_bytes()[..]))

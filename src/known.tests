@@ -84,6 +84,7 @@ fn as_number(fraction: Fraction) -> Nat {
 
 // Whether `a` and `b` are within `margin` of each other, modulo 2^bits.
 fn wraps_near(a: Nat, b: Nat, margin: Nat, bits: Size) -> Bool {
-  raised = a.add(margin).add(Nat.from_u64(1).shl(bits)).checked_sub(b) else panic("b is below 2^bits")
+  raised =
+    a.add(margin).add(Nat.from_u64(1).shl(bits)).checked_sub(b) else panic("b is below 2^bits")
   raised.low_bits(bits).compare(margin.shl(1)) <= 0
 }

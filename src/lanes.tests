@@ -1,31 +1,15 @@
 import random
-import ./pace { last_pace }
-
-fn agrees(pace: Pace, first: Int, count: Int) -> Bool {
-  width = 2 + pace % 12
-  sum_blocks(pace, width, first, count)
-    == bbp.sum_terms(pace, width, first, first + count * block_terms)
-}
-
-test "the last pace's denominators are small enough to be exact" {
-  expect Part.all.all(
-    part => part.stride * bbp.term_count(last_pace, fraction.max_width) + part.offset < 1 << 47
-  )
-}
-
-test "blocks agree with the plain sum at each end of the series, at every scale" {
-  for bits in 0..=44 {
-    pace = min(48 + (1 << bits), last_pace)
-    expect agrees(pace, 0, 2) and agrees(pace, pace / 2 - 8, 2)
-    expect agrees(pace, term_limit(pace) - 3 * block_terms, 3)
-  }
-}
 
 // Generated numbers lean toward small ones, so they only seed the choice.
-test "blocks agree with the plain sum anywhere" (seed: u64, scale: u8) {
+test "a product's remainder is exact and small, up to the largest modulus" (seed: u64) {
   var rng = random.new(seed)
-  pace = 33 + rng.below((last_pace - 32) >> (scale % 40))
-  expect agrees(pace, rng.below(pace - 32), 2)
+  largest = max_modulus >> [0, rng.below(44)][rng.below(2)]
+  modulus = largest - rng.below(largest / 2)
+  most = modulus * 57 / 100
+  (a, b) = (most - rng.below(most), 8 * (rng.below(2 * most + 1) - most))
+  remainder = multiply(F64(a), F64(b), F64(modulus), 1.0 / F64(modulus))
+  expect remainder.to_int(-most, most) is some(whole) and (i128(a) * b - whole) % modulus == 0
 }
 
-test "no blocks add up to nothing" { expect sum_blocks(100, 8, 5, 0) == fraction.zero(8) }
+expect to_u64(0.0) == 0 and to_u64(F64(max_modulus)) == max_modulus
+expect two_to(-3) == 0.125 and two_to(0) == 1.0 and two_to(40) == F64(1 << 40)

@@ -45,7 +45,9 @@ pub inline fn Totals.add(edit self, edit remainders: Rows, moduli: Rows, inverse
   }
 }
 
-pub fn Totals.estimate(self) -> Estimate { Estimate { value: @sum(), tolerance: @additions * rows_size } }
+pub fn Totals.estimate(self) -> Estimate {
+  Estimate { value: @sum(), tolerance: @additions * rows_size }
+}
 
 pub fn Totals.sum(self) -> Fraction {
   var columns = List<Column>.filled(@words.size, 0)

@@ -46,7 +46,9 @@ pub table Class | remainder: Int {
   three         | 3
 }
 
-pub fn class_of(odd: Int) -> Class { if odd % 4 == 1 { :one } else { :three } }
+pub fn class_of(odd: Int) -> Class {
+  if odd % 4 == 1 { :one } else { :three }
+}
 
 // In round i it's `numerator / (stride * i + offset) / 16^i`, and its cofactor is `8 * i + place`.
 pub data Summand { place: Int, numerator: Int, stride: Int, offset: Int }

@@ -56,11 +56,17 @@ pub fn Sieve.new(stride: Int, odd_primes: [u32]) -> Sieve {
 }
 
 // A set bit marks a candidate that isn't prime.
-pub type Segment { pub readonly first: Int, pub readonly stride: Int, pub readonly count: Int, bits: Bits }
-  where stride > 0 and 0 < count <= max_candidates
+pub type Segment {
+  pub readonly first: Int,
+  pub readonly stride: Int,
+  pub readonly count: Int,
+  bits: Bits,
+} where stride > 0 and 0 < count <= max_candidates
 
 // How many of the candidates are below this number.
-pub fn Segment.count_below(self, limit: Int) -> Int { (limit - @first).ceil_div(@stride).clamp(0, @count) }
+pub fn Segment.count_below(self, limit: Int) -> Int {
+  (limit - @first).ceil_div(@stride).clamp(0, @count)
+}
 
 // `first` has to be above the last candidate's square root, or a prime would cross itself off.
 pub fn Sieve.segment(self, first: Int, count: Int) -> Segment {
@@ -72,7 +78,13 @@ pub fn Sieve.segment(self, first: Int, count: Int) -> Segment {
   patterned = @primes[..needed].partition_point(prime => prime < pattern_limit)
   stranded = @primes[..needed].partition_point(prime => prime < min(strand_limit, count / 64))
 
-  var segment = Segment { first, stride: @stride, count, bits: [0; max_candidates / 8 + 2 * strand_limit] }
+  var segment = Segment {
+    first,
+    stride: @stride,
+    count,
+    bits: [0; max_candidates / 8 + 2 * strand_limit],
+  }
+
   var starts = [u32(0); 256], at = 0
   while at < needed {
     end = min(

@@ -1,14 +1,12 @@
 // A survey is one extraction of digits. It's done a slice at a time, so that a long one can show
 // its progress and be abandoned.
 import parallel
-import ./bbp
-import ./fraction { Digit, Fraction, Width, max_width, word_bits }
-import ./lanes
+import ./fraction { Digit, Estimate, Width, max_width, word_bits }
 import ./pace { Pace }
+import ./plan { Plan }
 
-// A core takes about half a millisecond over a chunk.
-const chunk_terms = 1 << 13
-const slice_terms = 128 * chunk_terms
+// A core takes about half a millisecond over a job.
+const slice_jobs = 128
 
 // 256 bits, which give about a screenful of heights.
 pub const usual_width = 8
@@ -16,38 +14,47 @@ pub const usual_width = 8
 // The heights of consecutive paces, none of which is in doubt.
 pub data Stretch { start: Pace, heights: List<Digit> }
 
-pub type Survey { pub readonly start: Pace, terms_done: Size = 0, sum: Fraction }
-  where terms_done <= bbp.term_count(start, sum.width())
+pub type Survey {
+  pub readonly start: Pace,
+  plan: Frozen<Plan>,
+  job_count: Size,
+  jobs_done: Size = 0,
+  sum: Estimate,
+} where jobs_done <= job_count and job_count > 0
 
 pub fn Survey.new(start: Pace, width: Width = usual_width) -> Survey {
-  Survey { start, sum: fraction.zero(width) }
+  plan = Plan(start, width)
+  Survey { start, job_count: plan.job_count(), plan: Frozen.of(plan), sum: fraction.nothing(width) }
 }
 
 // The width for the next survey of a walk that has `count` paces to go. A wider one shares its
 // modular powers among more heights, but its last terms take time by the square of its width.
 pub fn width_for(start: Pace, count: Size) -> Width {
-  spare_bits = bbp.tolerance(start, max_width).bit_width() + 16
-  enough = (4 * count + spare_bits).ceil_div(word_bits)
+  // Rounding takes about as many bits as the pace has, and 16 more make a shortfall rare.
+  enough = (4 * count + start.bit_width() + 16).ceil_div(word_bits)
   min(enough, start.isqrt() / 8).clamp(usual_width, max_width)
 }
 
-fn Survey.term_count(self) -> Int { bbp.term_count(@start, @sum.width()) }
+pub fn Survey.percent_done(self) -> Int { 100 * @jobs_done / @job_count }
 
-pub fn Survey.percent_done(self) -> Int { 100 * @terms_done / @term_count() }
-
-// Adds the next terms, and returns the stretch once there are none left.
-pub fn Survey.advance(edit self, max_terms: Size = slice_terms) -> Stretch? {
+// Does the next jobs, and returns the stretch once there are none left.
+pub fn Survey.advance(edit self, max_jobs: Size = slice_jobs) -> Stretch? {
   // A partial sum says nothing about any digit.
-  tested claim (result is not none) == (@terms_done == @term_count())
-  claim @start == old @start
-  tested claim @terms_done == min(old @terms_done + max_terms, @term_count())
+  tested claim (result is not none) == (@jobs_done == @job_count)
+  claim @start == old @start and @job_count == old @job_count
+  tested claim @jobs_done == min(old @jobs_done + max_jobs, @job_count)
 
-  end = min(@terms_done + max_terms, @term_count())
-  @sum = @sum.plus(sum_on_all_cores(@start, @sum.width(), @terms_done, end))
-  @terms_done = end
-  if end < @term_count() { return none }
+  end = min(@jobs_done + max_jobs, @job_count)
 
-  Stretch { start: @start, heights: @sum.certain_digits(bbp.tolerance(@start, @sum.width())) }
+  // Adding fractions is exact, so the answer doesn't depend on how the jobs are shared out.
+  for part in parallel.filled_by(end - @jobs_done, job => @plan.run(@jobs_done + job)) {
+    @sum = @sum.plus(part)
+  }
+
+  @jobs_done = end
+  if end < @job_count { return none }
+
+  Stretch { start: @start, heights: @sum.value.certain_digits(@sum.tolerance) }
 }
 
 // Runs a survey to its end.
@@ -56,25 +63,4 @@ pub fn stretch_from(start: Pace, width: Width = usual_width) -> Stretch {
   loop {
     if survey.advance() is some(stretch) { return stretch }
   }
-}
-
-// Adding fractions is exact, so the answer doesn't depend on how the terms are shared out.
-fn sum_on_all_cores(pace: Pace, width: Width, first: Int, end: Int) -> Fraction {
-  chunk_sums = parallel.filled_by((end - first).ceil_div(chunk_terms), chunk => {
-    from = first + chunk * chunk_terms
-    sum_chunk(pace, width, from, min(from + chunk_terms, end))
-  })
-
-  var sum = fraction.zero(width)
-  for chunk_sum in chunk_sums { sum = sum.plus(chunk_sum) }
-  sum
-}
-
-// Uses vectors for as many of the terms as it can.
-fn sum_chunk(pace: Pace, width: Width, first: Int, end: Int) -> Fraction {
-  blocks = (min(end, lanes.term_limit(pace)) - first) / lanes.block_terms
-  if blocks <= 0 { return bbp.sum_terms(pace, width, first, end) }
-
-  rest = first + blocks * lanes.block_terms
-  lanes.sum_blocks(pace, width, first, blocks).plus(bbp.sum_terms(pace, width, rest, end))
 }

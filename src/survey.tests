@@ -1,6 +1,7 @@
+import ./bbp
 import ./known
 
-type NearPace = Int where 0 <= it <= 400
+type NearPace = Int where 0 <= it <= 1000
 type SliceSize = Int where 1 <= it <= 200
 
 test "every stretch near the trailhead is a long piece of pi" {
@@ -11,20 +12,20 @@ test "every stretch near the trailhead is a long piece of pi" {
   }
 }
 
-test "how a survey is sliced makes no difference" (start: NearPace, max_terms: SliceSize) {
+test "how a survey is sliced makes no difference" (start: NearPace, max_jobs: SliceSize) {
   var survey = Survey(start), found: Stretch? = none
   while found is none {
     expect survey.percent_done() < 100
-    found = survey.advance(max_terms)
+    found = survey.advance(max_jobs)
   }
 
   expect found == stretch_from(start) and survey.percent_done() == 100
 }
 
-test "no term is lost or repeated where chunks meet" {
-  pace = 2 * chunk_terms + 21
-  end = bbp.term_count(pace, usual_width)
-  expect sum_on_all_cores(pace, usual_width, 3, end) == bbp.sum_terms(pace, usual_width, 3, end)
+test "no term is lost or repeated where jobs meet" {
+  pace = 40_021
+  plain = bbp.estimate(pace, usual_width, 0, bbp.term_count(pace, usual_width))
+  expect stretch_from(pace).heights[..56] == plain.value.certain_digits(plain.tolerance)[..56]
 }
 
 test "a wide survey gives a long stretch" {
