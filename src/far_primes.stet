@@ -1,75 +1,37 @@
 // The shares of the largest primes, which are nine in ten of them. This is the hot loop.
-//
-// These have so few cofactors that each one's odd part divides the sieve's stride. Along one
-// progression, the sum of the cofactors' inverses then grows in equal steps, so a share is just a
-// power of two times a weight.
 import cpu/simd512
 import ./lanes { multiply, no_rows, rounder, row_count, row_size, rows_size, two_to }
-import ./modular
 import ./ratios { Totals }
-import ./shares { Class }
-import ./sieve { Segment }
+import ./sieve { Segment, batch_size }
+import ./weights { Weights }
 
 // Above this, the bias that `square` needs doesn't fit in a float.
-pub const max_prime = 1 << 39
+pub const max_prime = 1 << 40
 
-// The first cofactor of a class whose odd part doesn't divide the stride. A prime is too small for
-// this module if it has that cofactor.
-pub fn cofactor_limit(class: Class, stride: Int) -> Int {
-  require stride > 0
+type Batch = [F64; batch_size]
 
-  var round = 0
-  loop {
-    for summand in class.summands() {
-      if stride % summand.denominator(round) != 0 { return summand.cofactor(round) }
-    }
+// Adds the shares of a segment's primes, whose cofactors' odd parts all divide `denominator`.
+pub fn add_shares(edit totals: Totals, terms: Int, segment: Segment, denominator: Int) {
+  require denominator > 0, segment.stride % (4 * denominator) == 0
 
-    round += 1
-  }
+  weigher = Weights(terms, segment.first, denominator)
+  power = Power(weigher.twos, segment.first, segment.last())
+  var primes = [0.0; batch_size], weighed = [0.0; batch_size]
+  segment.each_batch(indexes => {
+    segment.find_numbers(indexes, edit primes[..indexes.size])
+    weigher.fill(primes[..indexes.size], edit weighed[..indexes.size])
+
+    // The lanes that are left over repeat a prime, with no weight.
+    groups = indexes.size.ceil_div(rows_size)
+    primes[indexes.size..groups * rows_size].fill(F64(segment.first))
+    weighed[indexes.size..groups * rows_size].fill(0.0)
+    add_groups(edit totals, primes, weighed, groups, power)
+  })
 }
 
-// Adds the shares of a segment's primes. The stride has to be four times an odd number.
-pub fn add_shares(edit totals: Totals, terms: Int, segment: Segment) {
-  require segment.stride % 8 == 4, 8 * terms <= max_prime
-
-  (class, odd_stride) = (shares.class_of(segment.first), segment.stride / 4)
-  limit = cofactor_limit(class, segment.stride)
-  inverse = modular.negative_inverse(segment.first, odd_stride)
-
-  // A *band* of primes has the same cofactors, and their summands come to `sum / odd_stride`.
-  var sum = 0, twos = 4 * terms - 1, high = 8 * terms
-  for round in 0..=limit / 8 {
-    for at, summand in class.summands() {
-      low = (8 * terms).ceil_div(summand.cofactor(round))
-      (from, to) = (segment.count_below(low), segment.count_below(high))
-      if from < to and sum != 0 {
-        // Adding this many of any of the primes makes the sum a multiple of the odd stride.
-        times = (sum * inverse).floor_mod(odd_stride)
-        weights = Line((sum + times * segment.first) / odd_stride, 4 * times)
-        power = Power(twos, high)
-        segment.each_batch(from, to, indexes => {
-          add_batch(edit totals, indexes, Line(segment.first, segment.stride), weights, power)
-        })
-      }
-
-      if summand.cofactor(round) == limit { return }
-      if at == 0 and round > 0 { (sum, twos) = (16 * sum, twos - 4) }
-      sum += summand.numerator * odd_stride / summand.denominator(round)
-      high = low
-    }
-  }
-}
-
-// A number for each of a segment's candidates.
-type Line { first: F64, step: F64 }
-
-fn Line.new(first: Int, step: Int) -> Line { Line { first: F64(first), step: F64(step) } }
-
-inline fn Line.at(self, index: u32) -> F64 { F64(index).mul_add(@step, @first) }
-
-// How to reach a power of two, for primes from a quarter of some limit up to that limit.
+// How to reach a power of two, for primes of about one size.
 //
-// A residue is kept near `bias` times its prime, which is from 2^45 to 2^47. Doubling it takes no
+// A residue is kept near `bias` times its prime, which is from 2^42 to 2^47. Doubling it takes no
 // work, since the same float then just stands for twice as much. That scale is squared along with
 // the float, so it has to be multiplied back in after each *leg* of a few squarings.
 type Power { seed: F64, bias: F64, legs: List<Leg> }
@@ -77,13 +39,15 @@ type Power { seed: F64, bias: F64, legs: List<Leg> }
 // The bias in the scale that follows each squaring, and the last of those scales.
 type Leg { biases: List<F64>, scale: F64 }
 
-const max_seed_bits = 93
+// The seed's remainder is then within a quarter of the bias times the prime, as `square` needs.
+const max_seed_bits = 91
 const leg_squarings = 9
 
-fn Power.new(twos: Int, limit: Int) -> Power {
-  require twos >= 0, 0 < limit <= max_prime
+fn Power.new(twos: Int, smallest: Int, largest: Int) -> Power {
+  require twos >= 0, 0 < smallest <= largest <= max_prime
+  require largest <= 20 * smallest, largest * largest <= 2 * max_prime * smallest
 
-  bias = F64((1 << 47) / limit)
+  bias = F64((1 << 47) / largest)
   var squarings = 0, legs = List<Leg>()
   while twos >> squarings > max_seed_bits { squarings += 1 }
   seed = two_to(twos >> squarings)
@@ -111,26 +75,18 @@ inline fn square(residue: F64, prime: F64, inverse: F64, bias: F64) -> F64 {
   (-high.mul_add(inverse, -bias)).mul_add(prime, high) + low
 }
 
-simd fn add_batch(edit totals: Totals, indexes: [u32], primes: Line, weights: Line, power: Power) {
+simd fn add_groups(edit totals: Totals, primes: Batch, weighed: Batch, groups: Int, power: Power) {
+  require 0 < groups <= batch_size / rows_size
+
   simd512.enable()
-
-  whole = indexes.size - indexes.size % rows_size
-  for first in 0..indexes.size by rows_size {
-    var group = [indexes[first]; rows_size]
-    if first < whole {
-      group.copy_from(indexes[first..first + rows_size])
-    } else {
-      group[..indexes.size - whole].copy_from(indexes[whole..])
-    }
-
-    var moduli = no_rows, inverses = no_rows, residues = no_rows
+  for group in 0..groups {
+    moduli = ratios.rows_at(primes, group * rows_size)
+    inverses = lanes.inverses_of(moduli)
+    var residues = no_rows
     for row in 0..row_count {
       for k in 0..row_size {
-        prime = primes.at(group[row * row_size + k])
-        inverse = 1.0 / prime
-        quotient = power.seed.mul_add(inverse, rounder) - (rounder + power.bias)
-        (moduli[row][k], inverses[row][k]) = (prime, inverse)
-        residues[row][k] = (-quotient).mul_add(prime, power.seed)
+        quotient = power.seed.mul_add(inverses[row][k], rounder) - (rounder + power.bias)
+        residues[row][k] = (-quotient).mul_add(moduli[row][k], power.seed)
       }
     }
 
@@ -150,20 +106,8 @@ simd fn add_batch(edit totals: Totals, indexes: [u32], primes: Line, weights: Li
 
     for row in 0..row_count {
       for k in 0..row_size {
-        weight = weights.at(group[row * row_size + k])
+        weight = weighed[group * rows_size + row * row_size + k]
         residues[row][k] = multiply(residues[row][k], weight, moduli[row][k], inverses[row][k])
-      }
-    }
-
-    if first == whole {
-      for row in 0..row_count {
-        for k in 0..row_size {
-          residues[row][k] = if row * row_size + k < indexes.size - whole {
-            residues[row][k]
-          } else {
-            0.0
-          }
-        }
       }
     }
 

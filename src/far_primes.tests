@@ -1,25 +1,24 @@
 import random
 import ./known
+import ./modular
 import ./plain_shares
+import ./shares { Class }
 import ./sieve { Sieve }
 
-// Compares the shares of the primes among 100 candidates, from as close to `near` as is allowed.
+// Compares the shares of the primes among up to 100 candidates, from as close to `near` as is
+// allowed.
 fn agrees(terms: Int, stride: Int, class: Class, near: Int) -> Bool {
-  var first = max(near, (8 * terms).ceil_div(cofactor_limit(class, stride)))
+  var first = max(near, (8 * terms).ceil_div(weights.cofactor_limit(class, stride)))
   while first.gcd(stride) != 1 or first % 4 != class.remainder { first += 1 }
-  candidates = List.filled_by(100, at => first + stride * at)
+  count = min(100, (8 * terms - first).ceil_div(stride))
+  if count <= 0 { return true }
+  candidates = List.filled_by(count, at => first + stride * at)
   var totals = Totals(4)
-  segment = Sieve(stride, sieve.odd_primes((first + 100 * stride).isqrt())).segment(first, 100)
-  add_shares(edit totals, terms, segment)
+  segment = Sieve(stride, sieve.odd_primes((first + 100 * stride).isqrt())).segment(first, count)
+  add_shares(edit totals, terms, segment, stride / 4)
   expected =
     candidates.filter(known.is_prime).map(prime => (plain_shares.share(terms, prime, prime), prime))
   known.is_sum_of(totals.sum(), expected, tolerance: expected.size)
-}
-
-test "a wider stride covers more cofactors" {
-  expect Class.all.map(class => cofactor_limit(class, 4)) == [5, 3]
-  expect Class.all.map(class => cofactor_limit(class, 420)) == [9, 11]
-  expect Class.all.map(class => cofactor_limit(class, 13_860)) == [13, 19]
 }
 
 test "the shares are the plain ones on both sides of every band's edge" {
@@ -45,7 +44,8 @@ test "the shares are the plain ones anywhere" (seed: u64) {
 test "a residue keeps its size and its value through any squarings" (seed: u64) {
   var rng = random.new(seed)
   limit = 400 + rng.below((max_prime - 400) >> (3 * rng.below(11)))
-  prime = [limit / 4 + 1, limit - 1, limit / 4 + 1 + rng.below(limit / 2)][rng.below(3)] | 1
+  least = 1 + max(limit / 20, Int(i128(limit) * limit / (2 * max_prime)))
+  prime = [least, limit - 1, least + rng.below(limit - least)][rng.below(3)] | 1
   bias = (1 << 47) / limit
   residue = bias * prime + (rng.below(3) - 1) * (bias * prime / 4 - rng.below(prime))
   for doubling in [1, 2] {
@@ -55,4 +55,15 @@ test "a residue keeps its size and its value through any squarings" (seed: u64) 
       and (next - bias * prime).abs() <= bias * prime / 4
       and next % prime == modular.multiply(doubling * residue, residue, prime)
   }
+}
+
+test "the seed is right for the smallest prime that can share it with a larger one" {
+  twos = each(0, 60, max_seed_bits, 2 * max_seed_bits + 1, (max_seed_bits << 20) + 0xf_ffff)
+  (smallest, largest) =
+    each((23, 457), (5_000_000_029, 100_000_000_003), ((1 << 39) + 23, max_prime - 87))
+  var primes = [F64(largest); batch_size], weighed = [0.0; batch_size], totals = Totals(4)
+  (primes[0], weighed[0], weighed[1]) = (F64(smallest), 1.0, 1.0)
+  add_groups(edit totals, primes, weighed, 1, Power(twos, smallest, largest))
+  expected = [smallest, largest].map(prime => (known.power_modulo(2, twos, prime), prime))
+  expect known.is_sum_of(totals.sum(), expected, tolerance: 2)
 }

@@ -34,6 +34,35 @@ pub inline fn multiply(a: F64, b: F64, modulus: F64, inverse: F64) -> F64 {
   reduce(high, modulus, inverse) + low
 }
 
+// Dividing takes as long as thirty multiplies. So this divides once, by the product of the rows,
+// and multiplies the other rows back out. A step of Newton's method then removes the roundings.
+pub inline fn inverses_of(moduli: Rows) -> Rows {
+  var inverses = no_rows
+  for k in 0..row_size {
+    (first, second) = (moduli[0][k] * moduli[1][k], moduli[2][k] * moduli[3][k])
+    (third, fourth) = (moduli[4][k] * moduli[5][k], moduli[6][k] * moduli[7][k])
+    (front, back) = (first * second, third * fourth)
+    whole = 1.0 / (front * back)
+    (inverses[0][k], inverses[2][k]) = (whole * back * second, whole * back * first)
+    (inverses[4][k], inverses[6][k]) = (whole * front * fourth, whole * front * third)
+  }
+
+  // Each even row now has the inverse of its own product with the next.
+  for pair in 0..row_count / 2 {
+    for k in 0..row_size {
+      (even, odd, both) = (moduli[2 * pair][k], moduli[2 * pair + 1][k], inverses[2 * pair][k])
+      inverses[2 * pair][k] = refined(both * odd, even)
+      inverses[2 * pair + 1][k] = refined(both * even, odd)
+    }
+  }
+
+  inverses
+}
+
+inline fn refined(inverse: F64, modulus: F64) -> F64 {
+  inverse.mul_add((-inverse).mul_add(modulus, 1.0), inverse)
+}
+
 // Adding the rounder leaves a whole number from 0 to before 2^51 in a float's last bits.
 pub inline fn to_u64(whole: F64) -> u64 { (whole + rounder).bits() & ((1 << 51) - 1) }
 

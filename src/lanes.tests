@@ -13,3 +13,14 @@ test "a product's remainder is exact and small, up to the largest modulus" (seed
 
 expect to_u64(0.0) == 0 and to_u64(F64(max_modulus)) == max_modulus
 expect two_to(-3) == 0.125 and two_to(0) == 1.0 and two_to(40) == F64(1 << 40)
+
+test "inverses that share a division are the ones that dividing gives" (seed: u64) {
+  var rng = random.new(seed), moduli = no_rows
+  for edit row in moduli {
+    for edit modulus in row { modulus = F64(1 + rng.below(max_modulus >> rng.below(46))) }
+  }
+
+  for at, row in inverses_of(moduli) {
+    for k, inverse in row { expect inverse == 1.0 / moduli[at][k] }
+  }
+}

@@ -14,7 +14,7 @@ pub fn add_shares(
   terms: Int,
   first: Int,
   stride: Int,
-  indexes: [u32],
+  indexes: [i32],
   rounds: Rounds,
 ) {
   require 0 < indexes.size <= capacity, stride % 4 == 0
@@ -32,7 +32,7 @@ simd fn fill_lanes(
   terms: Int,
   first: Int,
   stride: Int,
-  indexes: [u32],
+  indexes: [i32],
 ) {
   require indexes.size <= capacity
 

@@ -49,7 +49,7 @@ test "larger primes' shares are the plain ones, at every scale" (seed: u64) {
   first = known.prime_from([terms / longest, terms, 4 * terms][rng.below(3)] + rng.below(1000))
   stride = 4 * (1 + rng.below(first / 400))
   indexes =
-    List.filled_by(100, at => u32(at)).filter(at => known.is_prime(first + stride * Int(at)))
+    List.filled_by(100, at => i32(at)).filter(at => known.is_prime(first + stride * Int(at)))
   var totals = Totals(4)
   for rounds in pieces(terms / first + 1, 1 + rng.below(40)) {
     add_shares(edit totals, terms, first, stride, indexes, rounds)

@@ -9,6 +9,7 @@ import ./prime_powers
 import ./ratios { Totals }
 import ./shares { Class, Rounds }
 import ./sieve { Sieve, max_candidates }
+import ./weights
 
 // A head with fewer terms than this is quicker to add one term at a time.
 const min_head_terms = 512
@@ -105,7 +106,7 @@ fn Plan.add_head(edit self) {
     end = limit.ceil_div(class.summands()[0].cofactor(0))
     stride = wheel_for(end).stride
     first_far = if limit <= far_primes.max_prime {
-      limit.ceil_div(far_primes.cofactor_limit(class, stride))
+      limit.ceil_div(weights.cofactor_limit(class, stride))
     } else {
       end
     }
@@ -188,22 +189,21 @@ pub fn Plan.run(self, number: Size) -> Estimate {
     }
     :small(class) =>
       near_primes.add_small_shares(edit totals, @head_terms, @small_primes(job, class), job.rounds)
-    :near(class) => @with_segment(
+    :near(class) => @with_segment(job, class, segment => segment.each_batch(indexes => {
+      near_primes.add_shares(
+        edit totals,
+        @head_terms,
+        segment.first,
+        segment.stride,
+        indexes,
+        job.rounds,
+      )
+    }))
+    :far(class) => @with_segment(
       job,
       class,
-      segment => segment.each_batch(0, segment.count, indexes => {
-        near_primes.add_shares(
-          edit totals,
-          @head_terms,
-          segment.first,
-          segment.stride,
-          indexes,
-          job.rounds,
-        )
-      }),
+      segment => far_primes.add_shares(edit totals, @head_terms, segment, segment.stride / 4),
     )
-    :far(class) =>
-      @with_segment(job, class, segment => far_primes.add_shares(edit totals, @head_terms, segment))
   }
 
   totals.estimate()

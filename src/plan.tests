@@ -41,7 +41,7 @@ fn Plan.zones_of(self, number: Int, is_prime: Bool) -> List<Zone> {
 
 test "at every scale, each modulus is in one zone, whose jobs have all of its rounds" {
   pace =
-    each(1000, 524_289, 600_001, 134_217_729, 300_000_000, (1 << 36) + 1, (1 << 36) + 2, last_pace)
+    each(1000, 524_289, 600_001, 134_217_729, 300_000_000, (1 << 37) + 1, (1 << 37) + 2, last_pace)
   plan = Plan(pace, 2)
   limit = 8 * (pace - 1)
   for edge in plan.zones

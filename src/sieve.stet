@@ -32,7 +32,7 @@ pub fn odd_primes(limit: Int) -> List<u32> {
   sieve = Sieve(2, primes)
   while first <= limit {
     count = min((limit - first) / 2 + 1, max_candidates)
-    sieve.segment(first, count).each_batch(0, count, indexes => {
+    sieve.segment(first, count).each_batch(indexes => {
       for index in indexes { primes.push(u32(first + 2 * Int(index))) }
     })
 
@@ -63,9 +63,15 @@ pub type Segment {
   bits: Bits,
 } where stride > 0 and 0 < count <= max_candidates
 
-// How many of the candidates are below this number.
-pub fn Segment.count_below(self, limit: Int) -> Int {
-  (limit - @first).ceil_div(@stride).clamp(0, @count)
+pub fn Segment.last(self) -> Int { @first + (@count - 1) * @stride }
+
+// The candidates at these indexes.
+pub simd fn Segment.find_numbers(self, indexes: [i32], edit numbers: [F64]) {
+  require numbers.size == indexes.size
+
+  simd512.enable()
+  (first, stride) = (F64(@first), F64(@stride))
+  for at, index in indexes { numbers[at] = F64(index).mul_add(stride, first) }
 }
 
 // `first` has to be above the last candidate's square root, or a prime would cross itself off.
@@ -104,6 +110,7 @@ pub fn Sieve.segment(self, first: Int, count: Int) -> Segment {
     at = end
   }
 
+  for index in count..count.round_up(64) { segment.bits[index / 8] |= u8(1) << (index % 8) }
   segment
 }
 
@@ -222,12 +229,14 @@ inline fn cross(edit bits: Bits, index: Int) {
   bits.store_le32(at, bits.load_le32(at) | (u32(1) << (index & 31)))
 }
 
-// For each byte, the positions of its set bits, and then zeros.
-const set_bits = List.filled_by(256, byte => {
-  var positions = [u32(0); 8], found = 0
+type Bit = i32 where 0 <= it < 8
+
+// For each byte, the positions of its clear bits, and then zeros.
+const clear_bits = List.filled_by(256, byte => {
+  var positions: [Bit; 8] = [0; 8], found = 0
   for bit in 0..8 {
-    if (byte >> bit) & 1 == 1 {
-      positions[found] = u32(bit)
+    if (byte >> bit) & 1 == 0 {
+      positions[found] = i32(bit)
       found += 1
     }
   }
@@ -235,14 +244,13 @@ const set_bits = List.filled_by(256, byte => {
   positions
 })
 
-// Passes on the indexes of the primes from index `from` to before `to`, in order. Each batch but
-// the last is full, and none is empty.
-pub fn Segment.each_batch(self, from: Int, to: Int, handle: fn([u32])) {
-  require 0 <= from <= to <= max_candidates
-
-  var found = [u32(0); batch_size + 64], size = 0, at = from
-  while at < to or size > 0 {
-    (at, size) = collect(@bits, at, to, edit found, size)
+// Passes on the indexes of the primes, in order. Each batch but the last is full, and none is
+// empty.
+pub fn Segment.each_batch(self, handle: fn([i32])) {
+  words = @count.ceil_div(64)
+  var found = [i32(0); batch_size + 64], size = 0, word = 0
+  while word < words or size > 0 {
+    (word, size) = collect(@bits, word, words, edit found, size)
     handed = min(size, batch_size)
     if handed > 0 { handle(found[..handed]) }
     found.copy_items(handed, 0, size - handed)
@@ -250,31 +258,31 @@ pub fn Segment.each_batch(self, from: Int, to: Int, handle: fn([u32])) {
   }
 }
 
-// Adds primes to the `kept` in `found` until there's a batch. Returns the next index and the size.
+// Adds primes to the `kept` in `found`, from a word of 64 bits at a time, until there's a batch.
+// Returns the next word and the new size.
 simd fn collect(
   bits: Bits,
-  from: Int,
-  to: Int,
-  edit found: [u32; batch_size + 64],
+  first: Int,
+  end: Int,
+  edit found: [i32; batch_size + 64],
   kept: Int,
 ) -> (Int, Int) {
-  require 0 <= from <= to <= max_candidates, 0 <= kept
+  require 0 <= first <= end <= max_candidates / 64, 0 <= kept
 
-  var at = from, size = kept
-  while at < to and size < batch_size {
-    word_start = at & ~63
-    end = min(word_start + 64, to)
-    wanted = (u64.max_value() >> (64 - (end - at))) << (at & 63)
-    primes = ~bits.load_le64(word_start >> 3) & wanted
+  var word = first, size = kept
+  while word < end and size < batch_size {
     for place in 0..8 {
-      byte = (primes >> (8 * place)) & 255
-      positions = set_bits[Int(byte)]
-      for k in 0..8 { found[size + k] = u32(word_start + 8 * place) | positions[k] }
-      size += byte.count_ones()
+      byte = u64(bits[8 * word + place])
+      positions = clear_bits[Int(byte)]
+      for k in 0..8 {
+        found[size + k] = i32(64 * word) + (positions[k] | i32(8 * place))
+      }
+
+      size += (byte ^ 255).count_ones()
     }
 
-    at = end
+    word += 1
   }
 
-  (at, size)
+  (word, size)
 }

@@ -1,12 +1,11 @@
 import random
 import ./known
 
-// A segment's primes, from index `from` to before `to`.
-fn primes_in(segment: Segment, first: Int, stride: Int, from: Int, to: Int) -> List<Int> {
+fn primes_in(segment: Segment) -> List<Int> {
   var primes = List<Int>()
-  segment.each_batch(from, to, indexes => {
+  segment.each_batch(indexes => {
     if primes.size % batch_size != 0 or indexes.is_empty() { panic("a batch wasn't full") }
-    for index in indexes { primes.push(first + stride * Int(index)) }
+    for index in indexes { primes.push(segment.first + segment.stride * Int(index)) }
   })
 
   primes
@@ -31,16 +30,18 @@ test "any part of any segment has just its primes" (seed: u64) {
   var first = 100_000 + rng.below(1 << (10 + rng.below(21)))
   while first.gcd(stride) != 1 { first += 1 }
   segment = Sieve(stride, odd_primes((first + count * stride).isqrt())).segment(first, count)
+  primes = primes_in(segment)
+  expect primes.is_sorted() and (primes.last() else 0) <= segment.last()
   for from in [0, rng.below(count), max(count - 100, 0)] {
     to = min(from + 100, count)
     candidates = List.filled_by(to - from, at => first + (from + at) * stride)
-    expect primes_in(segment, first, stride, from, to) == candidates.filter(known.is_prime)
+    expect primes.filter(prime => first + from * stride <= prime < first + to * stride)
+      == candidates.filter(known.is_prime)
   }
 }
 
 test "a segment beyond the last pace's largest denominator has just its primes" {
   first = 81_000_000_000_011
   segment = Sieve(420, odd_primes(9_000_100)).segment(first, 4000)
-  expect primes_in(segment, first, 420, 0, 4000)
-    == List.filled_by(4000, at => first + 420 * at).filter(known.is_prime)
+  expect primes_in(segment) == List.filled_by(4000, at => first + 420 * at).filter(known.is_prime)
 }
