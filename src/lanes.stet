@@ -66,6 +66,9 @@ inline fn refined(inverse: F64, modulus: F64) -> F64 {
 // Adding the rounder leaves a whole number from 0 to before 2^51 in a float's last bits.
 pub inline fn to_u64(whole: F64) -> u64 { (whole + rounder).bits() & ((1 << 51) - 1) }
 
+// The same, for one below 2^32.
+pub inline fn to_u32(whole: F64) -> u32 { u32.wrap((whole + rounder).bits()) }
+
 pub inline fn two_to(exponent: Int) -> F64 {
   require -1022 <= exponent <= 1023
 

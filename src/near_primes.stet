@@ -6,6 +6,7 @@ import cpu/simd512
 import ./lanes { multiply, reduce, row_size }
 import ./ratios { Lanes, Ratios, Totals, capacity }
 import ./shares { Class, Rounds }
+import ./sieve { Prime }
 
 // Adds the shares of the primes `first + stride * index`, which are in order and of one class. None
 // may have a square below `8 * terms`, or be over twice the first.
@@ -51,7 +52,7 @@ simd fn fill_lanes(
 type Run { prime: Int, end: Int, weight: Int }
 
 // Adds the shares of primes of any size, which are of one class. None may be over twice another.
-pub fn add_small_shares(edit totals: Totals, terms: Int, primes: [u32], rounds: Rounds) {
+pub fn add_small_shares(edit totals: Totals, terms: Int, primes: [Prime], rounds: Rounds) {
   var runs = List<Run>()
   for prime in primes {
     (end, period) = ((8 * terms).ceil_div(prime), 8 * Int(prime))

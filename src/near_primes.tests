@@ -2,13 +2,12 @@ import random
 import ./known
 import ./pace { last_pace }
 import ./plain_shares
-import ./sieve
 
 fn pieces(longest: Int, piece: Int) -> List<Rounds> {
   List.filled_by(longest.ceil_div(piece), at => Rounds { first: at * piece, end: (at + 1) * piece })
 }
 
-fn small_sum(terms: Int, primes: [u32], piece: Int) -> Totals {
+fn small_sum(terms: Int, primes: [Prime], piece: Int) -> Totals {
   var totals = Totals(4)
   for rounds in pieces(Int(primes.max() else 0), piece) {
     add_small_shares(edit totals, terms, primes, rounds)
@@ -32,11 +31,11 @@ test "small primes' shares are the plain ones, in any number of pieces" (seed: u
 test "at the last pace, a small prime's share grows by just the terms that are added" {
   prime = each(3, 5, 17, 1019)
   added = 10_007
-  before = plain_shares.numerator_of(small_sum(last_pace - added, [u32(prime)], 256).sum(), prime)
+  before = plain_shares.numerator_of(small_sum(last_pace - added, [Prime(prime)], 256).sum(), prime)
   after = before * known.power_modulo(16, added, prime)
     + plain_shares.share(last_pace, prime, prime, first: last_pace - added)
   expect known.is_sum_of(
-    small_sum(last_pace, [u32(prime)], 256).sum(),
+    small_sum(last_pace, [Prime(prime)], 256).sum(),
     [(after % prime, prime)],
     tolerance: 8,
   )

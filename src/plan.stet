@@ -8,7 +8,7 @@ import ./pace { Pace }
 import ./prime_powers
 import ./ratios { Totals }
 import ./shares { Class, Rounds }
-import ./sieve { Sieve, max_candidates }
+import ./sieve { Prime, Sieve, max_candidates }
 import ./weights
 
 // A head with fewer terms than this is quicker to add one term at a time.
@@ -38,7 +38,7 @@ fn wheel_for(high: Int) -> Wheel {
 // For each class, the remainders modulo the stride that a prime can have.
 type Progressions { sieve: Sieve, remainders: List<List<u16>> }
 
-fn Progressions.new(wheel: Wheel, primes: [u32]) -> Progressions {
+fn Progressions.new(wheel: Wheel, primes: [Prime]) -> Progressions {
   next = Wheel.all.first_where(other => other.from > wheel.from)
   needed =
     primes.partition_point(prime => not (next is some(wider) and Int(prime) * prime > wider.from))
@@ -72,7 +72,7 @@ pub type Plan {
   width: Width,
   head_terms: Int,
   // The odd primes up to the square root of the largest denominator.
-  primes: List<u32>,
+  primes: List<Prime>,
   // One for each wheel that's used.
   wheels: List<Progressions>,
   zones: List<Zone> = [],
@@ -209,7 +209,7 @@ pub fn Plan.run(self, number: Size) -> Estimate {
   totals.estimate()
 }
 
-fn Plan.small_primes(self, job: Job, class: Class) -> List<u32> {
+fn Plan.small_primes(self, job: Job, class: Class) -> List<Prime> {
   first = @primes.partition_point(prime => prime < job.low)
   end = @primes.partition_point(prime => prime < job.high)
   @primes[first..end].filter(prime => shares.class_of(prime) == class)

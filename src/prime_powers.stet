@@ -7,13 +7,14 @@ import ./bbp { Part }
 import ./lanes { multiply, reduce, row_count, row_size, rows_size }
 import ./ratios { Lanes, Ratios, Totals, capacity }
 import ./shares { Rounds }
+import ./sieve { Prime }
 
 pub data PrimePower { prime: Int, modulus: Int }
 
 fn PrimePower.totient(self) -> Int { @modulus - @modulus / @prime }
 
 // The squares and higher powers of these primes, from `low` to before `high`.
-pub fn between(primes: [u32], low: Int, high: Int) -> List<PrimePower> {
+pub fn between(primes: [Prime], low: Int, high: Int) -> List<PrimePower> {
   var found = List<PrimePower>()
   for exponent in 2..high.bit_width() {
     first = primes.partition_point(prime => is_below(prime, exponent, low))

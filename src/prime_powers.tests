@@ -2,7 +2,6 @@ import random
 import ./known
 import ./pace { last_pace }
 import ./plain_shares
-import ./sieve
 
 // Takes the rounds in pieces of this size.
 fn sum_of(terms: Int, powers: [PrimePower], piece: Int) -> Totals {
@@ -37,7 +36,7 @@ test "the largest powers' shares are the plain ones, at every scale" {
   for bits in [20, 28, 33, 38, 44] {
     terms = min(1 << bits, last_pace)
     primes = [3, 5, 89, known.prime_from(terms.isqrt()), known.prime_from((7 * terms).isqrt())]
-    powers = between(primes.map(prime => u32(prime)), terms / 200, 8 * terms)
+    powers = between(primes.map(prime => Prime(prime)), terms / 200, 8 * terms)
     expected =
       powers.map(power => (plain_shares.share(terms, power.prime, power.modulus), power.modulus))
     expect known.is_sum_of(sum_of(terms, powers, 256).sum(), expected, tolerance: 100)

@@ -20,20 +20,28 @@ const block_bytes = 256
 // Primes below this cross off eight multiples in each pass, which may run past the segment's end.
 const strand_limit = 4096
 
+// The larger ones cross off in groups of this many.
+const side_by_side = 32
+
+// One that's no more than the square root of the largest denominator.
+pub type Prime = u32 where 3 <= it < 1 << 24
+
+type Residue = u32 where it < 1 << 24
+
 type Bits = [u8; max_candidates / 8 + 2 * strand_limit]
 
 // The odd primes up to `limit`, in order.
-pub fn odd_primes(limit: Int) -> List<u32> {
-  require 0 <= limit < 1 << 32
+pub fn odd_primes(limit: Int) -> List<Prime> {
+  require 0 <= limit < 1 << 24
   decreases limit
 
-  if limit < 9 { return [u32(3), 5, 7].filter(prime => prime <= limit) }
+  if limit < 9 { return [Prime(3), 5, 7].filter(prime => prime <= limit) }
   var primes = odd_primes(limit.isqrt()), first = (limit.isqrt() + 1) | 1
   sieve = Sieve(2, primes)
   while first <= limit {
     count = min((limit - first) / 2 + 1, max_candidates)
     sieve.segment(first, count).each_batch(indexes => {
-      for index in indexes { primes.push(u32(first + 2 * Int(index))) }
+      for index in indexes { primes.push(Prime(first + 2 * Int(index))) }
     })
 
     first += 2 * count
@@ -43,15 +51,15 @@ pub fn odd_primes(limit: Int) -> List<u32> {
 }
 
 // Each prime has the negative inverse of the stride, which finds its first multiple in a segment.
-pub type Sieve { pub readonly stride: Int, primes: List<u32>, inverses: List<u32> }
+pub type Sieve { pub readonly stride: Int, primes: List<Prime>, inverses: List<Residue> }
   where stride > 0 and inverses.size == primes.size
 
 // Takes the odd primes, in order, up to the square root of the last candidate.
-pub fn Sieve.new(stride: Int, odd_primes: [u32]) -> Sieve {
+pub fn Sieve.new(stride: Int, odd_primes: [Prime]) -> Sieve {
   require stride > 0, stride % 2 == 0
 
   primes = odd_primes.filter(prime => stride % prime != 0)
-  inverses = primes.map(prime => u32(modular.negative_inverse(stride, prime)))
+  inverses = primes.map(prime => Residue(modular.negative_inverse(stride, prime)))
   Sieve { stride, primes, inverses }
 }
 
@@ -74,15 +82,18 @@ pub simd fn Segment.find_numbers(self, indexes: [i32], edit numbers: [F64]) {
   for at, index in indexes { numbers[at] = F64(index).mul_add(stride, first) }
 }
 
-// `first` has to be above the last candidate's square root, or a prime would cross itself off.
+// `first` can't share a factor with the stride. It has to be above the last candidate's square
+// root, or a prime would cross itself off.
 pub fn Sieve.segment(self, first: Int, count: Int) -> Segment {
-  require 0 < count <= max_candidates, 0 < first < 1 << 47, first.gcd(@stride) == 1
+  require 0 < count <= max_candidates, 0 < first < 1 << 47
   require first + (count - 1) * @stride < first * first
 
   root = (first + (count - 1) * @stride).isqrt()
   needed = @primes.partition_point(prime => prime <= root)
   patterned = @primes[..needed].partition_point(prime => prime < pattern_limit)
-  stranded = @primes[..needed].partition_point(prime => prime < min(strand_limit, count / 64))
+  stranded = @primes[..needed].partition_point(
+    prime => prime < (count / 32).clamp(pattern_limit, strand_limit)
+  )
 
   var segment = Segment {
     first,
@@ -91,44 +102,42 @@ pub fn Sieve.segment(self, first: Int, count: Int) -> Segment {
     bits: [0; max_candidates / 8 + 2 * strand_limit],
   }
 
-  var starts = [u32(0); 256], at = 0
-  while at < needed {
-    end = min(
-      at + starts.size,
-      if at < patterned { patterned } else if at < stranded { stranded } else { needed },
+  copy_patterns(edit segment.bits, count, @primes[..patterned], @starts(0, patterned, first))
+  cross_strands(
+    edit segment.bits,
+    count,
+    @primes[patterned..stranded],
+    @starts(patterned, stranded, first),
+  )
+  for at in stranded..needed by side_by_side {
+    // The last group goes back over some of the one before. There are more patterns than that.
+    from = min(at, needed - side_by_side)
+    cross_together(
+      edit segment.bits,
+      count,
+      first,
+      @primes[from..from + side_by_side],
+      @inverses[from..from + side_by_side],
     )
-    primes = @primes[at..end]
-    find_starts(primes, @inverses[at..end], first, edit starts[..primes.size])
-    if at < patterned {
-      copy_patterns(edit segment.bits, count, primes, starts[..primes.size])
-    } else if at < stranded {
-      cross_strands(edit segment.bits, count, primes, starts[..primes.size])
-    } else {
-      cross_singly(edit segment.bits, count, primes, starts[..primes.size])
-    }
-
-    at = end
   }
 
   for index in count..count.round_up(64) { segment.bits[index / 8] |= u8(1) << (index % 8) }
   segment
 }
 
-// The index of each prime's first multiple among the candidates.
-simd fn find_starts(primes: [u32], inverses: [u32], first: Int, edit starts: [u32]) {
-  require inverses.size == primes.size, starts.size == primes.size
-
+simd fn Sieve.starts(self, from: Int, to: Int, first: Int) -> List<u32> {
   simd512.enable()
-  for at in 0..primes.size {
-    prime = F64(primes[at])
-    reciprocal = 1.0 / prime
-    start = lanes.reduce(
-      lanes.reduce(F64(first), prime, reciprocal) * F64(inverses[at]),
-      prime,
-      reciprocal,
-    )
-    starts[at] = u32(lanes.to_u64(if start < 0.0 { start + prime } else { start }))
-  }
+
+  (primes, inverses) = (@primes[from..to], @inverses[from..to])
+  List.filled_by(to - from, at => start_of(primes[at], inverses[at], first))
+}
+
+// The index of a prime's first multiple among the candidates.
+inline fn start_of(prime: Prime, inverse: Residue, first: Int) -> u32 {
+  (modulus, reciprocal) = (F64(prime), 1.0 / F64(prime))
+  remainder = lanes.reduce(F64(first), modulus, reciprocal)
+  start = lanes.reduce(remainder * F64(inverse), modulus, reciprocal)
+  lanes.to_u32(if start < 0.0 { start + modulus } else { start })
 }
 
 // For each prime, bytes in which every multiple of it has its bit set. They repeat after that many
@@ -155,7 +164,7 @@ fn make_patterns() -> Patterns {
 // Where a prime is in its pattern.
 type Cursor { at: Size, end: Size, step: Size, prime: Size }
 
-simd fn copy_patterns(edit bits: Bits, count: Int, primes: [u32], starts: [u32]) {
+simd fn copy_patterns(edit bits: Bits, count: Int, primes: [Prime], starts: [u32]) {
   require 0 <= count <= max_candidates, starts.size == primes.size
 
   simd512.enable()
@@ -177,6 +186,7 @@ simd fn copy_patterns(edit bits: Bits, count: Int, primes: [u32], starts: [u32])
         for k in 0..64 { rows[row][k] |= pattern[64 * row + k] }
       }
 
+      // An `if` here would be a branch that can't be predicted.
       next = cursor.at + cursor.step
       cursor.at = next - cursor.prime * Int(next >= cursor.end)
     }
@@ -188,45 +198,52 @@ simd fn copy_patterns(edit bits: Bits, count: Int, primes: [u32], starts: [u32])
 }
 
 // Every eighth multiple is at the same bit of its byte, so eight strands each keep one mask.
-fn cross_strands(edit bits: Bits, count: Int, primes: [u32], starts: [u32]) {
+simd fn cross_strands(edit bits: Bits, count: Int, primes: [Prime], starts: [u32]) {
   require 0 <= count <= max_candidates, starts.size == primes.size
 
   for at, prime in primes {
-    var offsets: [Offset; 8] = [0; 8], masks = [u8(0); 8]
-    for strand in 0..8 {
-      index = Int(starts[at]) + strand * Int(prime)
-      (offsets[strand], masks[strand]) = (index >> 3, u8(1) << (index & 7))
-    }
+    (start, step) = (Offset(starts[at]), Offset(prime))
+    var byte: Size = 0
+    while 8 * byte < count {
+      for strand in 0..8 {
+        index = start + strand * step
+        bits[byte + (index >> 3)] |= u8(1) << (index & 7)
+      }
 
-    for byte in 0..(count + 7) / 8 by Int(prime) {
-      for strand in 0..8 { bits[byte + offsets[strand]] |= masks[strand] }
+      byte += step
     }
   }
 }
 
 type Offset = Int where 0 <= it < strand_limit
 
-// Each prime has one multiple that may or may not be in the segment. That one goes to the bit after
-// the last if it isn't, because a branch there couldn't be predicted.
-simd fn cross_singly(edit bits: Bits, count: Int, primes: [u32], starts: [u32]) {
-  require 0 <= count <= max_candidates, starts.size == primes.size
+// A large prime has only a few multiples, and a loop of its own would end unpredictably. So these
+// all take as many steps as the smallest, and each that's past the end marks a spare word.
+simd fn cross_together(
+  edit bits: Bits,
+  count: Int,
+  first: Int,
+  primes: [Prime],
+  inverses: [Residue],
+) {
+  require 0 <= count <= max_candidates, primes.size == side_by_side, inverses.size == side_by_side
 
-  for at, prime in primes {
-    var index = Int(starts[at])
-    for _ in 0..u32(count) / prime {
-      cross(edit bits, index)
-      index += prime
+  simd512.enable()
+  var indexes = [u32(0); side_by_side]
+  var places = [u32(0); side_by_side]
+  var masks = [u32(0); side_by_side]
+  for k in 0..side_by_side { indexes[k] = start_of(primes[k], inverses[k], first) }
+  for _ in 0..u32(count) / primes[0] + 1 {
+    for k in 0..side_by_side {
+      index = min(indexes[k], u32(count + 32 * k))
+      (places[k], masks[k]) = (4 * (index >> 5), u32(1) << Int(index & 31))
+      indexes[k] = index + primes[k]
     }
 
-    cross(edit bits, min(index, count))
+    for k in 0..side_by_side {
+      bits.store_le32(Int(places[k]), bits.load_le32(Int(places[k])) | masks[k])
+    }
   }
-}
-
-inline fn cross(edit bits: Bits, index: Int) {
-  require 0 <= index <= max_candidates
-
-  at = 4 * (index >> 5)
-  bits.store_le32(at, bits.load_le32(at) | (u32(1) << (index & 31)))
 }
 
 type Bit = i32 where 0 <= it < 8

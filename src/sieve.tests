@@ -13,8 +13,8 @@ fn primes_in(segment: Segment) -> List<Int> {
 
 test "the odd primes are those that nothing divides" {
   for limit in 0..200 {
-    expect odd_primes(limit)
-      == List.filled_by(limit + 1, n => u32(n)).filter(n => n > 2 and known.is_prime(n))
+    expect odd_primes(limit).map(prime => Int(prime))
+      == List.filled_by(limit + 1, n => n).filter(n => n > 2 and known.is_prime(n))
   }
 }
 
