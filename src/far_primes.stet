@@ -1,12 +1,15 @@
 // The shares of the largest primes, which are nine in ten of them. This is the hot loop.
 import cpu/simd512
-import ./lanes { multiply, no_rows, rounder, row_count, row_size, rows_size, two_to }
+import ./lanes { Rows, multiply, no_rows, rounder, row_count, row_size, rows_size, two_to }
 import ./ratios { Totals }
 import ./sieve { Segment, batch_size }
 import ./weights { Weights }
 
-// Above this, the bias that `square` needs doesn't fit in a float.
+// Above this, the bias that `square_biased` needs doesn't fit in a float.
 pub const max_prime = 1 << 40
+
+// Up to this, the square of 0.502 of a prime is below 2^53, so a float holds it exactly.
+const max_narrow_prime = 189_000_000
 
 type Batch = [F64; batch_size]
 
@@ -15,7 +18,8 @@ pub fn add_shares(edit totals: Totals, terms: Int, segment: Segment, denominator
   require denominator > 0, segment.stride % (4 * denominator) == 0
 
   weigher = Weights(terms, segment.first, denominator)
-  power = Power(weigher.twos, segment.first, segment.last())
+  narrow = Power.narrow(weigher.twos, segment.first)
+  biased = Power.biased(weigher.twos, segment.first, segment.last())
   var primes = [0.0; batch_size], weighed = [0.0; batch_size]
   segment.each_batch(indexes => {
     segment.find_numbers(indexes, edit primes[..indexes.size])
@@ -25,54 +29,78 @@ pub fn add_shares(edit totals: Totals, terms: Int, segment: Segment, denominator
     groups = indexes.size.ceil_div(rows_size)
     primes[indexes.size..groups * rows_size].fill(F64(segment.first))
     weighed[indexes.size..groups * rows_size].fill(0.0)
-    add_groups(edit totals, primes, weighed, groups, power)
+    is_narrow = primes[indexes.size - 1] <= F64(max_narrow_prime)
+    add_groups(edit totals, primes, weighed, groups, if is_narrow { narrow } else { biased })
   })
 }
 
-// How to reach a power of two, for primes of about one size.
+// How to reach a power of two from a seed, by squarings that each may double the residue too.
 //
-// A residue is kept near `bias` times its prime, which is from 2^42 to 2^47. Doubling it takes no
-// work, since the same float then just stands for twice as much. That scale is squared along with
-// the float, so it has to be multiplied back in after each *leg* of a few squarings.
+// Doubling takes no work, since the same float then just stands for twice as much. That scale is
+// squared along with the float, so it has to be multiplied back in after each *leg*.
+//
+// A residue is kept near `bias` times its prime. With no bias, it's within about half of its prime.
 type Power { seed: F64, bias: F64, legs: List<Leg> }
 
-// The bias in the scale that follows each squaring, and the last of those scales.
-type Leg { biases: List<F64>, scale: F64 }
+// What each squaring adds to its quotient, in the scale that follows it, and the last such scale.
+type Leg { offsets: List<F64>, scale: F64 }
 
-// The seed's remainder is then within a quarter of the bias times the prime, as `square` needs.
-const max_seed_bits = 91
+// The scale then stays within a float's exponent.
 const leg_squarings = 9
 
-fn Power.new(twos: Int, smallest: Int, largest: Int) -> Power {
-  require twos >= 0, 0 < smallest <= largest <= max_prime
+// The seed's remainder is then within a quarter of the bias times the prime.
+const biased_seed_bits = 91
+
+// For `square_biased`, which needs residues from about 2^42 to 2^47.
+fn Power.biased(twos: Int, smallest: Int, largest: Int) -> Power {
+  require 0 < smallest <= largest <= max_prime
   require largest <= 20 * smallest, largest * largest <= 2 * max_prime * smallest
 
   bias = F64((1 << 47) / largest)
+  Power(twos, biased_seed_bits, bias, offset: -bias)
+}
+
+// For `square_narrow`. The seed's quotient is at most 2^44, so it's off by less than 0.502.
+fn Power.narrow(twos: Int, smallest: Int) -> Power {
+  require smallest > 0
+
+  Power(twos, 43 + smallest.bit_width(), bias: 0.0, offset: rounder)
+}
+
+fn Power.new(twos: Int, seed_bits: Int, bias: F64, offset: F64) -> Power {
+  require twos >= 0, seed_bits >= 0
+
   var squarings = 0, legs = List<Leg>()
-  while twos >> squarings > max_seed_bits { squarings += 1 }
+  while twos >> squarings > seed_bits { squarings += 1 }
   seed = two_to(twos >> squarings)
   while squarings > 0 {
-    var biases = List<F64>(), scale_bits = 0
+    var offsets = List<F64>(), scale_bits = 0
     for _ in 0..min(squarings, leg_squarings) {
       squarings -= 1
       scale_bits = 2 * scale_bits + ((twos >> squarings) & 1)
-      biases.push(bias * two_to(-scale_bits))
+      offsets.push(offset * two_to(-scale_bits))
     }
 
-    legs.push(Leg { biases, scale: two_to(scale_bits) })
+    legs.push(Leg { offsets, scale: two_to(scale_bits) })
   }
 
   Power { seed, bias, legs }
+}
+
+// `lanes.reduce`, with its rounder in the residue's scale.
+inline fn square_narrow(residue: F64, prime: F64, inverse: F64, offset: F64) -> F64 {
+  square = residue * residue
+  (offset - square.mul_add(inverse, offset)).mul_add(prime, square)
 }
 
 // A multiply with one step less than `lanes.multiply`. The residue is so large that the quotient is
 // above 2^52, where every float is a whole number, so that needs no rounding of its own. Its error,
 // and `high`'s, come to less than a quarter of the bias times the prime, so the next residue is as
 // large again. Both subtractions give whole numbers below 2^53, which are exact.
-inline fn square(residue: F64, prime: F64, inverse: F64, bias: F64) -> F64 {
+inline fn square_biased(residue: F64, prime: F64, inverse: F64, offset: F64) -> F64 {
   high = residue * residue
   low = residue.mul_add(residue, -high)
-  (-high.mul_add(inverse, -bias)).mul_add(prime, high) + low
+  (-high.mul_add(inverse, offset)).mul_add(prime, high) + low
 }
 
 simd fn add_groups(edit totals: Totals, primes: Batch, weighed: Batch, groups: Int, power: Power) {
@@ -91,11 +119,13 @@ simd fn add_groups(edit totals: Totals, primes: Batch, weighed: Batch, groups: I
     }
 
     for leg in power.legs {
-      for bias in leg.biases {
-        for row in 0..row_count {
-          for k in 0..row_size {
-            residues[row][k] = square(residues[row][k], moduli[row][k], inverses[row][k], bias)
-          }
+      if power.bias == 0.0 {
+        for offset in leg.offsets {
+          square_all(edit residues, moduli, inverses, offset, square_narrow)
+        }
+      } else {
+        for offset in leg.offsets {
+          square_all(edit residues, moduli, inverses, offset, square_biased)
         }
       }
 
@@ -112,5 +142,19 @@ simd fn add_groups(edit totals: Totals, primes: Batch, weighed: Batch, groups: I
     }
 
     totals.add(edit residues, moduli, inverses)
+  }
+}
+
+inline fn square_all(
+  edit residues: Rows,
+  moduli: Rows,
+  inverses: Rows,
+  offset: F64,
+  square: fn(F64, F64, F64, F64) -> F64,
+) {
+  for row in 0..row_count {
+    for k in 0..row_size {
+      residues[row][k] = square(residues[row][k], moduli[row][k], inverses[row][k], offset)
+    }
   }
 }

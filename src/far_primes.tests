@@ -49,8 +49,8 @@ test "a residue keeps its size and its value through any squarings" (seed: u64) 
   bias = (1 << 47) / limit
   residue = bias * prime + (rng.below(3) - 1) * (bias * prime / 4 - rng.below(prime))
   for doubling in [1, 2] {
-    squared =
-      F64(doubling) * square(F64(residue), F64(prime), 1.0 / F64(prime), F64(bias) / F64(doubling))
+    squared = F64(doubling)
+      * square_biased(F64(residue), F64(prime), 1.0 / F64(prime), -F64(bias) / F64(doubling))
     expect squared.to_int() is some(next)
       and (next - bias * prime).abs() <= bias * prime / 4
       and next % prime == modular.multiply(doubling * residue, residue, prime)
@@ -58,12 +58,26 @@ test "a residue keeps its size and its value through any squarings" (seed: u64) 
 }
 
 test "the seed is right for the smallest prime that can share it with a larger one" {
-  twos = each(0, 60, max_seed_bits, 2 * max_seed_bits + 1, (max_seed_bits << 20) + 0xf_ffff)
+  twos =
+    each(0, 60, biased_seed_bits, 2 * biased_seed_bits + 1, (biased_seed_bits << 20) + 0xf_ffff)
   (smallest, largest) =
     each((23, 457), (5_000_000_029, 100_000_000_003), ((1 << 39) + 23, max_prime - 87))
   var primes = [F64(largest); batch_size], weighed = [0.0; batch_size], totals = Totals(4)
   (primes[0], weighed[0], weighed[1]) = (F64(smallest), 1.0, 1.0)
-  add_groups(edit totals, primes, weighed, 1, Power(twos, smallest, largest))
+  add_groups(edit totals, primes, weighed, 1, Power.biased(twos, smallest, largest))
   expected = [smallest, largest].map(prime => (known.power_modulo(2, twos, prime), prime))
   expect known.is_sum_of(totals.sum(), expected, tolerance: 2)
+}
+
+test "the largest residue of the largest narrow prime is squared exactly" {
+  prime = max_narrow_prime - 1 - 2 * each(0..20)
+  residue = prime * 502 / 1000 - each(0, 1)
+  squared = square_narrow(F64(residue), F64(prime), 1.0 / F64(prime), rounder)
+  expect squared.to_int(-residue, residue) is some(next) and (residue * residue - next) % prime == 0
+}
+
+test "the shares are the plain ones on both sides of the largest narrow prime" {
+  for near in max_narrow_prime - 60_000..max_narrow_prime by 20_000 {
+    expect agrees(100_000_007, 420, :one, near) and agrees(100_000_007, 420, :three, near)
+  }
 }
