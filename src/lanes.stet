@@ -8,10 +8,10 @@
 // A product of two remainders, even times 8, has such a quotient. This is what sets `last_pace`.
 pub const max_modulus = 3 << 45
 
-// A row is one vector. Eight of them side by side keep the processor busy, and fit in its
-// registers.
+// A row is one vector. Twelve side by side keep the processor busy while each waits for its last
+// result, and just fit in its registers.
 pub const row_size = 8
-pub const row_count = 8
+pub const row_count = 12
 pub const rows_size = row_size * row_count
 pub type Row = [F64; row_size]
 pub type Rows = [Row; row_count]
@@ -34,25 +34,25 @@ pub inline fn multiply(a: F64, b: F64, modulus: F64, inverse: F64) -> F64 {
   reduce(high, modulus, inverse) + low
 }
 
-// Dividing takes as long as thirty multiplies. So this divides once, by the product of the rows,
-// and multiplies the other rows back out. A step of Newton's method then removes the roundings.
+// Dividing takes as long as thirty multiplies. So this divides once for every four rows, by their
+// product, and multiplies the others back out. A step of Newton's method then removes the
+// roundings.
 pub inline fn inverses_of(moduli: Rows) -> Rows {
   var inverses = no_rows
-  for k in 0..row_size {
-    (first, second) = (moduli[0][k] * moduli[1][k], moduli[2][k] * moduli[3][k])
-    (third, fourth) = (moduli[4][k] * moduli[5][k], moduli[6][k] * moduli[7][k])
-    (front, back) = (first * second, third * fourth)
-    whole = 1.0 / (front * back)
-    (inverses[0][k], inverses[2][k]) = (whole * back * second, whole * back * first)
-    (inverses[4][k], inverses[6][k]) = (whole * front * fourth, whole * front * third)
-  }
-
-  // Each even row now has the inverse of its own product with the next.
-  for pair in 0..row_count / 2 {
+  for four in 0..row_count / 4 {
     for k in 0..row_size {
-      (even, odd, both) = (moduli[2 * pair][k], moduli[2 * pair + 1][k], inverses[2 * pair][k])
-      inverses[2 * pair][k] = refined(both * odd, even)
-      inverses[2 * pair + 1][k] = refined(both * even, odd)
+      (a, b, c, d) = (
+        moduli[4 * four][k],
+        moduli[4 * four + 1][k],
+        moduli[4 * four + 2][k],
+        moduli[4 * four + 3][k],
+      )
+      whole = 1.0 / ((a * b) * (c * d))
+      (front, back) = (whole * (c * d), whole * (a * b))
+      inverses[4 * four][k] = refined(front * b, a)
+      inverses[4 * four + 1][k] = refined(front * a, b)
+      inverses[4 * four + 2][k] = refined(back * d, c)
+      inverses[4 * four + 3][k] = refined(back * c, d)
     }
   }
 

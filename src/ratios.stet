@@ -60,7 +60,7 @@ pub fn Totals.sum(self) -> Fraction {
   fraction.from_columns(columns)
 }
 
-pub const capacity = 512
+pub const capacity = 6 * rows_size
 
 pub type Lanes = [F64; capacity]
 

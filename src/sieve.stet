@@ -11,7 +11,7 @@ import ./modular
 pub const max_candidates = 1 << 18
 
 // How many primes are handed over at once.
-pub const batch_size = 512
+pub const batch_size = 6 * lanes.rows_size
 
 // Primes below this cross off a block of bytes at a time, by copying from a pattern.
 const pattern_limit = 320
