@@ -1,4 +1,4 @@
-// The shares of the largest primes, which are nine in ten of them. This is the hot loop.
+// The shares of the largest primes, which are 97% of them. This is the hot loop.
 import cpu/simd512
 import ./lanes { Rows, multiply, no_rows, rounder, row_count, row_size, rows_size, two_to }
 import ./ratios { Totals }
@@ -15,9 +15,9 @@ type Batch = [F64; batch_size]
 
 // Adds the shares of a segment's primes, whose cofactors' odd parts all divide `denominator`.
 pub fn add_shares(edit totals: Totals, terms: Int, segment: Segment, denominator: Int) {
-  require denominator > 0, segment.stride % (4 * denominator) == 0
+  require segment.stride % 4 == 0
 
-  weigher = Weights(terms, segment.first, denominator)
+  weigher = Weights(terms, segment.first, segment.stride, denominator)
   narrow = Power.narrow(weigher.twos, segment.first)
   biased = Power.biased(weigher.twos, segment.first, segment.last())
   var primes = [0.0; batch_size], weighed = [0.0; batch_size]

@@ -8,14 +8,20 @@ import ./sieve { Sieve }
 // Compares the shares of the primes among up to 100 candidates, from as close to `near` as is
 // allowed.
 fn agrees(terms: Int, stride: Int, class: Class, near: Int) -> Bool {
-  var first = max(near, (8 * terms).ceil_div(weights.cofactor_limit(class, stride)))
+  [stride / 4, weights.widest_denominator(class)].all(
+    denominator => agrees_by(denominator, terms, stride, class, near)
+  )
+}
+
+fn agrees_by(denominator: Int, terms: Int, stride: Int, class: Class, near: Int) -> Bool {
+  var first = max(near, (8 * terms).ceil_div(weights.cofactor_limit(class, denominator)))
   while first.gcd(stride) != 1 or first % 4 != class.remainder { first += 1 }
-  count = min(100, (8 * terms - first).ceil_div(stride))
+  count = min(100, (min(8 * terms, 20 * first) - first).ceil_div(stride))
   if count <= 0 { return true }
   candidates = List.filled_by(count, at => first + stride * at)
   var totals = Totals(4)
   segment = Sieve(stride, sieve.odd_primes((first + 100 * stride).isqrt())).segment(first, count)
-  add_shares(edit totals, terms, segment, stride / 4)
+  add_shares(edit totals, terms, segment, denominator)
   expected =
     candidates.filter(known.is_prime).map(prime => (plain_shares.share(terms, prime, prime), prime))
   known.is_sum_of(totals.sum(), expected, tolerance: expected.size)
@@ -24,7 +30,7 @@ fn agrees(terms: Int, stride: Int, class: Class, near: Int) -> Bool {
 test "the shares are the plain ones on both sides of every band's edge" {
   (terms, stride) = each((5000, 420), (10_000_019, 420), (1_000_000_000, 13_860))
   class = each(Class.all)
-  for cofactor in 1..=19 {
+  for cofactor in 1..=50 {
     expect agrees(terms, stride, class, 8 * terms / cofactor - 50 * stride)
   }
 }
@@ -38,7 +44,7 @@ test "the shares are the plain ones anywhere" (seed: u64) {
   var rng = random.new(seed)
   terms = 100_000 + rng.below(max_prime >> (4 + rng.below(20)))
   stride = [4, 60, 420, 4620, 13_860][rng.below(5)]
-  expect agrees(terms, stride, Class.all[rng.below(2)], rng.below((8 * terms) >> rng.below(4)))
+  expect agrees(terms, stride, Class.all[rng.below(2)], rng.below((8 * terms) >> rng.below(7)))
 }
 
 test "a residue keeps its size and its value through any squarings" (seed: u64) {

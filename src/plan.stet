@@ -28,7 +28,7 @@ const finishing_rounds = 32
 table Wheel | stride: Int | from: Int {
   narrow    | 4           | 0
   middling  | 420         | 1 << 22
-  wide      | 13_860      | 1 << 30
+  wide      | 4620        | 1 << 30
 }
 
 fn wheel_for(high: Int) -> Wheel {
@@ -50,7 +50,7 @@ fn Progressions.new(wheel: Wheel, primes: [Prime]) -> Progressions {
   Progressions { sieve: Sieve(wheel.stride, primes[..needed]), remainders }
 }
 
-type Kind = terms | powers | small(Class) | near(Class) | far(Class)
+type Kind = terms | powers | small(Class) | near(Class) | far(Class, denominator: Int)
 
 // The terms or moduli from `low` to before `high`. There's a job for each of its equal spans, in
 // each progression, and for each piece of its rounds.
@@ -100,27 +100,33 @@ pub fn Plan.new(pace: Pace, width: Width) -> Plan {
 fn Plan.add_head(edit self) {
   limit = 8 * @head_terms
   first_large = limit.isqrt() + 1
-  @add_octaves(:powers, 9, limit)
   for class in Class.all {
-    // The first prime that has no cofactor, and the first that has few enough.
-    end = limit.ceil_div(class.summands()[0].cofactor(0))
-    stride = wheel_for(end).stride
-    first_far = if limit <= far_primes.max_prime {
-      limit.ceil_div(weights.cofactor_limit(class, stride))
-    } else {
-      end
+    // A prime from here on has no cofactor.
+    var end = limit.ceil_div(class.summands()[0].cofactor(0))
+    if limit <= far_primes.max_prime {
+      end = @add_far(class, wheel_for(end).stride / 4, end)
+      end = @add_far(class, weights.widest_denominator(class), end)
     }
 
+    @add_octaves(:near(class), first_large, end)
     @add_octaves(:small(class), 3, first_large)
-    @add_octaves(:near(class), first_large, first_far)
-    @zones.push(Zone {
-      kind: :far(class),
-      low: first_far,
-      high: end,
-      spans: (end - first_far).ceil_div(stride * max_candidates),
-      progressions: @remainders(class, end).size,
-    })
   }
+
+  @add_octaves(:powers, 9, limit)
+}
+
+// Adds the primes below `high` that this denominator can weigh, and returns where they begin.
+fn Plan.add_far(edit self, class: Class, denominator: Int, high: Int) -> Int {
+  low = (8 * @head_terms).ceil_div(weights.cofactor_limit(class, denominator))
+  @zones.push(Zone {
+    kind: :far(class, denominator),
+    low,
+    high,
+    spans: (high - low).ceil_div(wheel_for(high).stride * max_candidates),
+    progressions: @remainders(class, high).size,
+  })
+
+  low
 }
 
 // Within an octave, the moduli have about as many rounds as each other.
@@ -199,10 +205,10 @@ pub fn Plan.run(self, number: Size) -> Estimate {
         job.rounds,
       )
     }))
-    :far(class) => @with_segment(
+    :far(class, denominator) => @with_segment(
       job,
       class,
-      segment => far_primes.add_shares(edit totals, @head_terms, segment, segment.stride / 4),
+      segment => far_primes.add_shares(edit totals, @head_terms, segment, denominator),
     )
   }
 

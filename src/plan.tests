@@ -34,7 +34,7 @@ fn Plan.zones_of(self, number: Int, is_prime: Bool) -> List<Zone> {
     zone => zone.low <= number < zone.high and match zone.kind {
       :terms => false
       :powers => not is_prime
-      :small(class) | :near(class) | :far(class) => is_prime and class == shares.class_of(number)
+      :small(class) | :near(class) | :far(class, _) => is_prime and class == shares.class_of(number)
     }
   )
 }
@@ -60,7 +60,7 @@ test "at every scale, each modulus is in one zone, whose jobs have all of its ro
   for zone in plan.zones {
     expect zone.spans == 0
       or (zone.span_start(0), zone.span_start(zone.spans)) == (zone.low, zone.high)
-    if zone.kind is :near(_) | :far(_) {
+    if zone.kind is :near(_) | :far(_, _) {
       expect zone.high - zone.low <= zone.spans * wheel_for(zone.high).stride * max_candidates
     }
   }
