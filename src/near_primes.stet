@@ -3,7 +3,7 @@
 // The lanes sum their class's series together, as ratios, from the last cofactor to the first. A
 // smaller prime has more cofactors, so its lane begins sooner.
 import cpu/simd512
-import ./lanes { multiply, reduce, row_size }
+import ./lanes { multiply, reduce, row_count, row_size }
 import ./ratios { Lanes, Ratios, Totals, capacity }
 import ./shares { Class, Rounds }
 import ./sieve { Prime }
@@ -105,6 +105,19 @@ inline fn Step.then(self, next: Step) -> Step {
   }
 }
 
+// Whether a step is exact for primes up to `2^53 / room`, with quotients below 2^48. The scale is
+// `keep` times a power of two, which takes none of a float's 53 bits.
+inline fn Step.fits(self, room: F64) -> Bool {
+  @keep + @add.abs() <= room and @scale <= F64(1 << 48)
+}
+
+// Steps wait here, so that each lane can take several while it's in a register. The last one is
+// still open to more summands.
+type Queue { steps: [Step; queue_size] = [Step {}; queue_size], last: Size = 0 }
+  where last < queue_size
+
+const queue_size = 32
+
 // Leaves each lane with the sum of its cofactors in these rounds, which are those below its end.
 // The ends and the skips are in falling order. The skips include each multiple of a lane's prime.
 simd fn sum_series(
@@ -115,86 +128,116 @@ simd fn sum_series(
   skips: [Int],
   rounds: Rounds,
 ) {
-  simd512.enable()
-
-  // A product stays below 2^53, and its quotient below 2^48.
   room = F64(min((1 << 53) / largest, 1 << 48))
   summands = class.summands()
   longest = ends[0].to_int() else panic("an end is below 2^47")
-  var pending = Step {}, begun = 0, skipped = 0
+  lane_count = replace(edit sums.count, 0)
+  var queue = Queue {}, skipped = 0
   for round in reverse rounds.first..min(rounds.end, longest / 8 + 1) {
-    pending = merge(edit sums, begun, pending, Step { scale: 16.0 }, room)
+    queue.push(Step { scale: 16.0 }, room, edit sums)
     for summand in reverse summands {
       cofactor = summand.cofactor(round)
-      if begun < sums.count and ends[begun] > F64(cofactor) {
-        apply(edit sums, begun, replace(edit pending, Step {}))
-        joining = begun + ends[begun..sums.count].partition_point(end => end > F64(cofactor))
-        sums.numerators[begun..joining].fill(0.0)
-        sums.denominators[begun..joining].fill(1.0)
-        begun = joining
+      if sums.count < lane_count and ends[sums.count] > F64(cofactor) {
+        queue.apply(edit sums)
+        while sums.count < lane_count and ends[sums.count] > F64(cofactor) {
+          (sums.numerators[sums.count], sums.denominators[sums.count]) = (0.0, 1.0)
+          sums.count += 1
+        }
       }
 
       denominator = F64(summand.denominator(round))
       step = Step { keep: denominator, add: F64(summand.numerator), scale: denominator }
       while skipped < skips.size and skips[skipped] > cofactor { skipped += 1 }
       if skipped < skips.size and skips[skipped] == cofactor {
-        apply(edit sums, begun, replace(edit pending, Step {}))
-        apply_unless_multiple(edit sums, begun, step)
+        queue.apply(edit sums)
+        apply_unless_multiple(edit sums, step)
       } else {
-        pending = merge(edit sums, begun, pending, step, room)
+        queue.push(step, room, edit sums)
       }
     }
   }
 
-  apply(edit sums, begun, pending)
-  sums.count = begun
+  queue.apply(edit sums)
 }
 
-// Returns the step that's still to be applied.
-inline fn merge(edit sums: Ratios, begun: Int, pending: Step, step: Step, room: F64) -> Step {
-  merged = pending.then(step)
-  if merged.scale + merged.add.abs() <= room { return merged }
-  apply(edit sums, begun, pending)
-  step
+inline fn Queue.push(edit self, step: Step, room: F64, edit sums: Ratios) {
+  merged = @steps[@last].then(step)
+  if merged.fits(room) {
+    @steps[@last] = merged
+    return
+  }
+
+  if @last + 1 < queue_size { @last += 1 } else { @apply(edit sums) }
+  @steps[@last] = step
 }
 
-inline fn apply(edit sums: Ratios, begun: Int, step: Step) {
-  require 0 <= begun <= capacity
+inline fn Queue.apply(edit self, edit sums: Ratios) {
+  apply_steps(edit sums, @steps[..@last + 1])
+  (@steps[0], @last) = (Step {}, 0)
+}
 
-  for row in 0..(begun + row_size - 1) / row_size {
-    for k in 0..row_size {
-      lane = row * row_size + k
-      (sums.numerators[lane], sums.denominators[lane]) = stepped(sums, lane, step)
+// A numerator and a denominator each take a register.
+const ratio_rows = row_count / 2
+
+simd fn apply_steps(edit sums: Ratios, steps: [Step]) {
+  simd512.enable()
+
+  for group in 0..sums.count.ceil_div(ratio_rows * row_size) {
+    first = group * ratio_rows * row_size
+    var numerators = [[0.0; row_size]; ratio_rows], denominators = [[0.0; row_size]; ratio_rows]
+    for row in 0..ratio_rows {
+      for k in 0..row_size {
+        lane = first + row * row_size + k
+        (numerators[row][k], denominators[row][k]) =
+          (sums.numerators[lane], sums.denominators[lane])
+      }
+    }
+
+    for step in steps {
+      for row in 0..ratio_rows {
+        for k in 0..row_size {
+          (numerators[row][k], denominators[row][k]) = step.take_from(
+            numerators[row][k],
+            denominators[row][k],
+            sums,
+            first + row * row_size + k,
+          )
+        }
+      }
+    }
+
+    for row in 0..ratio_rows {
+      for k in 0..row_size {
+        lane = first + row * row_size + k
+        (sums.numerators[lane], sums.denominators[lane]) =
+          (numerators[row][k], denominators[row][k])
+      }
     }
   }
 }
 
 // A cofactor that has the lane's prime in it belongs to the share of a higher power.
-inline fn apply_unless_multiple(edit sums: Ratios, begun: Int, step: Step) {
-  require 0 <= begun <= capacity
+simd fn apply_unless_multiple(edit sums: Ratios, step: Step) {
+  simd512.enable()
 
-  for row in 0..(begun + row_size - 1) / row_size {
-    for k in 0..row_size {
-      lane = row * row_size + k
-      (numerator, denominator) = stepped(sums, lane, step)
-      sums.numerators[lane] = if denominator == 0.0 { sums.numerators[lane] } else { numerator }
-      sums.denominators[lane] = if denominator == 0.0 {
-        sums.denominators[lane]
-      } else {
-        denominator
-      }
-    }
+  for lane in 0..sums.count {
+    (numerator, denominator) = (sums.numerators[lane], sums.denominators[lane])
+    (next_numerator, next_denominator) = step.take_from(numerator, denominator, sums, lane)
+    sums.numerators[lane] = if next_denominator == 0.0 { numerator } else { next_numerator }
+    sums.denominators[lane] = if next_denominator == 0.0 { denominator } else { next_denominator }
   }
 }
 
-inline fn stepped(sums: Ratios, lane: Int, step: Step) -> (F64, F64) {
-  (numerator, denominator) = (sums.numerators[lane], sums.denominators[lane])
+inline fn Step.take_from(
+  self,
+  numerator: F64,
+  denominator: F64,
+  sums: Ratios,
+  lane: Int,
+) -> (F64, F64) {
+  (modulus, inverse) = (sums.moduli[lane], sums.inverses[lane])
   (
-    reduce(
-      numerator.mul_add(step.keep, denominator * step.add),
-      sums.moduli[lane],
-      sums.inverses[lane],
-    ),
-    reduce(denominator * step.scale, sums.moduli[lane], sums.inverses[lane]),
+    reduce(numerator.mul_add(@keep, denominator * @add), modulus, inverse),
+    reduce(denominator * @scale, modulus, inverse),
   )
 }
