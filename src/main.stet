@@ -11,6 +11,7 @@ import ./landscape
 import ./pace { Pace, last_pace }
 import ./place
 import ./scout { Errand, Scout }
+import ./sights
 import ./survey
 import ./trail { Trail }
 import ./view { App }
@@ -64,7 +65,7 @@ const postcard_rows = 16
 
 fn print_postcard(center: Pace) -> u8 {
   var trail = Trail(), frame = Frame((postcard_columns, postcard_rows))
-  trail.explore(center, landscape.reach(postcard_columns))
+  trail.explore(center, landscape.reach(postcard_columns) + sights.overhang)
   landscape.draw(edit frame, trail, center)
   Console.print(frame.text())
   0
@@ -76,7 +77,7 @@ fn print_digits(start: Pace, count: Count) -> u8 {
   end = start + count
   var at = start
   while at < end {
-    heights = survey.stretch_from(at, survey.width_for(at, end - at)).heights.first_items(end - at)
+    heights = survey.stretch_for(at, end - at).heights.first_items(end - at)
     if heights.is_empty() {
       return io.report(1, "pi-hike: rounding leaves the height at pace {at} in doubt")
     }

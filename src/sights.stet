@@ -16,6 +16,9 @@ pub table Sight | spelling: Str | emblem: Str | rumor: Str {
   dodo          | "D0D0"        | "<(o )"     | "The last dodo hides a little east of the cube of 309."
 }
 
+// How far a sight can reach beyond a pace that it covers.
+pub const overhang = u16((Sight.all.map(sight => sight.spelling.size).max() else 1) - 1)
+
 pub data Sighting { sight: Sight, start: Int }
 
 pub fn Sighting.end(self) -> Int { @start + @sight.spelling.size }

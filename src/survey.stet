@@ -9,7 +9,7 @@ import ./plan { Plan }
 const slice_jobs = 128
 
 // 256 bits, which give about a screenful of heights.
-pub const usual_width = 8
+const usual_width = 8
 
 // The heights of consecutive paces, none of which is in doubt.
 pub data Stretch { start: Pace, heights: List<Digit> }
@@ -25,14 +25,6 @@ pub type Survey {
 pub fn Survey.new(start: Pace, width: Width = usual_width) -> Survey {
   plan = Plan(start, width)
   Survey { start, job_count: plan.job_count(), plan: Frozen.of(plan), sum: fraction.nothing(width) }
-}
-
-// The width for the next survey of a walk that has `count` paces to go. A wider one shares its
-// modular powers among more heights, but its last terms take time by the square of its width.
-pub fn width_for(start: Pace, count: Size) -> Width {
-  // Rounding takes about as many bits as the pace has, and 16 more make a shortfall rare.
-  enough = (4 * count + start.bit_width() + 16).ceil_div(word_bits)
-  min(enough, start.isqrt() / 8).clamp(usual_width, max_width)
 }
 
 pub fn Survey.percent_done(self) -> Int { 100 * @jobs_done / @job_count }
@@ -63,4 +55,20 @@ pub fn stretch_from(start: Pace, width: Width = usual_width) -> Stretch {
   loop {
     if survey.advance() is some(stretch) { return stretch }
   }
+}
+
+// Runs the next survey of a walk that has `count` paces to go. If a narrow one leaves even its
+// first height in doubt, one of the usual width has the last word.
+pub fn stretch_for(start: Pace, count: Size) -> Stretch {
+  width = width_for(start, count)
+  stretch = stretch_from(start, width)
+  if stretch.heights.is_empty() and width < usual_width { stretch_from(start) } else { stretch }
+}
+
+// A wider survey shares its modular powers among more heights, but its last terms take time by the
+// square of its width.
+fn width_for(start: Pace, count: Size) -> Width {
+  // Rounding takes about as many bits as the pace has, and 20 more make a shortfall rare.
+  enough = (4 * count + start.bit_width() + 20).ceil_div(word_bits)
+  min(enough, max(start.isqrt() / 8, usual_width)).clamp(2, max_width)
 }

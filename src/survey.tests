@@ -35,6 +35,14 @@ test "a wide survey gives a long stretch" {
 }
 
 test "a walk's surveys are as wide as it needs, where that pays" {
-  expect width_for(10_000_000, 2000) == 252 and width_for(10_000_000, 1) == usual_width
+  expect width_for(10_000_000, 2000) == 252 and width_for(10_000_000, 25) == 5
   expect width_for(0, 2000) == usual_width and width_for(1_000_000_000, 1 << 40) == max_width
+}
+
+test "a survey for a few heights has them all" {
+  pi = known.machin_digits(800)
+  for start in 490..700 by 7 {
+    heights = stretch_for(start, 1 + start % 30).heights
+    expect heights.size > start % 30 and pi[start..].starts_with(fraction.spell(heights))
+  }
 }

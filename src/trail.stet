@@ -66,5 +66,11 @@ fn Trail.survey_for(self, position: Int, lead: Size) -> Pace? {
 
 // Runs surveys until the fog within `reach` of `center` has cleared.
 pub fn Trail.explore(edit self, center: Pace, reach: u16) {
+  // In new country, one survey of just that ground is the quickest.
+  if @height(center) is none {
+    first = Pace(max(center - reach, 0))
+    @learn(survey.stretch_for(first, center + reach + 1 - first))
+  }
+
   while @next_survey(center, reach) is some(start) { @learn(survey.stretch_from(start)) }
 }
