@@ -8,6 +8,9 @@ import ./plan { Plan }
 // A core takes about half a millisecond over a job.
 const slice_jobs = 128
 
+// The cores share out a slice in at most this many parts.
+const slice_parts = 256
+
 // 256 bits, which give about a screenful of heights.
 const usual_width = 8
 
@@ -39,22 +42,25 @@ pub fn Survey.advance(edit self, max_jobs: Size = slice_jobs) -> Stretch? {
   end = min(@jobs_done + max_jobs, @job_count)
 
   // Adding fractions is exact, so the answer doesn't depend on how the jobs are shared out.
-  for part in parallel.filled_by(end - @jobs_done, job => @plan.run(@jobs_done + job)) {
-    @sum = @sum.plus(part)
-  }
+  found = parallel.fold(
+    end - @jobs_done,
+    slice_parts,
+    fraction.nothing(@sum.value.width()),
+    (edit sum, job) => { sum = sum.plus(@plan.run(@jobs_done + job)) },
+    (edit sum, take later) => { sum = sum.plus(later) },
+  )
 
+  @sum = @sum.plus(found)
   @jobs_done = end
   if end < @job_count { return none }
 
   Stretch { start: @start, heights: @sum.value.certain_digits(@sum.tolerance) }
 }
 
-// Runs a survey to its end.
+// Runs a survey to its end, in one slice.
 pub fn stretch_from(start: Pace, width: Width = usual_width) -> Stretch {
   var survey = Survey(start, width)
-  loop {
-    if survey.advance() is some(stretch) { return stretch }
-  }
+  survey.advance(survey.job_count) else panic("that was every job")
 }
 
 // Runs the next survey of a walk that has `count` paces to go. If a narrow one leaves even its
