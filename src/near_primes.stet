@@ -2,11 +2,17 @@
 //
 // The lanes sum their class's series together, as ratios, from the last cofactor to the first. A
 // smaller prime has more cofactors, so its lane begins sooner.
+import sorted
 import cpu/simd512
 import ./lanes { multiply, reduce, row_count, row_size }
 import ./ratios { Lanes, Ratios, Totals, capacity }
-import ./shares { Class, Rounds }
+import ./shares { Class, Rounds, max_rounds }
 import ./sieve { Prime }
+
+// For each of a job's rounds, a bit for each cofactor that's a multiple of some lane's prime.
+type Skips = [u8; max_rounds]
+
+const no_skips: Skips = [0; max_rounds]
 
 // Adds the shares of the primes `first + stride * index`, which are in order and of one class. None
 // may have a square below `8 * terms`, or be over twice the first.
@@ -23,7 +29,7 @@ pub fn add_shares(
   var sums = Ratios { count: indexes.size }, ends = [0.0; capacity]
   fill_lanes(edit sums, edit ends, terms, first, stride, indexes)
   largest = first + stride * Int(indexes[indexes.size - 1])
-  sum_series(edit sums, shares.class_of(first), largest, ends, [], rounds)
+  sum_series(edit sums, shares.class_of(first), largest, ends, no_skips, rounds)
   sums.add_to(edit totals, 4 * (terms - rounds.first) - 1)
 }
 
@@ -49,20 +55,23 @@ simd fn fill_lanes(
 }
 
 // The cofactors below `end`, times a weight.
-type Run { prime: Int, end: Int, weight: Int }
+type Run { prime: Prime, end: u32, weight: u32 }
 
 // Adds the shares of primes of any size, which are of one class. None may be over twice another.
 pub fn add_small_shares(edit totals: Totals, terms: Int, primes: [Prime], rounds: Rounds) {
   var runs = List<Run>()
+  runs.reserve_exact(2 * primes.size)
   for prime in primes {
     (end, period) = ((8 * terms).ceil_div(prime), 8 * Int(prime))
     (whole, partial) = shares.period_weights(end / period, prime, prime - 1)
     for (length, weight) in [(period, whole), (end % period, partial)] {
-      if weight != 0 and length > 8 * rounds.first { runs.push(Run { prime, end: length, weight }) }
+      if weight != 0 and length > 8 * rounds.first {
+        runs.push(Run { prime, end: u32(length), weight: u32(weight) })
+      }
     }
   }
 
-  runs.sort_by_int(run => -run.end)
+  sorted.sort_unstable(edit runs, (a, b) => a.end > b.end)
   for batch in runs.chunks(capacity) {
     sum_runs(batch, rounds).add_to(edit totals, 4 * (terms - rounds.first) - 1)
   }
@@ -71,19 +80,20 @@ pub fn add_small_shares(edit totals: Totals, terms: Int, primes: [Prime], rounds
 simd fn sum_runs(runs: [Run], rounds: Rounds) -> Ratios {
   require 0 < runs.size <= capacity
 
-  var sums = Ratios { count: runs.size }, ends = [0.0; capacity], skips = List<Int>(), largest = 0
+  var sums = Ratios { count: runs.size }, ends = [0.0; capacity], skips = no_skips, largest = 0
   for lane, run in runs {
     prime = F64(run.prime)
     (sums.moduli[lane], sums.inverses[lane], sums.totients[lane]) =
       (prime, 1.0 / prime, prime - 1.0)
     ends[lane] = F64(run.end)
     largest = max(largest, run.prime)
-    for multiple in run.prime..min(run.end, 8 * rounds.end) by run.prime {
-      if multiple >= 8 * rounds.first { skips.push(multiple) }
+    for multiple in Int(run.prime)..min(Int(run.end), 8 * rounds.end) by run.prime {
+      if multiple >= 8 * rounds.first {
+        skips[multiple / 8 - rounds.first] |= u8(1) << (multiple % 8)
+      }
     }
   }
 
-  skips.sort_by_int(cofactor => -cofactor)
   sum_series(edit sums, shares.class_of(largest), largest, ends, skips, rounds)
   for lane, run in runs {
     sums.numerators[lane] =
@@ -119,20 +129,20 @@ type Queue { steps: [Step; queue_size] = [Step {}; queue_size], last: Size = 0 }
 const queue_size = 32
 
 // Leaves each lane with the sum of its cofactors in these rounds, which are those below its end.
-// The ends and the skips are in falling order. The skips include each multiple of a lane's prime.
+// The ends are in falling order.
 simd fn sum_series(
   edit sums: Ratios,
   class: Class,
   largest: Int,
   ends: Lanes,
-  skips: [Int],
+  skips: Skips,
   rounds: Rounds,
 ) {
   room = F64(min((1 << 53) / largest, 1 << 48))
   summands = class.summands()
   longest = ends[0].to_int() else panic("an end is below 2^47")
   lane_count = replace(edit sums.count, 0)
-  var queue = Queue {}, skipped = 0
+  var queue = Queue {}
   for round in reverse rounds.first..min(rounds.end, longest / 8 + 1) {
     queue.push(Step { scale: 16.0 }, room, edit sums)
     for summand in reverse summands {
@@ -147,8 +157,7 @@ simd fn sum_series(
 
       denominator = F64(summand.denominator(round))
       step = Step { keep: denominator, add: F64(summand.numerator), scale: denominator }
-      while skipped < skips.size and skips[skipped] > cofactor { skipped += 1 }
-      if skipped < skips.size and skips[skipped] == cofactor {
+      if (skips[round - rounds.first] >> summand.place) & 1 == 1 {
         queue.apply(edit sums)
         apply_unless_multiple(edit sums, step)
       } else {

@@ -7,7 +7,7 @@ import ./near_primes
 import ./pace { Pace }
 import ./prime_powers
 import ./ratios { Totals }
-import ./shares { Class, Rounds }
+import ./shares { Class, Rounds, max_rounds }
 import ./sieve { Prime, Sieve, max_candidates }
 import ./weights
 
@@ -15,9 +15,8 @@ import ./weights
 const min_head_terms = 512
 
 const job_terms = 32
-const job_rounds = 2048
 
-// A job has about this many lanes of `job_rounds`, or more lanes if they have fewer rounds.
+// A job has about this many lanes of `max_rounds`, or more lanes if they have fewer rounds.
 const job_lanes = 400
 
 // Finishing a lane's share takes about as long as this many rounds.
@@ -135,17 +134,18 @@ fn Plan.add_octaves(edit self, kind: Kind, first: Int, end: Int) {
   while low < end {
     high = min(2 * low, end)
     rounds = min(@head_terms / low + 1, high)
-    var zone = Zone { kind, low, high, pieces: rounds.ceil_div(job_rounds) }
+    var zone = Zone { kind, low, high, pieces: rounds.ceil_div(max_rounds) }
 
     // About one in this many numbers is a prime.
     gap = 1 + 2 * low.bit_width() / 3
     if kind is :near(class) {
       zone.progressions = @remainders(class, high).size
-      lanes = job_lanes * job_rounds / min(rounds + finishing_rounds, job_rounds)
+      lanes = job_lanes * max_rounds / min(rounds + finishing_rounds, max_rounds)
       span = min(2 * zone.progressions * gap * lanes, wheel_for(high).stride * max_candidates)
       zone.spans = (high - low).ceil_div(span)
     } else {
-      numbers = if kind is :powers { 4 * low.isqrt() } else { high - low }
+      // A job of powers has fewer lanes, since each takes more time and memory.
+      numbers = if kind is :powers { 16 * low.isqrt() } else { high - low }
       zone.spans = numbers / gap / job_lanes + 1
     }
 
@@ -173,7 +173,7 @@ fn Plan.job(self, number: Size) -> Job {
         low: zone.span_start(span),
         high: zone.span_start(span + 1),
         progression: rest % zone.progressions,
-        rounds: Rounds { first: piece * job_rounds, end: (piece + 1) * job_rounds },
+        rounds: Rounds { first: piece * max_rounds, end: (piece + 1) * max_rounds },
       }
     }
 

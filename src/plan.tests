@@ -52,7 +52,7 @@ test "at every scale, each modulus is in one zone, whose jobs have all of its ro
       expect plan.zones_of(odd, is_prime: true).size == Int(has_cofactor)
       expect plan.zones_of(odd, is_prime: false).size == 1
       for zone in plan.zones_of(odd, is_prime: true) + plan.zones_of(odd, is_prime: false) {
-        expect zone.pieces * job_rounds >= min(odd, limit.ceil_div(8 * odd))
+        expect zone.pieces * max_rounds >= min(odd, limit.ceil_div(8 * odd))
       }
     }
   }

@@ -2,6 +2,7 @@
 //
 // Each lane sums one of the series' four parts for one modulus, as a ratio, from its last round to
 // its first.
+import sorted
 import cpu/simd512
 import ./bbp { Part }
 import ./lanes { multiply, reduce, row_count, row_size, rows_size }
@@ -17,6 +18,7 @@ fn PrimePower.totient(self) -> Int { @modulus - @modulus / @prime }
 pub fn between(primes: [Prime], low: Int, high: Int) -> List<PrimePower> {
   var found = List<PrimePower>()
   for exponent in 2..high.bit_width() {
+    if not is_below(3, exponent, high) { break }
     first = primes.partition_point(prime => is_below(prime, exponent, low))
     for prime in primes[first..] {
       if not is_below(prime, exponent, high) { break }
@@ -37,6 +39,7 @@ type Run { power: PrimePower, part: Part, cofactor: Int, term: Int, rounds: Int,
 
 pub fn add_shares(edit totals: Totals, terms: Int, powers: [PrimePower], rounds: Rounds) {
   var runs = List<Run>()
+  runs.reserve_exact(2 * Part.all.size * powers.size)
   for power in powers {
     for part in Part.all {
       // An odd number is its own inverse modulo 8.
@@ -53,7 +56,7 @@ pub fn add_shares(edit totals: Totals, terms: Int, powers: [PrimePower], rounds:
     }
   }
 
-  runs.sort_by_int(run => -run.rounds)
+  sorted.sort_unstable(edit runs, (a, b) => a.rounds > b.rounds)
   for batch in runs.chunks(capacity) {
     sum_runs(batch, rounds.first).add_to(edit totals, 4 * terms - 1)
   }

@@ -13,7 +13,9 @@
 import ./modular
 
 // A job may take only some of each share's rounds, so that no job is long.
-pub data Rounds { first: Size, end: Size } where first <= end
+pub data Rounds { first: Size, end: Size } where first <= end <= first + max_rounds
+
+pub const max_rounds = 2048
 
 // Modulo q, cofactors repeat after q rounds. So a share of many periods comes to a multiple of one
 // whole period, and a multiple of the start of another. Returns the weights of those two.

@@ -38,6 +38,9 @@ pub fn odd_primes(limit: Int) -> List<Prime> {
   if limit < 9 { return [Prime(3), 5, 7].filter(prime => prime <= limit) }
   var primes = odd_primes(limit.isqrt()), first = (limit.isqrt() + 1) | 1
   sieve = Sieve(2, primes)
+
+  // About limit / ln(limit) of them are expected, and this is a little more.
+  primes.reserve_exact(limit * 8 / (5 * limit.bit_width()))
   while first <= limit {
     count = min((limit - first) / 2 + 1, max_candidates)
     sieve.segment(first, count).each_batch(indexes => {
@@ -58,7 +61,8 @@ pub type Sieve { pub readonly stride: Int, primes: List<Prime>, inverses: List<R
 pub fn Sieve.new(stride: Int, odd_primes: [Prime]) -> Sieve {
   require stride > 0, stride % 2 == 0
 
-  primes = odd_primes.filter(prime => stride % prime != 0)
+  var primes = copy odd_primes
+  primes.retain(prime => stride % prime != 0)
   inverses = primes.map(prime => Residue(modular.negative_inverse(stride, prime)))
   Sieve { stride, primes, inverses }
 }
