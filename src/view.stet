@@ -8,7 +8,8 @@ import ./place
 import ./scout { Scout }
 import ./sights { Sight }
 
-const scout_period = 25ms
+// The view only gets a turn between a survey's slices, so this costs a frame for each at most.
+const scout_period = 1ms
 
 // Surveys run this many paces beyond the screen's edge, so that a walker seldom sees fog.
 const lookahead = 6
