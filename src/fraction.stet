@@ -33,10 +33,16 @@ fn Fraction.digit_count(self) -> Int { word_digits * @words.size }
 pub fn from_columns(columns: [Column]) -> Fraction {
   require 2 <= columns.size <= max_width
   claim result.width() == columns.size
-  tested claim result.is_fractional_part_of(total_of(columns, columns.size))
+  claim result.is_fractional_part_of(total_of(columns, columns.size))
 
+  spec units = total_of(columns, columns.size)
   var words = List<u32>.filled(columns.size, 0), carry = 0
   for at in reverse 0..columns.size {
+    // What is still to be carried, with the columns to its left, makes up the leading digits.
+    invariant total_of(columns, at) + carry == cut(units, 8 * (columns.size - at))
+    invariant every done in at..columns.size { words[done] == word_of(units, columns.size, done) }
+
+    proof a_word_is_eight_digits(units, columns.size - 1 - at)
     total = columns[at] + carry
     words[at] = u32(total.floor_mod(word_base))
     carry = total.floor_div(word_base)
@@ -48,24 +54,26 @@ pub fn from_columns(columns: [Column]) -> Fraction {
 pub fn Fraction.plus(self, other: Fraction) -> Fraction {
   require other.width() == @width()
   claim result.width() == @width()
-  tested claim result.is_fractional_part_of(@units() + other.units())
+  claim result.is_fractional_part_of(@units() + other.units())
 
   var columns = List<Column>.filled(@width(), 0)
   for at in 0..@width() { columns[at] = Int(@words[at]) + Int(other.words[at]) }
 
+  proof columns_add_up(columns, self, other, @width())
   from_columns(columns)
 }
 
 fn Fraction.moved_by(self, units: Int) -> Fraction {
   require -(1 << 56) <= units <= 1 << 56
   claim result.width() == @width()
-  tested claim result.is_fractional_part_of(@units() + units)
+  claim result.is_fractional_part_of(@units() + units)
 
   var columns = List<Column>.filled(@width(), 0)
   for at in 0..@width() {
     columns[at] = Int(@words[at]) + if at == @width() - 1 { units } else { 0 }
   }
 
+  proof columns_are_words(columns, self, @width() - 1)
   from_columns(columns)
 }
 
@@ -80,22 +88,42 @@ fn Fraction.digit(self, at: Size) -> Digit {
 // none, as for 0.7FFF…F, which a single unit would turn into 0.8000…0.
 pub fn Fraction.certain_digits(self, tolerance: Tolerance) -> List<Digit> {
   // Wherever the truth lies within the tolerance, these are its digits.
-  tested claim every truth: Int {
+  claim every truth: Int {
     if @units() - tolerance <= truth <= @units() + tolerance {
       every at, digit in result { digit == digit_of(truth, @width(), at) }
+    }
+  } by {
+    if @units() - tolerance <= truth <= @units() + tolerance {
+      shared_digits_hold_between(
+        @units() - tolerance,
+        truth,
+        @units() + tolerance,
+        @width(),
+        result.size,
+      )
     }
   }
 
   // It stops only at a digit that really is in doubt.
   claim result.size <= @digit_count()
-  tested claim result.size == @digit_count()
+  claim result.size == @digit_count()
     or digit_of(@units() - tolerance, @width(), result.size)
       != digit_of(@units() + tolerance, @width(), result.size)
 
+  spec low = @units() - tolerance
+  spec high = @units() + tolerance
   lowest = @moved_by(-tolerance)
   highest = @moved_by(tolerance)
   var digits = List<Digit>()
   for at in 0..@digit_count() {
+    invariant digits.size == at
+    invariant every done in 0..at {
+      digits[done] == digit_of(low, @width(), done)
+        and digits[done] == digit_of(high, @width(), done)
+    }
+
+    proof digit_is_in_its_word(low, @width(), at / 8, at % 8)
+    proof digit_is_in_its_word(high, @width(), at / 8, at % 8)
     if lowest.digit(at) != highest.digit(at) { break }
     digits.push(lowest.digit(at))
   }
@@ -111,6 +139,8 @@ pub fn nothing(width: Width) -> Estimate { Estimate { value: zero(width), tolera
 pub fn Estimate.plus(self, other: Estimate) -> Estimate {
   require other.value.width() == @value.width()
   claim result.value.width() == @value.width()
+  claim result.value.is_fractional_part_of(@value.units() + other.value.units())
+  claim result.tolerance == @tolerance + other.tolerance
 
   Estimate { value: @value.plus(other.value), tolerance: @tolerance + other.tolerance }
 }
@@ -157,4 +187,76 @@ spec fn Fraction.units(self) -> Int { @leading(@words.size) }
 
 spec fn Fraction.is_fractional_part_of(self, units: Int) -> Bool {
   every at in 0..@words.size { @words[at] == word_of(units, @words.size, at) }
+}
+
+proof fn columns_add_up(columns: [Column], a: Fraction, b: Fraction, count: Int) {
+  require 0 <= count <= columns.size, a.words.size == columns.size, b.words.size == columns.size
+  require every at in 0..count { columns[at] == Int(a.words[at]) + Int(b.words[at]) }
+  decreases count
+  claim total_of(columns, count) == a.leading(count) + b.leading(count)
+
+  if count > 0 { columns_add_up(columns, a, b, count - 1) }
+}
+
+proof fn columns_are_words(columns: [Column], fraction: Fraction, count: Int) {
+  require 0 <= count <= columns.size, fraction.words.size == columns.size
+  require every at in 0..count { columns[at] == Int(fraction.words[at]) }
+  decreases count
+  claim total_of(columns, count) == fraction.leading(count)
+
+  if count > 0 { columns_are_words(columns, fraction, count - 1) }
+}
+
+proof fn a_word_is_eight_digits(units: Int, words: Int) {
+  require words >= 0
+  claim cut(units, 8 * words + 8) == cut(units, 8 * words).floor_div(word_base) by {
+    unfold cut(units, 8 * words + 8) 8
+  }
+}
+
+proof fn digit_is_in_its_word(units: Int, width: Int, word: Int, at: Int) {
+  require 0 <= word < width, 0 <= at < 8
+  claim digit_of(units, width, 8 * word + at) == digit_in_word(word_of(units, width, word), at) by {
+    cases at
+    unfold cut(units, 8 * width - 1 - (8 * word + at)) 8
+    unfold digit_in_word(word_of(units, width, word), at) 8
+  }
+}
+
+proof fn cutting_keeps_order(low: Int, high: Int, count: Int) {
+  require low <= high
+  decreases count
+  claim cut(low, count) <= cut(high, count)
+
+  if count > 0 { cutting_keeps_order(low, high, count - 1) }
+}
+
+proof fn near_numbers_lead_alike(low: Int, high: Int, count: Int) {
+  require low <= high <= low + (1 << 57), count >= 15
+  decreases count
+  claim cut(high, count) <= cut(low, count) + 1
+
+  if count > 15 {
+    near_numbers_lead_alike(low, high, count - 1)
+  } else {
+    prove cut(high, 15) <= cut(low, 15) + 1 by {
+      unfold cut(low, 15) 16
+      unfold cut(high, 15) 16
+    }
+  }
+}
+
+proof fn shared_digits_hold_between(low: Int, truth: Int, high: Int, width: Int, count: Int) {
+  require low <= truth <= high <= low + (1 << 57), width >= 2, 0 <= count <= 8 * width
+  require every at in 0..count { digit_of(low, width, at) == digit_of(high, width, at) }
+  decreases count
+  claim count == 0 or cut(low, 8 * width - count) == cut(high, 8 * width - count)
+  claim every at in 0..count { digit_of(truth, width, at) == digit_of(low, width, at) }
+
+  if count > 0 {
+    shared_digits_hold_between(low, truth, high, width, count - 1)
+    near_numbers_lead_alike(low, high, 8 * width - 1)
+    cutting_keeps_order(low, truth, 8 * width - count)
+    cutting_keeps_order(truth, high, 8 * width - count)
+  }
 }

@@ -35,9 +35,9 @@ pub fn Survey.percent_done(self) -> Int { 100 * @jobs_done / @job_count }
 // Does the next jobs, and returns the stretch once there are none left.
 pub fn Survey.advance(edit self, max_jobs: Size = slice_jobs) -> Stretch? {
   // A partial sum says nothing about any digit.
-  tested claim (result is not none) == (@jobs_done == @job_count)
+  claim (result is not none) == (@jobs_done == @job_count)
   claim @start == old @start and @job_count == old @job_count
-  tested claim @jobs_done == min(old @jobs_done + max_jobs, @job_count)
+  claim @jobs_done == min(old @jobs_done + max_jobs, @job_count)
 
   end = min(@jobs_done + max_jobs, @job_count)
 
