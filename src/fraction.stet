@@ -42,7 +42,6 @@ pub fn from_columns(columns: [Column]) -> Fraction {
     invariant total_of(columns, at) + carry == cut(units, 8 * (columns.size - at))
     invariant every done in at..columns.size { words[done] == word_of(units, columns.size, done) }
 
-    proof a_word_is_eight_digits(units, columns.size - 1 - at)
     total = columns[at] + carry
     words[at] = u32(total.floor_mod(word_base))
     carry = total.floor_div(word_base)
@@ -207,18 +206,9 @@ proof fn columns_are_words(columns: [Column], fraction: Fraction, count: Int) {
   if count > 0 { columns_are_words(columns, fraction, count - 1) }
 }
 
-proof fn a_word_is_eight_digits(units: Int, words: Int) {
-  require words >= 0
-  claim cut(units, 8 * words + 8) == cut(units, 8 * words).floor_div(word_base) by {
-    unfold cut(units, 8 * words + 8) 8
-  }
-}
-
 proof fn digit_is_in_its_word(units: Int, width: Int, word: Int, at: Int) {
   require 0 <= word < width, 0 <= at < 8
   claim digit_of(units, width, 8 * word + at) == digit_in_word(word_of(units, width, word), at) by {
-    cases at
-    unfold cut(units, 8 * width - 1 - (8 * word + at)) 8
     unfold digit_in_word(word_of(units, width, word), at) 8
   }
 }
@@ -239,10 +229,7 @@ proof fn near_numbers_lead_alike(low: Int, high: Int, count: Int) {
   if count > 15 {
     near_numbers_lead_alike(low, high, count - 1)
   } else {
-    prove cut(high, 15) <= cut(low, 15) + 1 by {
-      unfold cut(low, 15) 16
-      unfold cut(high, 15) 16
-    }
+    prove cut(high, 15) <= cut(low, 15) + 1 by { unfold cut(low, 15) 16 }
   }
 }
 
