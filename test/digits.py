@@ -37,3 +37,13 @@ heights = digits(2_000_000, 48)
 assert digits(2_000_000, 48, STET_CORES="1") == heights
 for back in (1, 17, 50):
     assert digits(2_000_000 - back, 48 + back)[back:] == heights
+
+# One wide survey gives the heights that narrow ones do.
+walk = digits(10**7, 2000)
+assert len(walk) == 2000 and walk.startswith(jump)
+for ahead in (1001, 1990):
+    assert digits(10**7 + ahead, 10) == walk[ahead : ahead + 10]
+
+# The sieve changes its stride between the two paces of each pair.
+for pace in (2**19, 2**27):
+    assert digits(pace, 33)[1:] == digits(pace + 1, 32)
