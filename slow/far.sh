@@ -4,3 +4,10 @@ set -e
 test "$("$PROGRAM" digits 100000000 -n 14)" = ECB840E21926EC
 test "$("$PROGRAM" digits 1000000000 -n 14)" = 85895585A0428B
 test "$("$PROGRAM" digits 10000000000 -n 14)" = 921C73C6838FB2
+test "$("$PROGRAM" digits 100000000000 -n 14)" = C9C381872D2759
+
+# The first of these is the last pace that src/far_primes.stet helps with.
+before=$("$PROGRAM" digits 137438953473 -n 33)
+after=$("$PROGRAM" digits 137438953474 -n 32)
+test "${#after}" = 32
+test "${before#?}" = "$after"
