@@ -1,8 +1,9 @@
 # Notes
 
 ## Open questions
+- Does the spec's "adding the terms" allow regrouping them? I took it that it does. The sum is still the Bailey-Borwein-Plouffe series, by modular powers and wrapping fractions, but its fractions are gathered by prime before they're added, which is about twelve times as fast.
 - Should "remembered" outlast the game? The spec names no file, so the ground and the journal are kept only until the player quits.
-- The spec gives the trail no end, but exact arithmetic in the vector lanes does: pace 10^13. A jump there would take about three days on four cores. A place beyond it is refused.
+- The spec gives the trail no end, but exact arithmetic in the vector lanes does: pace 10^13. A jump there would take roughly half a day on four cores, by estimate. A place beyond it is refused.
 
 ## Rules that must always hold
 1. The land is pi: the height at pace n is the nth hexadecimal digit after the point, and the opening stretch matches the known digits.

@@ -41,25 +41,35 @@ Here and there the heights spell something: an E1F, a 5EA, a CAFE. There are ele
 
 ## How it works
 
-New ground is fog until it's surveyed. A survey sums the Bailey-Borwein-Plouffe series in 256-bit fractions whose whole parts wrap away, with the modular powers in vector lanes on all cores. Each term's four fractions are rounded down by less than one last bit each, which bounds the error. The survey keeps the digits that every number within that bound shares, usually 55 to 60 of them.
+New ground is fog until it's surveyed. A survey sums the Bailey-Borwein-Plouffe series in fixed-point fractions whose whole parts wrap away. They have 256 bits in the game, which gives about 55 heights. `look` and `digits` choose a width to suit what they print, so a long walk can take about 4,000 heights from one survey.
 
-| Jump | Time on four 2 GHz cores with AVX-512 | Memory |
+The series' fractions are regrouped by the primes in their denominators, so that one modular power serves all the fractions that a prime is in. A sieve finds the primes a segment at a time, and the powers run in vector lanes on all cores. src/shares.stet explains the regrouping, and src/plan.stet divides it into jobs.
+
+Each fraction that's added is rounded by at most one last bit, and the survey counts them, which bounds the error. It keeps the digits that every number within that bound shares.
+
+| Load | Time on four cores with AVX-512 | Memory |
 |-|-|-|
-| 10 million paces | 0.14 s (0.4 s on one core) | 2 MB |
-| 1 billion | 16 s | 2 MB |
-| 10 billion | 3 minutes | 2 MB |
+| A jump of 10 million paces | 0.015 s (0.04 s on one core) | 3 MB |
+| Twenty `look`s between 1 and 100 million | 1.1 s | 3 MB |
+| `digits 10m -n 2000` | 0.05 s | 3 MB |
+| A jump of 1 billion | 1 s | 3 MB |
+| 10 billion | 10 s | 3 MB |
+| 100 billion | 2 minutes | 4 MB |
+
+With only AVX2 it takes about 1.4 times as long. Beyond pace 2^37, about 137 billion, the primes outgrow the fastest loop, and a jump takes over twice as long for its distance. The last pace needs about 10 MB.
 
 ## What's proved, and what isn't
 
 Proved:
-- Adding two fractions is exact, apart from the whole part.
-- The digits that are read from a sum are those of every number within the error bound, and reading stops only at a digit that's in doubt. A survey gives no digits until it has reached its last term.
-- Remembering a stretch never changes or forgets a known height, and adds only that stretch. No new survey is chosen where the ground is all known, or from a start that's been surveyed.
+- Adding two fractions is exact at every width, apart from the whole part, and adding two sums adds their error bounds.
+- The digits that are read from a sum are those of every number within the error bound, and reading stops only at a digit that's in doubt. A survey gives no digits until it has counted off all of its jobs. That those jobs make up the whole series is only tested.
+- Remembering a stretch never changes or forgets a known height, and adds only that stretch. The game chooses no new survey where the ground is all known, or from a start that's been surveyed.
 - A step moves exactly one pace, and is refused just when that's fog or off the trail. A teleport lands on the pace that it's given.
 
-Checked at run time: where two stretches overlap, they agree.
+Checked at run time: where two remembered stretches overlap, they agree.
 
 Only tested:
-- That the sum is within its bound of pi. The bound is argued in src/bbp.stet, and tested against Machin's formula. The first 10,000 digits are compared with that formula too, and those at 10^6 and 10^7 with published ones. slow/far.sh does 10^8, 10^9 and 10^10.
-- That the vector code gives the plain sum to the last bit, on samples up to the last pace, and that each term is added once on any number of cores.
-- That the fog does clear, reading a typed place, the drawing, the sights and the keys, and the time of a long jump. Memory was measured by hand.
+- That the sum is within its bound of pi. The bound is argued in src/bbp.stet and src/ratios.stet, and tested against Machin's formula. The first 10,000 digits are compared with that formula too, and those at 10^6 and 10^7 with published ones. slow/far.sh does each power of ten from 10^8 to 10^11.
+- That the regrouped sum is the plain one, within their two error bounds, at paces up to about 40,000. Each kind of share is compared with a plain model, on samples up to the last pace that uses it. No whole survey has been run much beyond pace 2^37.
+- That the sieve finds just the primes, that the vector lanes' arithmetic is exact, and that each job is added once on any number of cores.
+- That the fog does clear, reading a typed place, the drawing, the sights and the keys, and the time of a jump of ten million. The table's times and memory were measured by hand.

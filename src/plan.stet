@@ -1,5 +1,5 @@
-// Divides a survey's sum into jobs that any core can do, in any order. Each takes a millisecond or
-// less. The last pace has some fifty million of them, so they're numbered and never listed.
+// Divides a survey's sum into jobs that any core can do, in any order. Each takes a few
+// milliseconds at most. The last pace has 95 million of them, so they're numbered and never listed.
 import ./bbp
 import ./far_primes
 import ./fraction { Estimate, Width }

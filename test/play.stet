@@ -57,7 +57,7 @@ fn main() {
   press(terminal, edit screen, "", until: "seen all 11 sights")
   press(terminal, edit screen, "t10m\r", until: "[1]   7    A    F    5    8    6    3")
 
-  // The last pace would take days to survey, and the keys have to work all the while.
+  // The last pace would take hours to survey, and the keys have to work all the while.
   press(terminal, edit screen, "t10t\r", until: "Surveying")
   press(terminal, edit screen, "b\x1b[C", until: "1   [7]   A    F")
   press(terminal, edit screen, "t10t\r", until: "[?]")
