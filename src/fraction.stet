@@ -40,6 +40,8 @@ pub fn from_columns(columns: [Column]) -> Fraction {
   for at in reverse 0..columns.size {
     // What is still to be carried, with the columns to its left, makes up the leading digits.
     invariant total_of(columns, at) + carry == cut(units, 8 * (columns.size - at))
+
+    // The words that are done are the total's own.
     invariant every done in at..columns.size { words[done] == word_of(units, columns.size, done) }
 
     total = columns[at] + carry
