@@ -5,6 +5,7 @@
 // The digits from pace p onward are the fractional part of 16^(p-1) * pi. So each *term* k gives
 // four fractions of the form 2^e / m, whose whole parts a modular power removes.
 import ./fraction { Column, Estimate, Fraction, Width, word_bits, word_digits }
+import ./modular
 import ./pace { Pace }
 
 // One of a term's four fractions is sign * 2^shift / (stride * k + offset), in lowest terms.
@@ -65,9 +66,14 @@ fn add_power_over(edit columns: [Column], sign: Int, exponent: Int, denominator:
 // 2^exponent modulo `modulus`, by repeated squaring.
 fn power_of_two(exponent: Int, modulus: Int) -> Int {
   require exponent >= 0, modulus > 0
+  claim result == Int(2).power(exponent) % modulus
 
   var power = i128(1 % modulus)
   for bit in reverse 0..exponent.bit_width() {
+    invariant power == Int(2).power(exponent >> bit) % modulus
+
+    proof modular.next_bit(exponent, bit)
+    proof modular.next_power(2, exponent >> (bit + 1), modulus)
     power = power * power * (1 + ((exponent >> bit) & 1)) % modulus
   }
 

@@ -21,6 +21,8 @@ pub const max_rounds = 2048
 // whole period, and a multiple of the start of another. Returns the weights of those two.
 pub fn period_weights(periods: Int, modulus: Int, totient: Int) -> (Int, Int) {
   require periods >= 0, modulus > 1, totient > 0
+  claim result.0 == geometric_sum(period_ratio(modulus, totient), periods) % modulus
+  claim result.1 == period_ratio(modulus, totient).power(periods) % modulus
 
   if periods == 0 { return (0, 1) }
   half = (modulus + 1) / 2
@@ -29,6 +31,12 @@ pub fn period_weights(periods: Int, modulus: Int, totient: Int) -> (Int, Int) {
   // The sum of the first n powers of the ratio, and the next power, as n takes in each bit.
   var sum = 0, next = 1
   for bit in reverse 0..periods.bit_width() {
+    invariant sum == geometric_sum(ratio, periods >> bit) % modulus
+    invariant next == ratio.power(periods >> bit) % modulus
+
+    proof modular.next_bit(periods, bit)
+    proof modular.next_power(ratio, periods >> (bit + 1), modulus)
+    proof next_sum(ratio, periods >> (bit + 1), modulus)
     sum = modular.multiply(sum, 1 + next, modulus)
     next = modular.multiply(next, next, modulus)
     if (periods >> bit) & 1 == 1 {
@@ -69,4 +77,61 @@ pub fn Class.summands(self) -> [Summand; 4] {
 fn summand(place: Int, numerator: Int) -> Summand {
   twos = place.trailing_zeros()
   Summand { place, numerator, stride: 8 >> twos, offset: place >> twos }
+}
+
+// Whatever the odd number, its class's summands have just the cofactors that make it into one of
+// the series' denominators, each once.
+pub proof fn summands_are_the_cofactors(odd: Size, round: Size, place: Int) {
+  require odd % 2 == 1, 0 <= place < 8
+  claim class_of(odd).summands().count(summand => summand.place == place)
+      == Int(odd * (8 * round + place) % 8 is 1 | 4 | 5 | 6) by {
+    cases place
+  }
+
+  modular.multiples_wrap_away(odd * place, odd * round, 8)
+}
+
+// What the claims mean
+
+// A period has `modulus` rounds, each of which halves the fractions `4 * modulus` times.
+spec fn period_ratio(modulus: Int, totient: Int) -> Int {
+  require modulus > 0, totient > 0
+
+  ((modulus + 1) / 2).power(4 * modulus * modulus % totient) % modulus
+}
+
+// 1 + ratio + ratio^2 and so on, for this many terms.
+spec fn geometric_sum(ratio: Int, count: Int) -> Int {
+  if count <= 0 { 0 } else { geometric_sum(ratio, count - 1) + ratio.power(count - 1) }
+}
+
+proof fn geometric_sum_splits(ratio: Int, first: Int, rest: Int) {
+  require ratio >= 0, first >= 0, rest >= 0
+  decreases rest
+  claim geometric_sum(ratio, rest) >= 0
+  claim geometric_sum(ratio, first + rest)
+    == geometric_sum(ratio, first) + ratio.power(first) * geometric_sum(ratio, rest)
+
+  if rest > 0 {
+    geometric_sum_splits(ratio, first, rest - 1)
+    power_of_sum(ratio, first, rest - 1)
+    power_grows_with_base(0, ratio, rest - 1)
+  }
+}
+
+proof fn next_sum(ratio: Int, half: Int, modulus: Int) {
+  require ratio >= 0, half >= 0, modulus > 0
+  claim geometric_sum(ratio, half) % modulus * (1 + ratio.power(half) % modulus) % modulus
+    == geometric_sum(ratio, 2 * half) % modulus
+  claim (geometric_sum(ratio, 2 * half) % modulus + ratio.power(2 * half) % modulus) % modulus
+    == geometric_sum(ratio, 2 * half + 1) % modulus
+
+  (sum, next) = (geometric_sum(ratio, half), ratio.power(half))
+  geometric_sum_splits(ratio, half, half)
+  geometric_sum_splits(ratio, 0, 2 * half)
+  power_grows_with_base(0, ratio, half)
+  power_grows_with_base(0, ratio, 2 * half)
+  modular.remainders_multiply(sum, 1 + next % modulus, modulus)
+  modular.multiples_wrap_away(sum * (1 + next % modulus), sum * (next / modulus), modulus)
+  modular.remainders_add(geometric_sum(ratio, 2 * half), ratio.power(2 * half), modulus)
 }
