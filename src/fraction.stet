@@ -1,10 +1,11 @@
 // Fixed-point fractions, whose whole parts wrap away, and the digits that can be read from one
 // that's only approximate. A *unit* is the value of a fraction's last bit.
+import ./modular
 
 pub const word_bits = 32
 pub const word_digits = word_bits / 4
 
-const word_base = 1 << word_bits
+pub const word_base = 1 << word_bits
 
 pub type Digit = Int where 0 <= it < 16
 
@@ -23,7 +24,11 @@ pub type Tolerance = Int where 0 <= it <= 1 << 56
 // The most significant word comes first.
 pub data Fraction { words: List<u32> } where 2 <= words.size <= max_width
 
-pub fn zero(width: Width) -> Fraction { Fraction { words: List.filled(width, 0) } }
+pub fn zero(width: Width) -> Fraction {
+  claim result.width() == width and result.units() == 0
+
+  Fraction { words: List.filled(width, 0) }
+}
 
 pub fn Fraction.width(self) -> Width { @words.size }
 
@@ -34,6 +39,9 @@ pub fn from_columns(columns: [Column]) -> Fraction {
   require 2 <= columns.size <= max_width
   claim result.width() == columns.size
   claim result.is_fractional_part_of(total_of(columns, columns.size))
+  claim result.units() == total_of(columns, columns.size).floor_mod(whole(columns.size)) by {
+    fractional_part_is_remainder(result, total_of(columns, columns.size))
+  }
 
   spec units = total_of(columns, columns.size)
   var words = List<u32>.filled(columns.size, 0), carry = 0
@@ -56,6 +64,7 @@ pub fn Fraction.plus(self, other: Fraction) -> Fraction {
   require other.width() == @width()
   claim result.width() == @width()
   claim result.is_fractional_part_of(@units() + other.units())
+  claim result.units() == (@units() + other.units()).floor_mod(whole(@width()))
 
   var columns = List<Column>.filled(@width(), 0)
   for at in 0..@width() { columns[at] = Int(@words[at]) + Int(other.words[at]) }
@@ -171,7 +180,7 @@ spec fn digit_in_word(word: Int, at: Int) -> Int {
   if at >= 7 { word.floor_mod(16) } else { digit_in_word(word.floor_div(16), at + 1) }
 }
 
-spec fn total_of(columns: [Column], count: Int) -> Int {
+pub spec fn total_of(columns: [Column], count: Int) -> Int {
   if 0 < count <= columns.size {
     total_of(columns, count - 1) * word_base + columns[count - 1]
   } else {
@@ -184,10 +193,48 @@ spec fn Fraction.leading(self, count: Int) -> Int {
   if 0 < count <= @words.size { @leading(count - 1) * word_base + @words[count - 1] } else { 0 }
 }
 
-spec fn Fraction.units(self) -> Int { @leading(@words.size) }
+pub spec fn Fraction.units(self) -> Int { @leading(@words.size) }
 
-spec fn Fraction.is_fractional_part_of(self, units: Int) -> Bool {
+pub spec fn Fraction.is_fractional_part_of(self, units: Int) -> Bool {
   every at in 0..@words.size { @words[at] == word_of(units, @words.size, at) }
+}
+
+// How many units make a whole number.
+pub spec fn whole(width: Int) -> Int {
+  claim result > 0
+
+  Int(word_base).power(width)
+}
+
+pub proof fn fractional_part_is_remainder(fraction: Fraction, units: Int) {
+  require fraction.is_fractional_part_of(units)
+  claim fraction.units() == units.floor_mod(whole(fraction.words.size))
+
+  width = fraction.words.size
+  leading_words_are_remainder(fraction, units, width)
+  modular.multiples_wrap_away(fraction.units(), cut(units, 8 * width), whole(width))
+}
+
+proof fn leading_words_are_remainder(fraction: Fraction, units: Int, count: Int) {
+  require fraction.is_fractional_part_of(units), 0 <= count <= fraction.words.size
+  decreases count
+
+  spec width = fraction.words.size
+  claim 0 <= fraction.leading(count) < whole(count)
+  claim cut(units, 8 * (width - count))
+    == fraction.leading(count) + cut(units, 8 * width) * whole(count)
+
+  if count > 0 {
+    leading_words_are_remainder(fraction, units, count - 1)
+    cutting_a_word(units, 8 * (width - count))
+  }
+}
+
+proof fn cutting_a_word(units: Int, count: Int) {
+  require count >= 0
+  claim cut(units, count + 8) == cut(units, count).floor_div(word_base) by {
+    unfold cut(units, count + 8) 8
+  }
 }
 
 proof fn columns_add_up(columns: [Column], a: Fraction, b: Fraction, count: Int) {
