@@ -5,6 +5,8 @@ import ./ratios { Totals }
 import ./sieve { Segment, batch_size }
 import ./weights { Weights }
 
+part proofs/far_primes
+
 // Above this, the bias that `square_biased` needs doesn't fit in a float.
 pub const max_prime = 1 << 40
 
@@ -51,12 +53,15 @@ const leg_squarings = 9
 // The seed's remainder is then within a quarter of the bias times the prime.
 const biased_seed_bits = 91
 
+// The most that a bias times its prime can be.
+const max_center = 1 << 47
+
 // For `square_biased`, which needs residues from about 2^42 to 2^47.
 fn Power.biased(twos: Int, smallest: Int, largest: Int) -> Power {
   require 0 < smallest <= largest <= max_prime
   require largest <= 20 * smallest, largest * largest <= 2 * max_prime * smallest
 
-  bias = F64((1 << 47) / largest)
+  bias = F64(max_center / largest)
   Power(twos, biased_seed_bits, bias, offset: -bias)
 }
 

@@ -115,6 +115,8 @@ inline fn Step.then(self, next: Step) -> Step {
   }
 }
 
+inline fn room_for(largest_prime: Int) -> F64 { F64(min((1 << 53) / largest_prime, 1 << 48)) }
+
 // Whether a step is exact for primes up to `2^53 / room`, with quotients below 2^48. The scale is
 // `keep` times a power of two, which takes none of a float's 53 bits.
 inline fn Step.fits(self, room: F64) -> Bool {
@@ -138,7 +140,7 @@ simd fn sum_series(
   skips: Skips,
   rounds: Rounds,
 ) {
-  room = F64(min((1 << 53) / largest, 1 << 48))
+  room = room_for(largest)
   summands = class.summands()
   longest = ends[0].to_int() else panic("an end is below 2^47")
   lane_count = replace(edit sums.count, 0)

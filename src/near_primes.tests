@@ -58,3 +58,27 @@ test "larger primes' shares are the plain ones, at every scale" (seed: u64) {
   expected = primes.map(prime => (plain_shares.share(terms, prime, prime), prime))
   expect known.is_sum_of(totals.sum(), expected, tolerance: 10_000)
 }
+
+// The end-to-end tests seldom have both residues at their largest, with the signs that add up.
+test "the largest steps that fit are exact, for the largest residues" (seed: u64) {
+  var rng = random.new(seed), sums = Ratios { count: 1 }
+  prime = ((8 * last_pace) >> [0, rng.below(44)][rng.below(2)]) - 1
+  (sums.moduli[0], sums.inverses[0]) = (F64(prime), 1.0 / F64(prime))
+  var size = 1 << 60
+  while not Step { keep: F64(size - size / 3), add: -F64(size / 3) }.fits(room_for(prime)) {
+    size -= 1 + size / 16
+  }
+
+  (keep, add) = (size - size / 3, -(size / 3))
+  var scale = keep
+  while Step { scale: F64(2 * scale) }.fits(room_for(prime)) { scale *= 2 }
+
+  step = Step { keep: F64(keep), add: F64(add), scale: F64(scale) }
+  most = prime * 57 / 100
+  (numerator, denominator) = (most - rng.below(3), rng.below(3) - most)
+  (top, bottom) = step.take_from(F64(numerator), F64(denominator), sums, 0)
+  expect top.to_int(-most, most) is some(found)
+    and (i128(numerator) * keep + i128(denominator) * add - found) % prime == 0
+  expect bottom.to_int(-most, most) is some(scaled)
+    and (i128(denominator) * scale - scaled) % prime == 0
+}

@@ -1,7 +1,8 @@
 // Adds up fractions whose numerators are only known modulo their denominators, in vector lanes.
 import cpu/simd512
 import ./fraction { Column, Estimate, Fraction, Width, word_bits }
-import ./lanes { Row, Rows, multiply, no_rows, rounder, row_count, row_size, rows_size }
+import ./lanes { Row, Rows, exactly, multiply, no_rows, rounder, row_count, row_size, rows_size }
+import ./modular
 
 // The sum of many fractions, as each lane's total for each word.
 //
@@ -121,6 +122,14 @@ pub simd fn Ratios.add_to(self, edit totals: Totals, twos: Size) {
 // Each lane's `base^exponent * 2^twos`. The two powers share their squarings, and take in two bits
 // of their exponents at a time.
 pub simd fn powers(bases: Rows, exponents: Rows, twos: Size, moduli: Rows, inverses: Rows) -> Rows {
+  tested claim every row in 0..row_count {
+    every k in 0..row_size {
+      if can_raise(bases[row][k], exponents[row][k], moduli[row][k], inverses[row][k]) {
+        is_power(result[row][k], bases[row][k], exponents[row][k], twos, moduli[row][k])
+      }
+    }
+  }
+
   simd512.enable()
 
   var squares = no_rows, cubes = no_rows, bits = [[u64(0); row_size]; row_count]
@@ -166,4 +175,23 @@ pub simd fn powers(bases: Rows, exponents: Rows, twos: Size, moduli: Rows, inver
   }
 
   values
+}
+
+// What the claims mean
+
+spec fn can_raise(base: F64, exponent: F64, modulus: F64, inverse: F64) -> Bool {
+  lanes.is_modulus(modulus, inverse)
+    and modulus >= 3.0
+    and (lanes.is_remainder(base, modulus) or base == 16.0)
+    and lanes.is_whole(exponent)
+    and 0 <= exactly(exponent) < 1 << 51
+}
+
+spec fn is_power(found: F64, base: F64, exponent: F64, twos: Size, modulus: F64) -> Bool {
+  whole = exactly(modulus)
+  if whole <= 0 or exactly(exponent) < 0 { return false }
+  power = modular.power(exactly(base).floor_mod(whole), exactly(exponent), whole)
+  lanes.is_remainder(found, modulus)
+    and exactly(found).floor_mod(whole)
+      == modular.multiply(power, modular.power(2, twos, whole), whole)
 }

@@ -138,6 +138,8 @@ simd fn Sieve.starts(self, from: Int, to: Int, first: Int) -> List<u32> {
 
 // The index of a prime's first multiple among the candidates.
 inline fn start_of(prime: Prime, inverse: Residue, first: Int) -> u32 {
+  tested claim if 0 < first < 1 << 47 { result == first * inverse % prime }
+
   (modulus, reciprocal) = (F64(prime), 1.0 / F64(prime))
   remainder = lanes.reduce(F64(first), modulus, reciprocal)
   start = lanes.reduce(remainder * F64(inverse), modulus, reciprocal)
