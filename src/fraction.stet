@@ -215,6 +215,13 @@ pub proof fn fractional_part_is_remainder(fraction: Fraction, units: Int) {
   modular.multiples_wrap_away(fraction.units(), cut(units, 8 * width), whole(width))
 }
 
+pub proof fn wrapping_early(units: Int, more: Int, width: Int) {
+  spec one = whole(width)
+  claim (units.floor_mod(one) + more).floor_mod(one) == (units + more).floor_mod(one)
+
+  modular.multiples_wrap_away(units.floor_mod(one) + more, units.floor_div(one), one)
+}
+
 proof fn leading_words_are_remainder(fraction: Fraction, units: Int, count: Int) {
   require fraction.is_fractional_part_of(units), 0 <= count <= fraction.words.size
   decreases count

@@ -67,8 +67,8 @@ fn Zone.job_count(self) -> Int { @spans * @progressions * @pieces }
 fn Zone.span_start(self, span: Int) -> Int { @low + Int(i128(@high - @low) * span / @spans) }
 
 pub type Plan {
-  pace: Pace,
-  width: Width,
+  pub readonly pace: Pace,
+  pub readonly width: Width,
   head_terms: Int,
   // The odd primes up to the square root of the largest denominator.
   primes: List<Prime>,
@@ -78,6 +78,8 @@ pub type Plan {
 }
 
 pub fn Plan.new(pace: Pace, width: Width) -> Plan {
+  claim result.pace == pace and result.width == width
+
   head_terms = if pace > min_head_terms { pace - 1 } else { 0 }
   limit = 8 * head_terms
   primes = sieve.odd_primes(limit.isqrt())

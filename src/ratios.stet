@@ -18,12 +18,16 @@ const span_words = 16
 fn last_bit_of(word: Int) -> F64 { lanes.two_to(-word_bits * (word % span_words + 1)) }
 
 pub fn Totals.new(width: Width) -> Totals {
+  claim result.roundings() == 0
+
   Totals { words: List.filled_by(width, word => [rounder * last_bit_of(word); row_size]) }
 }
 
 // Adds each remainder over its modulus, to within a unit, by long division in which a word may be
 // negative. It uses up the remainders.
 pub inline fn Totals.add(edit self, edit remainders: Rows, moduli: Rows, inverses: Rows) {
+  claim @roundings() == (old self).roundings() + remainders.size * remainders[0].size
+
   @additions += 1
   for first in 0..@words.size by span_words {
     for edit word in @words[first..min(first + span_words, @words.size)] {
@@ -47,6 +51,9 @@ pub inline fn Totals.add(edit self, edit remainders: Rows, moduli: Rows, inverse
 }
 
 pub fn Totals.estimate(self) -> Estimate {
+  // The bound has a unit for each fraction that was rounded.
+  claim result.tolerance == @roundings() and result.value == @sum()
+
   Estimate { value: @sum(), tolerance: @additions * rows_size }
 }
 
@@ -178,6 +185,8 @@ pub simd fn powers(bases: Rows, exponents: Rows, twos: Size, moduli: Rows, inver
 }
 
 // What the claims mean
+
+spec fn Totals.roundings(self) -> Int { @additions * row_count * row_size }
 
 spec fn can_raise(base: F64, exponent: F64, modulus: F64, inverse: F64) -> Bool {
   lanes.is_modulus(modulus, inverse)

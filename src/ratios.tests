@@ -43,3 +43,20 @@ test "totals stay exact for as many additions as they allow" {
 
   expect known.is_sum_of(totals.sum(), [(5 * (rows_size << 15) % 9, 9)], tolerance: rows_size << 15)
 }
+
+test "the error bound holds when every lane is rounded the same way, by almost half a unit" {
+  (width, modulus) = (each(2, 16, 17), 1_000_003)
+  half = (modulus + 1) / 2
+  numerator =
+    modular.multiply(half - each(0, 1), known.power_modulo(half, 32 * width, modulus), modulus)
+  nearest = F64(if numerator < half { numerator } else { numerator - modulus })
+  var totals = Totals(width)
+  for additions in 1..=5 {
+    var remainders = [[nearest; row_size]; row_count]
+    moduli = [[F64(modulus); row_size]; row_count]
+    totals.add(edit remainders, moduli, lanes.inverses_of(moduli))
+    (found, added) = (totals.estimate(), List.filled(additions * rows_size, (numerator, modulus)))
+    expect known.is_sum_of(found.value, added, found.tolerance)
+    expect not known.is_sum_of(found.value, added, found.tolerance * 49 / 100)
+  }
+}

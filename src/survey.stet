@@ -2,6 +2,7 @@
 // its progress and be abandoned.
 import parallel
 import ./fraction { Digit, Estimate, Width, max_width, word_bits }
+import ./modular
 import ./pace { Pace }
 import ./plan { Plan }
 
@@ -24,8 +25,12 @@ pub type Survey {
   jobs_done: Size = 0,
   sum: Estimate,
 } where jobs_done <= job_count and job_count > 0
+  claim @plan.pace == @start and @job_count == @plan.job_count()
+  claim is_sum_of_jobs(@sum, @plan, 0, @jobs_done)
 
 pub fn Survey.new(start: Pace, width: Width = usual_width) -> Survey {
+  claim result.start == start and result.jobs_done == 0 and result.plan.width == width
+
   plan = Plan(start, width)
   Survey { start, job_count: plan.job_count(), plan: Frozen.of(plan), sum: fraction.nothing(width) }
 }
@@ -38,37 +43,86 @@ pub fn Survey.advance(edit self, max_jobs: Size = slice_jobs) -> Stretch? {
   claim (result is not none) == (@jobs_done == @job_count)
   claim @start == old @start and @job_count == old @job_count
   claim @jobs_done == min(old @jobs_done + max_jobs, @job_count)
+  claim identical(@plan, old @plan)
+
+  // The heights are read from the sum of every job, by the sum of their bounds.
+  claim if result is some(stretch) {
+    stretch.start == @start and stretch.heights == @sum.value.certain_digits(@sum.tolerance)
+  }
 
   end = min(@jobs_done + max_jobs, @job_count)
-
-  // Adding fractions is exact, so the answer doesn't depend on how the jobs are shared out.
-  found = parallel.fold(
-    end - @jobs_done,
-    slice_parts,
-    fraction.nothing(@sum.value.width()),
-    (edit sum, job) => { sum = sum.plus(@plan.run(@jobs_done + job)) },
-    (edit sum, take later) => { sum = sum.plus(later) },
-  )
-
-  @sum = @sum.plus(found)
-  @jobs_done = end
+  found = sum_on_all_cores(@plan, @jobs_done, end)
+  proof sums_join(@plan, 0, @jobs_done, end)
+  (@sum, @jobs_done) = (@sum.plus(found), end)
   if end < @job_count { return none }
 
   Stretch { start: @start, heights: @sum.value.certain_digits(@sum.tolerance) }
 }
 
+// Adding fractions is exact, so the answer doesn't depend on how the jobs are shared out.
+fn sum_on_all_cores(plan: Plan, first: Size, end: Size) -> Estimate {
+  require first <= end
+  claim is_sum_of_jobs(result, plan, first, end)
+
+  part_jobs = max((end - first).ceil_div(slice_parts), 1)
+  parts = parallel.filled_by((end - first).ceil_div(part_jobs), part => {
+    sum_jobs(plan, first + part * part_jobs, min(first + (part + 1) * part_jobs, end))
+  })
+
+  var sum = fraction.nothing(plan.width)
+  for at, part in parts {
+    invariant is_sum_of_jobs(sum, plan, first, min(first + at * part_jobs, end))
+
+    proof sums_join(plan, first, first + at * part_jobs, min(first + (at + 1) * part_jobs, end))
+    sum = sum.plus(part)
+  }
+
+  sum
+}
+
+fn sum_jobs(plan: Plan, first: Size, end: Size) -> Estimate {
+  claim is_sum_of_jobs(result, plan, first, end)
+
+  var sum = fraction.nothing(plan.width)
+  for job in first..end {
+    invariant is_sum_of_jobs(sum, plan, first, job)
+
+    found = plan.run(job)
+    prove answer(plan, job) == found
+    proof fraction.wrapping_early(units_of(plan, first, job), found.value.units(), plan.width)
+    sum = sum.plus(found)
+  }
+
+  sum
+}
+
 // Runs a survey to its end, in one slice.
 pub fn stretch_from(start: Pace, width: Width = usual_width) -> Stretch {
+  claim result.start == start
+  claim last Survey.advance returned found and found == result
+
   var survey = Survey(start, width)
   survey.advance(survey.job_count) else panic("that was every job")
 }
 
-// Runs the next survey of a walk that has `count` paces to go. If a narrow one leaves even its
-// first height in doubt, one of the usual width has the last word.
+// Runs the next survey of a walk that has `count` paces to go.
 pub fn stretch_for(start: Pace, count: Size) -> Stretch {
-  width = width_for(start, count)
-  stretch = stretch_from(start, width)
-  if stretch.heights.is_empty() and width < usual_width { stretch_from(start) } else { stretch }
+  claim result.start == start
+  claim last stretch_from(from, _) returned stretch and from == start and result == stretch
+
+  // A height isn't left in doubt just because few were asked for.
+  claim if result.heights.is_empty() {
+    last stretch_from(_, width) returned _ and width >= usual_width
+  }
+
+  with_second_opinion(width_for(start, count), width => stretch_from(start, width))
+}
+
+// If a narrow survey leaves even its first height in doubt, one of the usual width has the last
+// word. No pace is known where that happens, so tests pass in surveys of their own.
+fn with_second_opinion(width: Width, survey: fn(Width) -> Stretch) -> Stretch {
+  stretch = survey(width)
+  if stretch.heights.is_empty() and width < usual_width { survey(usual_width) } else { stretch }
 }
 
 // A wider survey shares its modular powers among more heights, but its last terms take time by the
@@ -77,4 +131,50 @@ fn width_for(start: Pace, count: Size) -> Width {
   // Rounding takes about as many bits as the pace has, and 20 more make a shortfall rare.
   enough = (4 * count + start.bit_width() + 20).ceil_div(word_bits)
   min(enough, max(start.isqrt() / 8, usual_width)).clamp(2, max_width)
+}
+
+// What the claims mean
+
+// Whether each job from `first` to before `end` is in the sum once, and so is its error bound.
+spec fn is_sum_of_jobs(sum: Estimate, plan: Plan, first: Int, end: Int) -> Bool {
+  sum.value.words.size == plan.width
+    and sum.value.units() == units_of(plan, first, end).floor_mod(fraction.whole(plan.width))
+    and sum.tolerance == tolerance_of(plan, first, end)
+}
+
+// To a proof, this is none if the job would panic.
+fn answer(plan: Plan, job: Size) -> Estimate? { plan.run(job) }
+
+spec fn units_of(plan: Plan, first: Int, end: Int) -> Int {
+  if 0 <= first < end <= 1 << 56 {
+    units_of(plan, first, end - 1)
+      + (if answer(plan, end - 1) is some(found) { found.value.units() } else { 0 })
+  } else {
+    0
+  }
+}
+
+spec fn tolerance_of(plan: Plan, first: Int, end: Int) -> Int {
+  if 0 <= first < end <= 1 << 56 {
+    tolerance_of(plan, first, end - 1) + (answer(plan, end - 1)?.tolerance else 0)
+  } else {
+    0
+  }
+}
+
+proof fn sums_join(plan: Plan, first: Int, middle: Int, end: Int) {
+  require 0 <= first <= middle <= end <= 1 << 56
+  decreases end
+
+  spec whole = fraction.whole(plan.width)
+  claim tolerance_of(plan, first, end)
+    == tolerance_of(plan, first, middle) + tolerance_of(plan, middle, end)
+  claim units_of(plan, first, end) == units_of(plan, first, middle) + units_of(plan, middle, end)
+  claim units_of(plan, first, end).floor_mod(whole)
+    == (
+      units_of(plan, first, middle).floor_mod(whole) + units_of(plan, middle, end).floor_mod(whole)
+    ).floor_mod(whole)
+
+  if middle < end { sums_join(plan, first, middle, end - 1) }
+  modular.remainders_add(units_of(plan, first, middle), units_of(plan, middle, end), whole)
 }

@@ -46,3 +46,38 @@ test "a survey for a few heights has them all" {
     expect heights.size > start % 30 and pi[start..].starts_with(fraction.spell(heights))
   }
 }
+
+// Stands in for a survey at a pace whose first height takes this width to settle.
+fn settled_by(needed: Int, width: Width) -> Stretch {
+  Stretch { start: 5, heights: List.filled(if width >= needed { width } else { 0 }, 7) }
+}
+
+test "a narrow survey that's in doubt is tried again at the usual width, and no other is" {
+  (first, needed, expected) =
+    each((2, 2, "2"), (2, 3, "2 8"), (7, 8, "7 8"), (2, 9, "2 8"), (8, 9, "8"), (20, 21, "20"))
+  var widths = List<Width>()
+  stretch = with_second_opinion(first, width => {
+    widths.push(width)
+    settled_by(needed, width)
+  })
+
+  expect widths.map(width => "{width}").join(" ") == expected
+  expect stretch == settled_by(needed, widths[widths.size - 1])
+}
+
+// With only 16 digits, the last few are wrong unless the bound holds them back.
+test "the narrowest survey's last heights are pi's too, where the shares do most of the rounding" {
+  pi = known.machin_digits(3100)
+  for start in 3000..3060 {
+    heights = stretch_from(start, 2).heights
+    expect heights.size >= 8 and pi[start..].starts_with(fraction.spell(heights))
+  }
+}
+
+test "a survey's bound is all of its jobs' bounds, and holds back the digits that it reaches" {
+  var survey = Survey(100_000, 2)
+  stretch = survey.advance(survey.job_count)
+  bounds = List.filled_by(survey.job_count, job => survey.plan.run(job).tolerance)
+  expect survey.sum.tolerance == bounds.sum(bound => Int(bound)) and survey.sum.tolerance > 0x8000
+  expect stretch is some(found) and found.heights.size <= 12
+}
