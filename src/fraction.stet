@@ -156,9 +156,19 @@ pub fn Estimate.plus(self, other: Estimate) -> Estimate {
 }
 
 // Writes digits in hexadecimal, with capital letters.
-pub fn spell(digits: [Digit]) -> Text { digits.map(digit => digit.hex(1)).join("").upper_ascii() }
+pub fn spell(digits: [Digit]) -> Text {
+  claim result.size == digits.size and every at, digit in digits { result[at] == letter_for(digit) }
+
+  var text = ""
+  for digit in digits { text.push("0123456789ABCDEF"[digit]) }
+  text
+}
 
 // What the claims mean
+
+pub spec fn letter_for(digit: Digit) -> u8 {
+  u8(if digit < 10 { Int('0') + digit } else { Int('A') + digit - 10 })
+}
 
 // A number of units without its last `count` digits.
 spec fn cut(units: Int, count: Int) -> Int {

@@ -6,13 +6,13 @@ import tasks
 import terminal
 import extra/term_ui as ui
 import extra/tui { Frame }
-import ./fraction
+import ./fraction { Digit }
 import ./landscape
 import ./pace { Pace, last_pace }
 import ./place
 import ./scout { Errand, Scout }
 import ./sights
-import ./survey
+import ./survey { Stretch }
 import ./trail { Trail }
 import ./view { App }
 
@@ -71,13 +71,40 @@ fn print_postcard(center: Pace) -> u8 {
   0
 }
 
-fn print_digits(start: Pace, count: Count) -> u8 {
+// No pace is known whose height is in doubt, so tests pass in surveys of their own.
+fn print_digits(start: Pace, count: Count, next_stretch: fn(Pace, Size) -> Stretch) -> u8 {
+  // Whatever land the surveys describe, what's printed is that land from `start` onward.
+  claim every land: List<Digit> {
+    if succeeds and surveys_describe(land) {
+      io.printed() is some(out) and spells(out, min(out.size, count), land, start)
+    }
+  }
+
+  // It's cut short only where a survey found no height, and then it exits with 1.
+  claim if succeeds {
+    io.printed() is some(out)
+      and if result == 0 {
+        out.size == count + 1 and out[count] == '\n'
+      } else {
+        result == 1 and out.size < count
+      }
+  }
+
+  claim if succeeds and result != 0 { last heights_from returned heights and heights.is_empty() }
+
   if count - 1 > last_pace - start { fail place.Refusal.past_end }
 
   end = start + count
   var at = start
   while at < end {
-    heights = survey.stretch_for(at, end - at).heights.first_items(end - at)
+    invariant start <= at <= end and io.printed() is some(out) and out.size == at - start
+    invariant every land: List<Digit> {
+      if surveys_describe(land) {
+        io.printed() is some(out) and spells(out, at - start, land, start)
+      }
+    }
+
+    heights = heights_from(at, end - at, next_stretch)
     if heights.is_empty() {
       return io.report(1, "pi-hike: rounding leaves the height at pace {at} in doubt")
     }
@@ -90,11 +117,30 @@ fn print_digits(start: Pace, count: Count) -> u8 {
   0
 }
 
+fn heights_from(start: Pace, most: Size, next_stretch: fn(Pace, Size) -> Stretch) -> List<Digit> {
+  claim result == next_stretch(start, most).heights.first_items(most)
+
+  next_stretch(start, most).heights.first_items(most)
+}
+
+spec fn surveys_describe(land: [Digit]) -> Bool {
+  every heights_from(start, _, _) returned heights {
+    every at, height in heights { land.get(start + at) == height }
+  }
+}
+
+spec fn spells(text: [u8], count: Int, land: [Digit], start: Int) -> Bool {
+  every at in 0..count {
+    land.get(start + at) is some(height) and text.get(at) == fraction.letter_for(height)
+  }
+}
+
 fn run(command: Command?) -> u8 {
   match command {
     none => play()
     some(:look(center)) => print_postcard(place.read(center))
-    some(:digits(start, digits)) => print_digits(place.read(start), digits.count)
+    some(:digits(start, digits)) =>
+      print_digits(place.read(start), digits.count, survey.stretch_for)
   }
 }
 

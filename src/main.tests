@@ -43,3 +43,32 @@ test "the game says so if there's no terminal" with scenarios {
     expect refusal.exit_code == 1 and refusal.stderr.contains("can't use the terminal")
   })
 }
+
+// Stands in for the surveys of a land whose height at pace 20 is in doubt.
+fn short_of_doubt(start: Pace, _count: Size) -> Stretch {
+  size = if start <= 20 { min(3, 20 - start) } else { 3 }
+  Stretch { start, heights: List.filled_by(size, at => Digit((start + at) % 16)) }
+}
+
+test "digits stops at a height that's in doubt, says where, and exits with 1" with scenarios {
+  complaint = "pi-hike: rounding leaves the height at pace 20 in doubt\n"
+  (start, count, expected) = each(
+    (12, 30, CommandResult { exit_code: 1, stdout: "CDEF0123", stderr: complaint }),
+    (20, 1, CommandResult { exit_code: 1, stderr: complaint }),
+    (12, 8, CommandResult { stdout: "CDEF0123\n" }),
+    (21, 4, CommandResult { stdout: "5678\n" }),
+  )
+  scenarios.run(
+    () => print_digits(start, count, short_of_doubt) catch _ { 2 },
+    autostart: false,
+    () => { expect run_command("") == expected },
+  )
+}
+
+test "digits can end on the last pace" with scenarios {
+  scenarios.run(
+    () => print_digits(last_pace - 3, 4, short_of_doubt) catch _ { 2 },
+    autostart: false,
+    () => { expect run_command("") == CommandResult { stdout: "DEF0\n" } },
+  )
+}
