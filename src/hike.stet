@@ -1,6 +1,6 @@
 // The game's state and rules. This module knows nothing about the screen or about tasks.
 import ./pace { Pace, last_pace }
-import ./sights { Sight }
+import ./sights { Sight, Sighting }
 import ./survey { Stretch }
 import ./trail { Trail, usual_stretch }
 
@@ -17,6 +17,11 @@ pub type Hike {
   // Where each sight starts, at the place where the hiker first stood on one.
   pub readonly journal: Map<Sight, Int> = Map(),
 }
+  // Each sight in the journal is where it says, and none that's underfoot is missing.
+  claim every sight, start in @journal { sights.is_spelled(sight.spelling, start, @trail) }
+  claim has_all_underfoot(@journal, @pace, @trail)
+  claim every method { @trail.remembers(old @trail) }
+  claim every method { adds_only_underfoot(old @journal, @journal, @pace, @trail) }
 
 pub fn Hike.new() -> Hike { Hike {} }
 
@@ -25,45 +30,64 @@ pub fn Hike.step(edit self, direction: Direction) -> Bool {
   spec ahead = (old @pace) + direction.paces
   claim result == (0 <= ahead <= last_pace and @trail.height(ahead) is not none)
   claim @pace == if result { ahead } else { old @pace }
+  claim @departures == old @departures
   claim identical(@trail, old @trail)
 
   next = Pace.of(@pace + direction.paces) else return false
   if @trail.height(next) is none { return false }
   @pace = next
-  @look_underfoot()
+  look_underfoot(edit @journal, @pace, @trail)
   true
 }
 
 pub fn Hike.teleport(edit self, destination: Pace) {
   claim @pace == destination
+  claim @departures
+    == if destination == old @pace { old @departures } else { old @departures + [old @pace] }
   claim identical(@trail, old @trail)
 
   if destination != @pace { @departures.push(@pace) }
   @pace = destination
-  @look_underfoot()
+  look_underfoot(edit @journal, @pace, @trail)
 }
 
 // Undoes the latest teleport. Returns false if there's none left to undo.
 pub fn Hike.go_back(edit self) -> Bool {
   claim result == not (old @departures).is_empty()
   claim @pace == ((old @departures).last() else old @pace)
+  claim old @departures == if result { @departures + [@pace] } else { @departures }
   claim identical(@trail, old @trail)
 
   @pace = @departures.pop() else return false
-  @look_underfoot()
+  look_underfoot(edit @journal, @pace, @trail)
   true
 }
 
 pub fn Hike.learn(edit self, stretch: Stretch) {
   claim @pace == old @pace
+  claim @departures == old @departures
+
+  // The trail gets each height at its own pace, and nothing else.
+  claim every at, height in stretch.heights { @trail.height(stretch.start + at) == height }
+  claim every pace: Int {
+    stretch.start <= pace < stretch.start + stretch.heights.size
+      or @trail.height(pace) == (old @trail).height(pace)
+  }
 
   @trail.learn(stretch)
-  @look_underfoot()
+  look_underfoot(edit @journal, @pace, @trail)
 }
 
-fn Hike.look_underfoot(edit self) {
-  for sighting in sights.between(@pace, @pace, @trail) {
-    if not @journal.has(sighting.sight) { @journal[sighting.sight] = sighting.start }
+fn look_underfoot(edit journal: Map<Sight, Int>, pace: Pace, trail: Trail) {
+  claim has_all_underfoot(journal, pace, trail)
+  claim adds_only_underfoot(old journal, journal, pace, trail)
+
+  sightings = sights.between(pace, pace, trail)
+  for at, sighting in sightings {
+    invariant adds_only_underfoot(old journal, journal, pace, trail)
+    invariant every done in 0..at { journal.has(sightings[done].sight) }
+
+    if not journal.has(sighting.sight) { journal[sighting.sight] = sighting.start }
   }
 }
 
@@ -71,6 +95,8 @@ pub fn Hike.sights_left(self) -> List<Sight> { Sight.all.filter(sight => not @jo
 
 // Where the survey that should be running starts, to clear the fog within `reach` of the hiker.
 pub fn Hike.wanted_survey(self, running: Pace?, reach: u16) -> Pace? {
+  claim if result is none { @trail.is_explored(@pace, reach) }
+
   if running is some(start) and @is_worth_finishing(start, reach) { return start }
   @trail.next_survey(@pace, reach)
 }
@@ -79,4 +105,24 @@ pub fn Hike.wanted_survey(self, running: Pace?, reach: u16) -> Pace? {
 fn Hike.is_worth_finishing(self, start: Pace, reach: u16) -> Bool {
   margin = if @trail.height(@pace) is none { 0 } else { Int(reach) + usual_stretch }
   start - margin <= @pace < start + usual_stretch + margin
+}
+
+// What the claims mean
+
+spec fn has_all_underfoot(journal: Map<Sight, Int>, pace: Int, trail: Trail) -> Bool {
+  every sighting: Sighting {
+    if sighting.is_seen(pace, pace, trail) { journal.has(sighting.sight) }
+  }
+}
+
+// An entry is never changed or lost, and a new one is for a sight that the hiker stands on.
+spec fn adds_only_underfoot(
+  was: Map<Sight, Int>,
+  now: Map<Sight, Int>,
+  pace: Int,
+  trail: Trail,
+) -> Bool {
+  (every sight, start in was { now.get(sight) == start }) and every sight, start in now {
+    was.has(sight) or Sighting { sight, start }.is_seen(pace, pace, trail)
+  }
 }

@@ -25,6 +25,8 @@ pub fn Sighting.end(self) -> Int { @start + @sight.spelling.size }
 
 // A sight that's partly in fog isn't there yet.
 pub fn is_at(sight: Sight, start: Int, trail: Trail) -> Bool {
+  claim result == is_spelled(sight.spelling, start, trail)
+
   every at, letter in sight.spelling.bytes {
     trail.height(start + at) is some(height) and letter.to_digit(16) == height
   }
@@ -32,12 +34,49 @@ pub fn is_at(sight: Sight, start: Int, trail: Trail) -> Bool {
 
 // The sights that cover any of the paces from `first` to `last`.
 pub fn between(first: Int, last: Int, trail: Trail) -> List<Sighting> {
+  claim every sighting in result { sighting.is_seen(first, last, trail) }
+  claim every sighting: Sighting {
+    if sighting.is_seen(first, last, trail) { result.has(sighting) }
+  }
+
   var found = List<Sighting>()
-  for sight in Sight.all {
-    for start in first - sight.spelling.size + 1..=last {
+  for at, sight in Sight.all {
+    invariant every sighting in found { sighting.is_seen(first, last, trail) }
+    invariant every sighting: Sighting {
+      if Int(sighting.sight) < at and sighting.is_seen(first, last, trail) { found.has(sighting) }
+    }
+
+    prove Int(sight) == at
+    for start in first - sight.spelling.size + 1..last + 1 {
+      invariant every sighting in found { sighting.is_seen(first, last, trail) }
+      invariant every sighting: Sighting {
+        if (Int(sighting.sight) < at or (sighting.sight == sight and sighting.start < start))
+            and sighting.is_seen(first, last, trail) {
+          found.has(sighting)
+        }
+      }
+
       if is_at(sight, start, trail) { found.push(Sighting { sight, start }) }
     }
   }
 
   found
+}
+
+// What the claims mean
+
+pub spec fn is_spelled(spelling: [u8], start: Int, trail: Trail) -> Bool {
+  every at, letter in spelling {
+    Int.min_value() <= start + at <= Int.max_value()
+      and trail.height(start + at) is some(height)
+      and letter.to_digit(16) == height
+  }
+}
+
+pub spec fn Sighting.covers_any(self, first: Int, last: Int) -> Bool {
+  first - @sight.spelling.size < @start <= last
+}
+
+pub spec fn Sighting.is_seen(self, first: Int, last: Int, trail: Trail) -> Bool {
+  @covers_any(first, last) and is_spelled(@sight.spelling, @start, trail)
 }

@@ -1,6 +1,6 @@
 // The ground that has been surveyed so far, and where to survey next.
 import ./fraction { Digit }
-import ./pace { Pace }
+import ./pace { Pace, last_pace }
 import ./survey { Stretch }
 
 // A stretch is at least this long, even at the last pace, unless it meets a run of 0s or Fs.
@@ -26,6 +26,10 @@ pub fn Trail.learn(edit self, stretch: Stretch) {
       or @height(pace) == (old self).height(pace)
   }
 
+  claim every pace: Pace {
+    @surveyed_from.has(pace) == (pace == stretch.start or (old @surveyed_from).has(pace))
+  }
+
   @surveyed_from.add(stretch.start)
   for at, height in stretch.heights {
     pace = stretch.start + at
@@ -42,9 +46,13 @@ pub fn Trail.next_survey(self, center: Pace, reach: u16) -> Pace? {
     result is none
   }
 
+  claim if result is none { @is_explored(center, reach) }
+
   // A stretch is placed so that little of it is likely to be known already.
   if @survey_for(center, lead: usual_stretch / 2) is some(start) { return start }
   for distance in 1..=Int(reach) {
+    invariant @is_explored(center, distance - 1)
+
     if @survey_for(center + distance, lead: 0) is some(start) { return start }
     if @survey_for(center - distance, lead: usual_stretch - 1) is some(start) { return start }
   }
@@ -55,6 +63,8 @@ pub fn Trail.next_survey(self, center: Pace, reach: u16) -> Pace? {
 // Starts `lead` paces early. If that stretch fell short, starts at the pace itself, and if even
 // that left it in doubt, it stays in fog.
 fn Trail.survey_for(self, position: Int, lead: Size) -> Pace? {
+  claim if result is none { @is_settled(position) }
+
   pace = try Pace.of(position)
   if @height(pace) is not none { return none }
 
@@ -66,11 +76,63 @@ fn Trail.survey_for(self, position: Int, lead: Size) -> Pace? {
 
 // Runs surveys until the fog within `reach` of `center` has cleared.
 pub fn Trail.explore(edit self, center: Pace, reach: u16) {
+  claim @remembers(old self) and @is_explored(center, reach)
+
+  // If the surveys describe the same land as the trail did, the trail still does.
+  claim every land: List<Digit> {
+    if (old self).describes(land) and surveys_describe(land) { @describes(land) }
+  }
+
   // In new country, one survey of just that ground is the quickest.
   if @height(center) is none {
     first = Pace(max(center - reach, 0))
     @learn(survey.stretch_for(first, center + reach + 1 - first))
   }
 
-  while @next_survey(center, reach) is some(start) { @learn(survey.stretch_from(start)) }
+  while @next_survey(center, reach) is some(start) {
+    invariant @remembers(old self)
+    invariant every land: List<Digit> {
+      if (old self).describes(land) and surveys_describe(land) { @describes(land) }
+    }
+
+    @learn(survey.stretch_from(start))
+  }
+}
+
+// What the claims mean
+
+pub spec fn Trail.remembers(self, earlier: Trail) -> Bool {
+  every pace: Int {
+    if earlier.height(pace) is some(known) { @height(pace) == known }
+  }
+}
+
+// A pace on the trail is in fog only if its own survey left it in doubt.
+spec fn Trail.is_settled(self, position: Int) -> Bool {
+  if 0 <= position <= last_pace {
+    @height(position) is not none or @surveyed_from.has(position)
+  } else {
+    true
+  }
+}
+
+pub spec fn Trail.is_explored(self, center: Int, reach: Int) -> Bool {
+  every position in center - reach..=center + reach { @is_settled(position) }
+}
+
+spec fn Trail.describes(self, land: [Digit]) -> Bool {
+  every pace: Int {
+    if @height(pace) is some(height) { land.get(pace) == height }
+  }
+}
+
+spec fn surveys_describe(land: [Digit]) -> Bool {
+  (every survey.stretch_for returned stretch { is_part_of(stretch, land) })
+    and every survey.stretch_from returned stretch { is_part_of(stretch, land) }
+}
+
+spec fn is_part_of(stretch: Stretch, land: [Digit]) -> Bool {
+  every pace in stretch.start..stretch.start + stretch.heights.size {
+    land.get(pace) == stretch.heights[pace - stretch.start]
+  }
 }
