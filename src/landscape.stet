@@ -47,6 +47,18 @@ fn Layout.color_at(self, level: Int, is_shaded: Bool) -> Color {
 pub fn reach(columns: u16) -> u16 { columns / 2 / pace_columns + 1 }
 
 pub fn draw(edit frame: Frame, trail: Trail, hiker: Pace) {
+  claim before draw_ground(_, view, ground, _) {
+    view.center == hiker
+      and view.center_column == (old frame.columns) / 2
+      and identical(ground, trail)
+  }
+
+  claim before draw_caption(_, view, ground, _, _) {
+    view.center == hiker
+      and view.center_column == (old frame.columns) / 2
+      and identical(ground, trail)
+  }
+
   layout = Layout {
     center: hiker,
     center_column: frame.columns / 2,
@@ -75,6 +87,16 @@ pub fn draw(edit frame: Frame, trail: Trail, hiker: Pace) {
 
 // Each pace's own column has its exact height, and those around it slope toward its neighbors.
 fn draw_ground(edit frame: Frame, layout: Layout, trail: Trail, pace: Int) {
+  claim before Frame.put(_, x, y, text, _) {
+    layout.pace_at(x) == pace
+      and if trail.height(pace) is some(known) {
+        x != layout.column_of(pace)
+          or is_block_of(text, (known + 1) * layout.ridge_rows / 2, layout.ground_row - y)
+      } else {
+        text == "~"
+      }
+  }
+
   for offset in -pace_columns / 2..=pace_columns / 2 {
     column = layout.column_of(pace) + offset
     height = trail.height(pace) else {
@@ -122,6 +144,17 @@ fn draw_label(edit frame: Frame, layout: Layout, trail: Trail, sighting: Sightin
 }
 
 fn draw_caption(edit frame: Frame, layout: Layout, trail: Trail, pace: Int, style: Style) {
+  claim before Frame.put(_, x, y, text, _) {
+    layout.pace_at(x) == pace
+      and if y == layout.ground_row + 1 {
+        text.bytes == caption_for(trail.height(pace), pace == layout.center)
+      } else {
+        text == "└{pace.with_commas()}"
+      }
+  }
+
+  claim any Frame.put(_, _, y, _, _) returned _ { y == layout.ground_row + 1 }
+
   column = layout.column_of(pace)
   digit = if trail.height(pace) is some(height) { fraction.spell([height]) } else { "?" }
   if pace == layout.center {
@@ -135,4 +168,20 @@ fn draw_caption(edit frame: Frame, layout: Layout, trail: Trail, pace: Int, styl
   if pace % ruler_paces == 0 and 0 <= column <= frame.columns - mark.char_count() {
     frame.put(column, layout.ground_row + 2, mark, faint)
   }
+}
+
+// What the claims mean
+
+spec fn Layout.pace_at(self, column: Int) -> Int {
+  @center + (column - @center_column + pace_columns / 2).floor_div(pace_columns)
+}
+
+// Whether a mountain that's this many eighths tall has this text at this level.
+spec fn is_block_of(text: Str, eighths: Int, level: Int) -> Bool {
+  0 <= 8 * level < eighths and text == blocks[min(eighths - 8 * level, 8)]
+}
+
+spec fn caption_for(height: Digit?, is_underfoot: Bool) -> [u8] {
+  letter: u8 = if height is some(digit) { fraction.letter_for(digit) } else { '?' }
+  if is_underfoot { ['[', letter, ']'] } else { [letter] }
 }

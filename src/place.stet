@@ -17,6 +17,18 @@ table Suffix | zeros: Int {
 }
 
 pub fn read(typed: Str, here: Pace = 0) -> Pace {
+  // A distance is measured from here. It's refused just when it can't be read or leaves the trail.
+  claim amount.calls.size == 1
+  claim before amount(rest) { rest == without_sign(typed.trim().lower_ascii()) }
+  claim if amount failed _ { fails }
+  claim every amount returned paces {
+    if 0 <= destination(typed.trim().lower_ascii(), here, paces) <= last_pace {
+      succeeds and result == destination(typed.trim().lower_ascii(), here, paces)
+    } else {
+      fails
+    }
+  }
+
   text = typed.trim().lower_ascii()
   if text.strip_prefix("+") is some(distance) { return on_trail(here + amount(distance)) }
   if text.strip_prefix("-") is some(distance) { return on_trail(here - amount(distance)) }
@@ -57,17 +69,34 @@ fn is_number(text: Str, radix: Int) -> Bool {
 }
 
 fn number(text: Str, radix: Int) -> Pace {
+  require 2 <= radix <= 36
+  claim succeeds
+    == (is_number(text, radix) and text.parse_digits(radix) is some(n) and n <= last_pace)
+  claim if succeeds { result == value_of_digits(text, radix) }
+
   if not is_number(text, radix) { fail Refusal.unreadable }
   on_trail(text.parse_digits(radix) else fail Refusal.past_end)
 }
 
 fn power(base: Pace, exponent: Pace) -> Pace {
+  claim succeeds == (0 <= Int(base).power(exponent) <= last_pace)
+  claim if succeeds { result == Int(base).power(exponent) }
+
   on_trail(Int(base).checked_pow(exponent) else fail Refusal.past_end)
 }
 
 fn factorial(n: Pace) -> Pace {
+  claim succeeds == (factorial_of(n) <= last_pace)
+  claim if succeeds { result == factorial_of(n) }
+
   var product: Pace = 1
-  for factor in 1..=n { product = on_trail(i128(product) * factor) }
+  for factor in 1..n + 1 {
+    invariant product == factorial_of(factor - 1)
+
+    proof factorials_grow(factor, n)
+    product = on_trail(i128(product) * factor)
+  }
+
   product
 }
 
@@ -77,4 +106,32 @@ fn on_trail(n: i128) -> Pace {
 
   if n < 0 { fail Refusal.before_start }
   Pace.of(n) else fail Refusal.past_end
+}
+
+// What the claims mean
+
+spec fn without_sign(text: [u8]) -> [u8] {
+  if text.first() is some('+' | '-') { text[1..] } else { text }
+}
+
+spec fn destination(text: [u8], here: Int, paces: Int) -> Int {
+  match text.first() {
+    some('+') => here + paces
+    some('-') => here - paces
+    else => paces
+  }
+}
+
+spec fn factorial_of(n: Int) -> Int {
+  claim result >= 1
+
+  if n <= 0 { 1 } else { n * factorial_of(n - 1) }
+}
+
+proof fn factorials_grow(low: Int, high: Int) {
+  require 0 <= low <= high
+  decreases high
+  claim factorial_of(low) <= factorial_of(high)
+
+  if low < high { factorials_grow(low, high - 1) }
 }

@@ -75,3 +75,12 @@ table Piece | text: Str {
 test "any text is read or refused, without a panic" (pieces: List<Piece>, here: Pace) {
   _ = read(pieces.map(piece => piece.text).join(""), here) catch _ { 0 }
 }
+
+test "a pace reads back in hexadecimal, and with each suffix" (pace: Pace, here: Pace) {
+  expect read("0x{pace.hex(1)}", here) == pace
+  for (suffix, zeros) in [("k", 3), ("m", 6), ("b", 9), ("t", 12)] {
+    scaled = "{(pace / 10.pow(zeros)).with_commas()}.{(pace % 10.pow(zeros)).zero_pad(zeros)}"
+    expect read("{scaled}{suffix}", here) == pace
+    expect read("{scaled}1{suffix}", here) fails :between_paces
+  }
+}
