@@ -3,6 +3,7 @@
 import ./bbp
 import ./far_primes
 import ./fraction { Estimate, Width }
+import ./modular
 import ./near_primes
 import ./pace { Pace }
 import ./prime_powers
@@ -10,6 +11,8 @@ import ./ratios { Totals }
 import ./shares { Class, Rounds, max_rounds }
 import ./sieve { Prime, Sieve, max_candidates }
 import ./weights
+
+part coverage, proofs/plan
 
 // A head with fewer terms than this is quicker to add one term at a time.
 const min_head_terms = 512
@@ -31,21 +34,38 @@ table Wheel | stride: Int | from: Int {
 }
 
 fn wheel_for(high: Int) -> Wheel {
+  claim result == wheel_at(high)
+
   Wheel.all.last_where(wheel => high >= wheel.from) else panic("the first is from 0")
+}
+
+fn Wheel.remainders(self, class: Class) -> List<u16> {
+  claim are_remainders(result, @stride, class)
+
+  var found = List<u16>()
+  for at in 0..@stride / 4 {
+    invariant is_rising(found) and every kept in found { kept < 4 * at }
+    invariant every number in 0..4 * at {
+      if number % 4 == class.remainder and is_coprime(number, @stride) { found.has(u16(number)) }
+    }
+
+    remainder = 4 * at + class.remainder
+    if remainder.gcd(@stride) == 1 { found.push(u16(remainder)) }
+  }
+
+  found
 }
 
 // For each class, the remainders modulo the stride that a prime can have.
 type Progressions { sieve: Sieve, remainders: List<List<u16>> }
 
 fn Progressions.new(wheel: Wheel, primes: [Prime]) -> Progressions {
+  claim result.suits(wheel)
+
   next = Wheel.all.first_where(other => other.from > wheel.from)
   needed =
     primes.partition_point(prime => not (next is some(wider) and Int(prime) * prime > wider.from))
-  remainders = Class.all.map(
-    class => List
-      .filled_by(wheel.stride / 4, at => u16(4 * at + class.remainder))
-      .filter(remainder => Int(remainder).gcd(wheel.stride) == 1)
-  )
+  remainders = Class.all.map(class => wheel.remainders(class))
   Progressions { sieve: Sieve(wheel.stride, primes[..needed]), remainders }
 }
 
@@ -60,11 +80,19 @@ type Zone {
   spans: Int = 1,
   progressions: Int = 1,
   pieces: Int = 1,
+} where 0 <= low <= high and spans >= Int(low < high) and progressions > 0 and pieces > 0
+
+fn Zone.job_count(self) -> Int {
+  claim result == @jobs()
+
+  @spans * @progressions * @pieces
 }
 
-fn Zone.job_count(self) -> Int { @spans * @progressions * @pieces }
+fn Zone.span_start(self, span: Int) -> Int {
+  claim result == @edge(span)
 
-fn Zone.span_start(self, span: Int) -> Int { @low + Int(i128(@high - @low) * span / @spans) }
+  @low + Int(i128(@high - @low) * span / @spans)
+}
 
 pub type Plan {
   pub readonly pace: Pace,
@@ -74,8 +102,18 @@ pub type Plan {
   primes: List<Prime>,
   // One for each wheel that's used.
   wheels: List<Progressions>,
-  zones: List<Zone> = [],
+  zones: List<Zone>,
 }
+  // Each term, prime and power that the series has is in one zone, and nothing else is in any.
+  claim every item: Item {
+    zones_with(@zones, item) == Int(item.is_in_series(@head_terms, @pace - 1 + 8 * @width))
+  }
+  claim @head_terms == 0 or @head_terms == @pace - 1
+  claim are_wheels(@wheels) and every zone in @zones { zone.is_complete(@head_terms, @wheels) }
+
+// The zones of a plan, while they're being laid out.
+type Draft { head_terms: Int, wheels: List<Progressions>, zones: List<Zone> = [] }
+  claim every zone in @zones { zone.is_complete(@head_terms, @wheels) }
 
 pub fn Plan.new(pace: Pace, width: Width) -> Plan {
   claim result.pace == pace and result.width == width
@@ -83,57 +121,97 @@ pub fn Plan.new(pace: Pace, width: Width) -> Plan {
   head_terms = if pace > min_head_terms { pace - 1 } else { 0 }
   limit = 8 * head_terms
   primes = sieve.odd_primes(limit.isqrt())
-  wheels = Wheel.all.filter(wheel => limit >= wheel.from).map(wheel => Progressions(wheel, primes))
-  var plan = Plan { pace, width, head_terms, primes, wheels }
-  if head_terms > 0 { plan.add_head() }
+  var wheels = List<Progressions>()
+  for at in 0..Int(wheel_for(limit)) + 1 {
+    invariant wheels.size == at and are_wheels(wheels)
+
+    wheels.push(Progressions(Wheel.all[at], primes))
+  }
+
+  var draft = Draft { head_terms, wheels }
+  if head_terms > 0 { draft.add_head() }
   end = bbp.term_count(pace, width)
-  plan.zones.push(Zone {
+  var zones = take draft.zones
+  zones.push(Zone {
     kind: :terms,
     low: head_terms,
     high: end,
     spans: (end - head_terms).ceil_div(job_terms),
   })
 
-  plan
+  Plan { pace, width, head_terms, primes, wheels: take draft.wheels, zones }
 }
 
 // Every odd prime, and every power of one, that's below the largest denominator is in one zone.
-fn Plan.add_head(edit self) {
-  limit = 8 * @head_terms
-  first_large = limit.isqrt() + 1
-  for class in Class.all {
-    // A prime from here on has no cofactor.
-    var end = limit.ceil_div(class.summands()[0].cofactor(0))
-    if limit <= far_primes.max_prime {
-      end = @add_far(class, wheel_for(end).stride / 4, end)
-      end = @add_far(class, weights.widest_denominator(class), end)
-    }
-
-    @add_octaves(:near(class), first_large, end)
-    @add_octaves(:small(class), 3, first_large)
+fn Draft.add_head(edit self) {
+  require @head_terms >= min_head_terms
+  claim @head_terms == old @head_terms and identical(@wheels, old @wheels)
+  claim every item: Item {
+    zones_with(@zones, item)
+      == zones_with(old @zones, item) + Int(item.is_in_series(@head_terms, @head_terms))
   }
 
-  @add_octaves(:powers, 9, limit)
+  @add_primes(:one)
+  @add_primes(:three)
+  @add_octaves(:powers, 9, 8 * @head_terms)
+}
+
+fn Draft.add_primes(edit self, class: Class) {
+  require @head_terms >= min_head_terms
+  claim @head_terms == old @head_terms and identical(@wheels, old @wheels)
+  claim every item: Item {
+    zones_with(@zones, item)
+      == zones_with(old @zones, item)
+        + Int(item.is_of(:near(class)) and item.is_in_series(@head_terms, @head_terms))
+  }
+
+  limit = 8 * @head_terms
+  first_large = limit.isqrt() + 1
+
+  // A prime from here on has no cofactor.
+  var end = limit.ceil_div(class.summands()[0].cofactor(0))
+  if limit <= far_primes.max_prime {
+    end = @add_far(class, wheel_for(end).stride / 4, end)
+    end = @add_far(class, weights.widest_denominator(class), end)
+  }
+
+  @add_octaves(:near(class), first_large, end)
+  @add_octaves(:small(class), 3, first_large)
 }
 
 // Adds the primes below `high` that this denominator can weigh, and returns where they begin.
-fn Plan.add_far(edit self, class: Class, denominator: Int, high: Int) -> Int {
+fn Draft.add_far(edit self, class: Class, denominator: Int, high: Int) -> Int {
+  require @head_terms >= min_head_terms
+  claim @head_terms == old @head_terms and identical(@wheels, old @wheels)
+  claim result <= high and adds_range(old @zones, @zones, :near(class), result, high)
+
   low = (8 * @head_terms).ceil_div(weights.cofactor_limit(class, denominator))
+  root = (8 * @head_terms).isqrt()
+  if low <= root { panic("a far prime would be one of its own cofactors") }
+  proof above_the_root_is_large(low, root, @head_terms)
   @zones.push(Zone {
     kind: :far(class, denominator),
     low,
     high,
     spans: (high - low).ceil_div(wheel_for(high).stride * max_candidates),
-    progressions: @remainders(class, high).size,
+    progressions: remainders_in(@wheels, class, high).size,
   })
 
   low
 }
 
 // Within an octave, the moduli have about as many rounds as each other.
-fn Plan.add_octaves(edit self, kind: Kind, first: Int, end: Int) {
+fn Draft.add_octaves(edit self, kind: Kind, first: Int, end: Int) {
+  require @head_terms >= min_head_terms, 0 < first <= end
+  proved require kind is :powers | :small(_) or (kind is :near(_) and is_large(first, @head_terms))
+  claim @head_terms == old @head_terms and identical(@wheels, old @wheels)
+  claim adds_range(old @zones, @zones, kind, first, end)
+
   var low = first
   while low < end {
+    invariant first <= low <= end and adds_range(old @zones, @zones, kind, first, low)
+    invariant every zone in @zones { zone.is_complete(@head_terms, @wheels) }
+
     high = min(2 * low, end)
     rounds = min(@head_terms / low + 1, high)
     var zone = Zone { kind, low, high, pieces: rounds.ceil_div(max_rounds) }
@@ -141,7 +219,7 @@ fn Plan.add_octaves(edit self, kind: Kind, first: Int, end: Int) {
     // About one in this many numbers is a prime.
     gap = 1 + 2 * low.bit_width() / 3
     if kind is :near(class) {
-      zone.progressions = @remainders(class, high).size
+      zone.progressions = remainders_in(@wheels, class, high).size
       lanes = job_lanes * max_rounds / min(rounds + finishing_rounds, max_rounds)
       span = min(2 * zone.progressions * gap * lanes, wheel_for(high).stride * max_candidates)
       zone.spans = (high - low).ceil_div(span)
@@ -156,27 +234,64 @@ fn Plan.add_octaves(edit self, kind: Kind, first: Int, end: Int) {
   }
 }
 
-fn Plan.remainders(self, class: Class, high: Int) -> [u16] {
-  @wheels[Int(wheel_for(high))].remainders[Int(class)]
+fn remainders_in(wheels: [Progressions], class: Class, high: Int) -> [u16] {
+  claim has_wheel(wheels, high) and result == remainders_for(wheels, class, high)
+
+  wheels[Int(wheel_for(high))].remainders[Int(class)]
 }
 
-pub fn Plan.job_count(self) -> Size { @zones.sum(zone => zone.job_count()) }
+pub fn Plan.job_count(self) -> Size {
+  claim result == jobs_before(@zones, @zones.size)
+
+  var count = 0
+  for at, zone in @zones {
+    invariant count == jobs_before(@zones, at)
+
+    count += zone.job_count()
+  }
+
+  count
+}
 
 // A job's terms or moduli are those from `low` to before `high`, in one of its zone's progressions.
 type Job { zone: Zone, low: Int, high: Int, progression: Int, rounds: Rounds }
 
+fn Zone.job(self, number: Size) -> Job {
+  claim result.zone == self and result.is_number(number)
+
+  (span, piece) = (number / @progressions % @spans, number / @progressions / @spans)
+  Job {
+    zone: self,
+    low: @span_start(span),
+    high: @span_start(span + 1),
+    progression: number % @progressions,
+    rounds: Rounds { first: piece * max_rounds, end: (piece + 1) * max_rounds },
+  }
+}
+
 fn Plan.job(self, number: Size) -> Job {
+  // A job has just the items that it owns, so none is in two. `each_item_has_a_job` is the rest.
+  claim every item: Item {
+    if item.is_real(@head_terms) {
+      result.has(item, @wheels) == (@needs(item) and number == @owner(item))
+    }
+  }
+
   var rest = number
-  for zone in @zones {
+  for at, zone in @zones {
+    invariant rest == number - jobs_before(@zones, at)
+
     if rest < zone.job_count() {
-      (span, piece) = (rest / zone.progressions % zone.spans, rest / zone.progressions / zone.spans)
-      return Job {
-        zone,
-        low: zone.span_start(span),
-        high: zone.span_start(span + 1),
-        progression: rest % zone.progressions,
-        rounds: Rounds { first: piece * max_rounds, end: (piece + 1) * max_rounds },
+      job = zone.job(rest)
+      prove every item: Item {
+        if item.is_real(@head_terms) {
+          job.has(item, @wheels) == (@needs(item) and number == @owner(item))
+        }
+      } by {
+        job_has_its_own(self, at, rest, job, item)
       }
+
+      return job
     }
 
     rest -= zone.job_count()
@@ -225,9 +340,20 @@ fn Plan.small_primes(self, job: Job, class: Class) -> List<Prime> {
 
 // Sieves the job's candidates, if it has any.
 fn Plan.with_segment(self, job: Job, class: Class, handle: fn(sieve.Segment)) {
+  spec stride = wheel_at(job.zone.high).stride
+  claim before Sieve.segment(used, start, count) {
+    used.stride == stride
+      and remainders_for(@wheels, class, job.zone.high).get(job.progression) is some(remainder)
+      and (start - remainder).floor_mod(stride) == 0
+      and start - stride < job.low <= start
+      and start + (count - 1) * stride < job.high <= start + count * stride
+  }
+
   wheel = wheel_for(job.zone.high)
-  first =
-    job.low + (@remainders(class, job.zone.high)[job.progression] - job.low).floor_mod(wheel.stride)
+  first = job.low
+    + (remainders_in(@wheels, class, job.zone.high)[job.progression] - job.low).floor_mod(
+      wheel.stride
+    )
   if first < job.high {
     handle(@wheels[Int(wheel)].sieve.segment(first, (job.high - first).ceil_div(wheel.stride)))
   }

@@ -60,6 +60,7 @@ pub type Sieve { pub readonly stride: Int, primes: List<Prime>, inverses: List<R
 // Takes the odd primes, in order, up to the square root of the last candidate.
 pub fn Sieve.new(stride: Int, odd_primes: [Prime]) -> Sieve {
   require stride > 0, stride % 2 == 0
+  claim result.stride == stride
 
   var primes = copy odd_primes
   primes.retain(prime => stride % prime != 0)
