@@ -73,6 +73,19 @@ pub fn is_sum_of(sum: Fraction, fractions: [(Int, Int)], tolerance: Int) -> Bool
   wraps_near(exact, as_number(sum).shl(64), Nat.from_u64(u64(tolerance)).shl(64), bits)
 }
 
+// Whether `sum` is, to the last bit, the sum of these fractions with each rounded to the nearest
+// unit.
+pub fn is_rounded_sum_of(sum: Fraction, fractions: [(Int, Int)]) -> Bool {
+  bits = 32 * sum.words.size
+  var total = Nat.zero()
+  for (numerator, denominator) in fractions {
+    halves = divide(Nat.from_u64(u64(numerator)).shl(bits + 1), u64(denominator))
+    total = total.add(divide(halves.add(Nat.from_u64(1)), 2))
+  }
+
+  total.low_bits(bits) == as_number(sum)
+}
+
 // Whether two fractions are within `tolerance` units of each other.
 pub fn is_near(a: Fraction, b: Fraction, tolerance: Int) -> Bool {
   wraps_near(as_number(a), as_number(b), Nat.from_u64(u64(tolerance)), 32 * a.words.size)

@@ -301,8 +301,18 @@ fn Plan.job(self, number: Size) -> Job {
 }
 
 // One job's part of the sum.
-pub fn Plan.run(self, number: Size) -> Estimate {
-  job = @job(number)
+pub fn Plan.run(self, number: Size) -> Estimate { @run_job(@job(number)) }
+
+fn Plan.run_job(self, job: Job) -> Estimate {
+  // A job hands on its sum with the whole of its error bound.
+  claim if job.zone.kind is :terms {
+    any bbp.estimate(pace, width, first, end) returned found {
+      (pace, width, first, end) == (@pace, @width, job.low, job.high) and result == found
+    }
+  } else {
+    last Totals.estimate returned found and result == found
+  }
+
   var totals = Totals(@width)
   match job.zone.kind {
     :terms => return bbp.estimate(@pace, @width, job.low, job.high)
