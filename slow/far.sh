@@ -11,3 +11,11 @@ before=$("$PROGRAM" digits 137438953473 -n 33)
 after=$("$PROGRAM" digits 137438953474 -n 32)
 test "${#after}" = 32
 test "${before#?}" = "$after"
+
+# The plain sum, just past where the sieve takes its widest stride.
+stet run "$(dirname "$0")/../test/plain_sum.stet" -- 134217729
+
+# This one takes about an hour, so it's only run with FARTHEST=1.
+if [ -n "$FARTHEST" ]; then
+  test "$("$PROGRAM" digits 1000000000000 -n 25)" = 5B4466E8D215388C4E014CEC5
+fi
