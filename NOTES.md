@@ -10,7 +10,7 @@
 2. A place has the same height however I reach it.
 3. I'm never shown a height that rounding leaves in doubt.
 4. Ground that I've seen is remembered, so I never wait for it twice.
-5. A jump of ten million paces takes seconds at most, and hardly any memory.
+5. A jump of ten million paces takes seconds at most, and hardly any memory, which I take to be 5.5 MB on four cores.
 6. I arrive exactly where I asked to go, or I'm told why not and stay where I am.
 
 ## Other rules that a player would notice

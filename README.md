@@ -51,25 +51,46 @@ Each fraction that's added is rounded by at most one last bit, and the survey co
 |-|-|-|
 | A jump of 10 million paces | 0.015 s (0.04 s on one core) | 3 MB |
 | Twenty `look`s between 1 and 100 million | 1.1 s | 3 MB |
-| `digits 10m -n 2000` | 0.05 s | 3 MB |
+| `digits 10m -n 2000` | 0.05 s | 3.5 MB |
 | A jump of 1 billion | 1 s | 3 MB |
 | 10 billion | 10 s | 3 MB |
 | 100 billion | 2 minutes | 4 MB |
 
-With only AVX2 it takes about 1.4 times as long. Beyond pace 2^37, about 137 billion, the primes outgrow the fastest loop, and a jump takes over twice as long for its distance. The last pace needs about 10 MB.
+With only AVX2 it takes about 1.4 times as long. Beyond pace 2^37, about 137 billion, the primes outgrow the fastest loop, and a jump takes over twice as long for its distance. The last pace needs about 11 MB.
 
 ## What's proved, and what isn't
 
-Proved:
-- Adding two fractions is exact at every width, apart from the whole part, and adding two sums adds their error bounds.
-- The digits that are read from a sum are those of every number within the error bound, and reading stops only at a digit that's in doubt. A survey gives no digits until it has counted off all of its jobs. That those jobs make up the whole series is only tested.
-- Remembering a stretch never changes or forgets a known height, and adds only that stretch. The game chooses no new survey where the ground is all known, or from a start that's been surveyed.
-- A step moves exactly one pace, and is refused just when that's fog or off the trail. A teleport lands on the pace that it's given.
+The proofs are about calls that return. They stop at the vector lanes, whose floats the prover can't follow. So it's proved that a survey's jobs cover the series, and that its heights are read safely from their sums and bounds. That a job of shares finds the right sum, within its bound, is only tested.
 
-Checked at run time: where two remembered stretches overlap, they agree.
+### Proved
 
-Only tested:
-- That the sum is within its bound of pi. The bound is argued in src/bbp.stet and src/ratios.stet, and tested against Machin's formula. The first 10,000 digits are compared with that formula too, and those at 10^6 and 10^7 with published ones. slow/far.sh does each power of ten from 10^8 to 10^11.
-- That the regrouped sum is the plain one, within their two error bounds, at paces up to about 40,000. Each kind of share is compared with a plain model, on samples up to the last pace that uses it. No whole survey has been run much beyond pace 2^37.
-- That the sieve finds just the primes, that the vector lanes' arithmetic is exact, and that each job is added once on any number of cores.
-- That the fog does clear, reading a typed place, the drawing, the sights and the keys, and the time of a jump of ten million. The table's times and memory were measured by hand.
+The sum and its error bound:
+- The plain sum is the Bailey-Borwein-Plouffe series, by exact modular powers and long division, and no number of extra bits or terms could move it by more than its bound. It does all of a survey up to pace 512, and the last terms of any other. That the series comes to pi is taken from the paper.
+- Each of those last terms is in exactly one job, and so is each round of each prime's or power's share, up to one period. A job asks the sieve for just its own candidates. That the shares add up to the earlier terms is only tested.
+- A job's bound has a last bit for each fraction that the lanes add. That they round by no more than that is only tested.
+- A survey adds each job's sum and bound once, however it's sliced and on any number of cores. It gives no heights until then, and reads them from that sum by that whole bound.
+- The digits that are read are those of every number within the bound, and reading stops only at a digit that's in doubt. `look` and `digits` give up on their first height only after a survey of at least 256 bits.
+- The whole-number powers, inverses and geometric sums that set up the lanes are right, and each class of primes has just the cofactors that the series gives it.
+- In a whole-number model of IEEE rounding, the lanes' multiply and their two quick squarings are exact up to the limits that the code declares. That the floats follow the model is only tested.
+
+The hike:
+- Remembering a stretch puts each height at its own pace, and adds nothing else. Nothing changes or forgets a known height. The game chooses no new survey where the ground is all known, or from a start that's been surveyed. It wants none only when each nearby pace is known, or has had a survey of its own, and `look` explores until then too.
+- `digits` prints the surveys' heights in order from the pace that was asked for. It stops short only where a survey found none, and then exits with 1.
+- A digit under the ridge, and a block in a pace's own column, is drawn from the trail's height at that pace. Fog gets only `?` and `~`. That no pace or block is left out or drawn over is only tested, as are the slopes and the heading.
+- A step moves exactly one pace, and is refused just when that's fog or off the trail. A teleport lands on the pace that it's given, and records where it left from unless that's the same pace. Going back undoes just the latest one.
+- Each sight in the journal is where it says, and the hiker stood on it. None that's underfoot is missing, and no entry changes.
+- A place with `+` or `-` is that far from the hiker, and is refused just when the distance is, or it leaves the trail. A run of digits, a power and a factorial have their exact values. Dividing the text at commas, points, suffixes and operators is only tested.
+
+### Checked at run time
+- Where two remembered stretches overlap, they agree.
+- The edges of a plan's zones are in order, and no far prime is small enough to be its own cofactor. The proof that the jobs cover the series rests on those checks.
+- A lane's total takes no more additions than it's been tested to hold.
+
+### Only tested
+- Six claims about floats: the lanes' remainders, products, inverses and modular powers are exact, each prime's first multiple is found, and a segment is crossed off as by a plain sieve. The plain sieve is proved to mark just the multiples of its primes. The tests' own calls try these claims, and a busy test tries only a sample.
+- A job's sum is, to the last bit, that of a plain model that rounds each share to the nearest. That's every job of shares at three paces up to 40,021, and both ends of every zone at 10^7, on each side of 2^37 and at the last pace.
+- With two more words to hold the rounding, a whole survey has every bit of the plain sum, at paces up to 10^7. slow/far.sh does 2^27 + 1.
+- The first 10,000 digits are those of Machin's formula, and those at 10^6 and 10^7 are the published ones. slow/far.sh does each power of ten from 10^8 to 10^11, and 10^12 if it's asked to. Its digits were written from memory. No whole survey has been run beyond 10^12.
+- What happens at a height that's in doubt, with made-up surveys, since no such pace is known.
+- That the fog does clear, the keys, and the time of a jump of ten million. The table's times were measured by hand.
+- Memory, on four cores: at most 4.5 MB for a `look`, 5.5 MB for a long walk or a jump in the game, and 15 MB on setting out for the last pace.

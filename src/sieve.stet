@@ -7,6 +7,8 @@ import cpu/simd512
 import ./lanes
 import ./modular
 
+part plain_sieve
+
 // A segment's bits fit in the processor's fastest cache.
 pub const max_candidates = 1 << 18
 
@@ -56,11 +58,13 @@ pub fn odd_primes(limit: Int) -> List<Prime> {
 // Each prime has the negative inverse of the stride, which finds its first multiple in a segment.
 pub type Sieve { pub readonly stride: Int, primes: List<Prime>, inverses: List<Residue> }
   where stride > 0 and inverses.size == primes.size
+  claim every at, prime in @primes { (Int(@inverses[at]) * @stride + 1) % prime == 0 }
 
 // Takes the odd primes, in order, up to the square root of the last candidate.
 pub fn Sieve.new(stride: Int, odd_primes: [Prime]) -> Sieve {
   require stride > 0, stride % 2 == 0
   claim result.stride == stride
+  claim result.primes == odd_primes.filter(prime => stride % prime != 0)
 
   var primes = copy odd_primes
   primes.retain(prime => stride % prime != 0)
@@ -92,6 +96,10 @@ pub simd fn Segment.find_numbers(self, indexes: [i32], edit numbers: [F64]) {
 pub fn Sieve.segment(self, first: Int, count: Int) -> Segment {
   require 0 < count <= max_candidates, 0 < first < 1 << 47
   require first + (count - 1) * @stride < first * first
+  claim result.first == first and result.stride == @stride and result.count == count
+
+  // Floats find each prime's first multiple, so this can't be proved.
+  tested claim if @has_primes_in_order() { result.marks() == @plain_marks(first, count) }
 
   root = (first + (count - 1) * @stride).isqrt()
   needed = @primes.partition_point(prime => prime <= root)

@@ -45,3 +45,21 @@ test "a segment beyond the last pace's largest denominator has just its primes" 
   segment = Sieve(420, odd_primes(9_000_100)).segment(first, 4000)
   expect primes_in(segment) == List.filled_by(4000, at => first + 420 * at).filter(known.is_prime)
 }
+
+test "a whole segment hands over just what the plain sieve leaves, up to the last pace" {
+  (stride, near) = each((4, 3_000_000), (420, 1 << 29), (4620, 1 << 40), (4620, 80_000_000_000_000))
+  first = known.prime_from(near)
+  sieve = Sieve(stride, odd_primes((first + max_candidates * stride).isqrt()))
+  for count in [max_candidates, max_candidates / 2 - 63] {
+    marks = sieve.plain_marks(first, count)
+    left = List.filled_by(count, index => index).filter(index => not marks[index])
+    expect primes_in(sieve.segment(first, count)) == left.map(index => first + index * stride)
+  }
+}
+
+// The last pace needs those below nine million.
+test "there are as many primes below ten million as the tables say" {
+  primes = odd_primes(10_000_000)
+  expect primes.is_sorted() and primes.size + 1 == 664_579
+  expect primes.sum(prime => Int(prime)) + 2 == 3_203_324_994_356
+}
