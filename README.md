@@ -69,7 +69,7 @@ The sum and its error bound:
 - Each of those last terms is in exactly one job, and so is each round of each prime's or power's share, up to one period. A job asks the sieve for just its own candidates. That the shares add up to the earlier terms is only tested.
 - A job's bound has a last bit for each fraction that the lanes add. That they round by no more than that is only tested.
 - A survey adds each job's sum and bound once, however it's sliced and on any number of cores. It gives no heights until then, and reads them from that sum by that whole bound.
-- The digits that are read are those of every number within the bound, and reading stops only at a digit that's in doubt. `look` and `digits` give up on their first height only after a survey of at least 256 bits.
+- The digits that are read are those of every number within the bound, and reading stops only at a digit that's in doubt. The survey that `look` and `digits` start with is repeated at 256 bits, if it was narrower and found no height.
 - The whole-number powers, inverses and geometric sums that set up the lanes are right, and each class of primes has just the cofactors that the series gives it.
 - In a whole-number model of IEEE rounding, the lanes' multiply and their two quick squarings are exact up to the limits that the code declares. That the floats follow the model is only tested.
 
@@ -87,7 +87,7 @@ The hike:
 - A lane's total takes no more additions than it's been tested to hold.
 
 ### Only tested
-- Six claims about floats: the lanes' remainders, products, inverses and modular powers are exact, each prime's first multiple is found, and a segment is crossed off as by a plain sieve. The plain sieve is proved to mark just the multiples of its primes. The tests' own calls try these claims, and a busy test tries only a sample.
+- Six claims about floats: the lanes' remainders, products, inverses and modular powers are exact, each prime's first multiple is found, and a segment is crossed off as by a plain sieve. The plain sieve is proved to mark just the multiples of its primes. The tests' own calls try these claims, though a busy test tries only a sample, and skips its largest segments. Whole segments are compared at four sizes, up to the last pace's.
 - A job's sum is, to the last bit, that of a plain model that rounds each share to the nearest. That's every job of shares at three paces up to 40,021, and both ends of every zone at 10^7, on each side of 2^37 and at the last pace.
 - With two more words to hold the rounding, a whole survey has every bit of the plain sum, at paces up to 10^7. slow/far.sh does 2^27 + 1.
 - The first 10,000 digits are those of Machin's formula, and those at 10^6 and 10^7 are the published ones. slow/far.sh does each power of ten from 10^8 to 10^11, and 10^12 if it's asked to. Its digits were written from memory. No whole survey has been run beyond 10^12.

@@ -60,8 +60,6 @@ pub fn sum_terms(pace: Pace, width: Width, first: Int, end: Int) -> Fraction {
 
   var sum = fraction.zero(width)
   for k in first..end {
-    invariant sum.width() == width and sum.units() == series(bits, first, k).floor_mod(whole(width))
-
     proof modular.remainders_add(series(bits, first, k), term(bits, k), whole(width))
     sum = sum.plus(one_term(pace, width, k))
   }
@@ -77,7 +75,6 @@ fn one_term(pace: Pace, width: Width, k: Int) -> Fraction {
   var columns = List<Column>.filled(width, 0)
   spec var wholes = 0
   for at, part in Part.all {
-    invariant columns.size == width
     invariant total_of(columns, width) + wholes * whole(width) == first_parts(bits, k, at)
 
     exponent = 4 * (pace - 1 - k) + part.shift
@@ -103,11 +100,11 @@ fn add_power_over(edit columns: [Column], sign: Int, exponent: Int, denominator:
   var remainder = i128(if exponent >= 0 { power_of_two(exponent, denominator) } else { 0 })
   for at in min(max(-exponent - 1, 0) / word_bits, columns.size)..columns.size {
     invariant remainder == two_to(exponent + 32 * at) % denominator
+
+    // Each column that's done has gained its word of the quotient.
     invariant every done in 0..at {
       columns[done] == (old columns)[done] + sign * quotient_word(exponent + 32 * done, denominator)
     }
-
-    invariant every later in at..columns.size { columns[later] == (old columns)[later] }
 
     proof division_step(exponent + 32 * at, denominator)
 

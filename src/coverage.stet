@@ -12,7 +12,6 @@ pub proof fn each_item_has_a_job(plan: Plan, item: Item) {
 
   if plan.zones.find_where(zone => zone.has(item)) is some(at) {
     owner_is_in_zone(plan.zones[at], plan.head_terms, plan.wheels, item)
-    jobs_before_grows(plan.zones, at + 1, plan.zones.size)
   }
 }
 

@@ -222,14 +222,11 @@ pub proof fn fractional_part_is_remainder(fraction: Fraction, units: Int) {
 
   width = fraction.words.size
   leading_words_are_remainder(fraction, units, width)
-  modular.multiples_wrap_away(fraction.units(), cut(units, 8 * width), whole(width))
 }
 
 pub proof fn wrapping_early(units: Int, more: Int, width: Int) {
   spec one = whole(width)
   claim (units.floor_mod(one) + more).floor_mod(one) == (units + more).floor_mod(one)
-
-  modular.multiples_wrap_away(units.floor_mod(one) + more, units.floor_div(one), one)
 }
 
 proof fn leading_words_are_remainder(fraction: Fraction, units: Int, count: Int) {
@@ -249,9 +246,7 @@ proof fn leading_words_are_remainder(fraction: Fraction, units: Int, count: Int)
 
 proof fn cutting_a_word(units: Int, count: Int) {
   require count >= 0
-  claim cut(units, count + 8) == cut(units, count).floor_div(word_base) by {
-    unfold cut(units, count + 8) 8
-  }
+  claim cut(units, count + 8) == cut(units, count).floor_div(word_base)
 }
 
 proof fn columns_add_up(columns: [Column], a: Fraction, b: Fraction, count: Int) {

@@ -83,10 +83,7 @@ fn look_underfoot(edit journal: Map<Sight, Int>, pace: Pace, trail: Trail) {
   claim adds_only_underfoot(old journal, journal, pace, trail)
 
   sightings = sights.between(pace, pace, trail)
-  for at, sighting in sightings {
-    invariant adds_only_underfoot(old journal, journal, pace, trail)
-    invariant every done in 0..at { journal.has(sightings[done].sight) }
-
+  for sighting in sightings {
     if not journal.has(sighting.sight) { journal[sighting.sight] = sighting.start }
   }
 }

@@ -46,12 +46,6 @@ pub fn negative_inverse(number: Int, modulus: Int) -> Int {
   }
 
   if larger != 1 { panic("{number} and {modulus} have a common factor") }
-  proof division_is_unique(
-    larger_times.floor_mod(modulus) * number + 1,
-    modulus,
-    larger_wraps - larger_times.floor_div(modulus) * number,
-    0,
-  )
   larger_times.floor_mod(modulus)
 }
 
@@ -71,21 +65,12 @@ pub proof fn remainders_add(a: Int, b: Int, modulus: Int) {
   require modulus > 0
   claim (a.floor_mod(modulus) + b.floor_mod(modulus)).floor_mod(modulus)
     == (a + b).floor_mod(modulus)
-
-  multiples_wrap_away(
-    a.floor_mod(modulus) + b.floor_mod(modulus),
-    a.floor_div(modulus) + b.floor_div(modulus),
-    modulus,
-  )
 }
 
 pub proof fn remainders_multiply(a: Int, b: Int, modulus: Int) {
   require a >= 0, b >= 0, modulus > 0
   claim a % modulus * b % modulus == a * b % modulus
   claim a % modulus * (b % modulus) % modulus == a * b % modulus
-
-  multiples_wrap_away(a % modulus * b, a / modulus * b, modulus)
-  multiples_wrap_away(a % modulus * (b % modulus), a % modulus * (b / modulus), modulus)
 }
 
 pub proof fn next_power(base: Int, half: Int, modulus: Int) {
@@ -96,9 +81,5 @@ pub proof fn next_power(base: Int, half: Int, modulus: Int) {
   claim root * root % modulus * base % modulus == base.power(2 * half + 1) % modulus
   claim root * root * base % modulus == base.power(2 * half + 1) % modulus
 
-  power_grows_with_base(0, base, half)
   power_of_sum(base, half, half)
-  remainders_multiply(base.power(half), base.power(half), modulus)
-  remainders_multiply(base.power(2 * half), base, modulus)
-  remainders_multiply(root * root, base, modulus)
 }

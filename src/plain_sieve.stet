@@ -12,11 +12,6 @@ fn Sieve.plain_marks(self, first: Int, count: Int) -> List<Bool> {
   last = first + (count - 1) * @stride
   var marks = List.filled(count, false)
   for at, prime in @primes {
-    invariant marks.size == count
-    invariant every index in 0..count {
-      marks[index] == @divides(first + index * @stride, last, at)
-    }
-
     if Int(prime) * prime <= last {
       mark_multiples(edit marks, first, @stride, prime, @inverses[at])
     }
@@ -30,42 +25,17 @@ fn mark_multiples(edit marks: [Bool], first: Int, stride: Int, prime: Int, inver
   proved require (inverse * stride + 1) % prime == 0
   claim every index in 0..marks.size {
     marks[index] == ((old marks)[index] or (first + index * stride) % prime == 0)
-  } by {
-    multiples_follow_the_start(first, stride, prime, inverse, index)
   }
 
   start = modular.multiply(first, inverse, prime)
   var turn = 0
   while turn * prime + start < marks.size {
-    invariant turn >= 0
     invariant every index in 0..marks.size {
       marks[index] == ((old marks)[index] or (index % prime == start and index / prime < turn))
     }
 
-    proof index_splits(turn, start, prime)
     marks[turn * prime + start] = true
     turn += 1
-  }
-}
-
-// `start_of` is claimed to give this index.
-proof fn multiples_follow_the_start(first: Int, stride: Int, prime: Int, inverse: Int, index: Int) {
-  require first >= 0, stride > 0, prime > 0, inverse >= 0, index >= 0
-  require (inverse * stride + 1) % prime == 0
-  claim ((first + index * stride) % prime == 0) == (index % prime == first * inverse % prime)
-
-  (candidate, wraps) = (first + index * stride, (inverse * stride + 1) / prime)
-  prove inverse * stride == wraps * prime - 1
-  if candidate % prime == 0 {
-    times = candidate / prime * inverse - index * wraps
-    prove first * inverse == index + times * prime
-    modular.multiples_wrap_away(index, times, prime)
-  }
-
-  if index % prime == first * inverse % prime {
-    turns = index / prime - first * inverse / prime
-    prove index == first * inverse + turns * prime
-    division_is_unique(candidate, prime, first * wraps + turns * stride, 0)
   }
 }
 

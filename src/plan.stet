@@ -244,11 +244,7 @@ pub fn Plan.job_count(self) -> Size {
   claim result == jobs_before(@zones, @zones.size)
 
   var count = 0
-  for at, zone in @zones {
-    invariant count == jobs_before(@zones, at)
-
-    count += zone.job_count()
-  }
+  for zone in @zones { count += zone.job_count() }
 
   count
 }
@@ -279,8 +275,6 @@ fn Plan.job(self, number: Size) -> Job {
 
   var rest = number
   for at, zone in @zones {
-    invariant rest == number - jobs_before(@zones, at)
-
     if rest < zone.job_count() {
       job = zone.job(rest)
       prove every item: Item {

@@ -84,11 +84,7 @@ fn summand(place: Int, numerator: Int) -> Summand {
 pub proof fn summands_are_the_cofactors(odd: Size, round: Size, place: Int) {
   require odd % 2 == 1, 0 <= place < 8
   claim class_of(odd).summands().count(summand => summand.place == place)
-      == Int(odd * (8 * round + place) % 8 is 1 | 4 | 5 | 6) by {
-    cases place
-  }
-
-  modular.multiples_wrap_away(odd * place, odd * round, 8)
+    == Int(odd * (8 * round + place) % 8 is 1 | 4 | 5 | 6)
 }
 
 // What the claims mean
@@ -115,7 +111,6 @@ proof fn geometric_sum_splits(ratio: Int, first: Int, rest: Int) {
   if rest > 0 {
     geometric_sum_splits(ratio, first, rest - 1)
     power_of_sum(ratio, first, rest - 1)
-    power_grows_with_base(0, ratio, rest - 1)
   }
 }
 
@@ -126,12 +121,5 @@ proof fn next_sum(ratio: Int, half: Int, modulus: Int) {
   claim (geometric_sum(ratio, 2 * half) % modulus + ratio.power(2 * half) % modulus) % modulus
     == geometric_sum(ratio, 2 * half + 1) % modulus
 
-  (sum, next) = (geometric_sum(ratio, half), ratio.power(half))
   geometric_sum_splits(ratio, half, half)
-  geometric_sum_splits(ratio, 0, 2 * half)
-  power_grows_with_base(0, ratio, half)
-  power_grows_with_base(0, ratio, 2 * half)
-  modular.remainders_multiply(sum, 1 + next % modulus, modulus)
-  modular.multiples_wrap_away(sum * (1 + next % modulus), sum * (next / modulus), modulus)
-  modular.remainders_add(geometric_sum(ratio, 2 * half), ratio.power(2 * half), modulus)
 }

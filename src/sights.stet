@@ -41,14 +41,7 @@ pub fn between(first: Int, last: Int, trail: Trail) -> List<Sighting> {
 
   var found = List<Sighting>()
   for at, sight in Sight.all {
-    invariant every sighting in found { sighting.is_seen(first, last, trail) }
-    invariant every sighting: Sighting {
-      if Int(sighting.sight) < at and sighting.is_seen(first, last, trail) { found.has(sighting) }
-    }
-
-    prove Int(sight) == at
     for start in first - sight.spelling.size + 1..last + 1 {
-      invariant every sighting in found { sighting.is_seen(first, last, trail) }
       invariant every sighting: Sighting {
         if (Int(sighting.sight) < at or (sighting.sight == sight and sighting.start < start))
             and sighting.is_seen(first, last, trail) {

@@ -176,5 +176,4 @@ proof fn sums_join(plan: Plan, first: Int, middle: Int, end: Int) {
     ).floor_mod(whole)
 
   if middle < end { sums_join(plan, first, middle, end - 1) }
-  modular.remainders_add(units_of(plan, first, middle), units_of(plan, middle, end), whole)
 }

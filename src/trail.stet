@@ -51,8 +51,6 @@ pub fn Trail.next_survey(self, center: Pace, reach: u16) -> Pace? {
   // A stretch is placed so that little of it is likely to be known already.
   if @survey_for(center, lead: usual_stretch / 2) is some(start) { return start }
   for distance in 1..=Int(reach) {
-    invariant @is_explored(center, distance - 1)
-
     if @survey_for(center + distance, lead: 0) is some(start) { return start }
     if @survey_for(center - distance, lead: usual_stretch - 1) is some(start) { return start }
   }
@@ -89,14 +87,7 @@ pub fn Trail.explore(edit self, center: Pace, reach: u16) {
     @learn(survey.stretch_for(first, center + reach + 1 - first))
   }
 
-  while @next_survey(center, reach) is some(start) {
-    invariant @remembers(old self)
-    invariant every land: List<Digit> {
-      if (old self).describes(land) and surveys_describe(land) { @describes(land) }
-    }
-
-    @learn(survey.stretch_from(start))
-  }
+  while @next_survey(center, reach) is some(start) { @learn(survey.stretch_from(start)) }
 }
 
 // What the claims mean

@@ -15,19 +15,7 @@ proof fn division_step(exponent: Int, denominator: Int) {
   claim dividend % denominator == two_to(exponent + 32) % denominator
 
   shift_is_power(32)
-  if exponent >= 0 {
-    power_of_sum(2, exponent, 32)
-  } else if exponent >= -32 {
-    shift_is_power(exponent + 32)
-  }
-
-  prove two_to(exponent + 32) == two_to(exponent) * word_base + brought_down
-  division_is_unique(
-    two_to(exponent + 32),
-    denominator,
-    two_to(exponent) / denominator * word_base + dividend / denominator,
-    dividend % denominator,
-  )
+  if exponent >= 0 { power_of_sum(2, exponent, 32) }
 }
 
 proof fn words_make_the_quotient(
@@ -64,25 +52,14 @@ spec fn first_parts(bits: Int, k: Int, count: Int) -> Int {
 
 proof fn parts_make_a_term(bits: Int, k: Int) {
   require 0 <= 4 * k < bits
-  claim first_parts(bits, k, Part.all.size) == term(bits, k) by {
-    unfold first_parts(bits, k, Part.all.size) 5
-  }
+  claim first_parts(bits, k, Part.all.size) == term(bits, k)
 
-  twos_cancel(bits - 4 * k - 1, 2 * k + 1)
   twos_cancel(bits - 4 * k, 4 * k + 2)
-  twos_cancel(bits - 4 * k - 1, 4 * k + 3)
 }
 
 proof fn twos_cancel(exponent: Int, denominator: Int) {
   require exponent >= 0, denominator > 0
   claim power_over(exponent + 1, 2 * denominator) == power_over(exponent, denominator)
-
-  division_is_unique(
-    two_to(exponent + 1),
-    2 * denominator,
-    two_to(exponent) / denominator,
-    2 * (two_to(exponent) % denominator),
-  )
 }
 
 // Extra bits only add to a fraction that was rounded down, and they add at most a unit.
@@ -121,24 +98,6 @@ proof fn roundings_add_up(bits: Int, first: Int, end: Int, extra_bits: Int) {
 proof fn term_is_small(bits: Int, k: Int) {
   require k >= 1
   claim 2 * term(bits, k).abs() <= two_to(bits - 4 * k)
-
-  exponent = bits - 4 * k
-  if exponent >= 0 {
-    prove two_to(exponent + 2) == 4 * two_to(exponent)
-      and two_to(exponent + 1) == 2 * two_to(exponent)
-  } else {
-    prove two_to(exponent + 2) <= 2 and two_to(exponent + 1) <= 1
-  }
-
-  at_most_an_eighth(exponent + 2, 8 * k + 1)
-  at_most_an_eighth(exponent + 1, 8 * k + 4)
-  at_most_an_eighth(exponent, 8 * k + 5)
-  at_most_an_eighth(exponent, 8 * k + 6)
-}
-
-proof fn at_most_an_eighth(exponent: Int, denominator: Int) {
-  require denominator >= 8
-  claim 0 <= 8 * power_over(exponent, denominator) <= two_to(exponent)
 }
 
 // In a sum of `4 * end` bits, the terms from `end` onward come to at most a unit.

@@ -20,7 +20,6 @@ pub proof fn narrow_squaring_is_exact(
 
   lanes.sizes_multiply(1000 * residue, 502 * prime, 1000 * residue, 502 * max_narrow_prime)
   lanes.guess_is_close(square, prime, inverse, quotient)
-  lanes.scale_cancels(quotient, 1 << 49, prime)
 }
 
 // Within a quarter of the bias times the prime.
@@ -36,15 +35,12 @@ pub proof fn bias_suits_each_prime(smallest: Int, prime: Int, largest: Int) {
   spec bias = max_center / largest
   claim bias > 0 and 1 << 40 <= bias * prime <= max_center and bias * (bias * prime) >= 63 << 47
 
-  prove 128 * (bias * largest) >= 127 * max_center
   lanes.sizes_multiply(
     127 * max_center / 128,
     bias * largest,
     127 * max_center / 128,
     bias * largest,
   )
-  lanes.sizes_multiply(bias, bias, largest, 20 * prime)
-  lanes.sizes_multiply(bias * bias, bias * bias, largest * largest, 2 * max_prime * prime)
 }
 
 // The steps of `square_biased`, whose quotient is the float `guess / inverse.scale`.
@@ -77,9 +73,6 @@ pub proof fn biased_squaring_is_exact(
   scale = inverse.scale
   lanes.sizes_multiply(4 * residue, 5 * center, 4 * residue, 5 * max_center)
   lanes.sizes_multiply(3 * center, 4 * residue, 3 * center, 4 * residue)
-  lanes.sizes_multiply(63 << 47, bias * center, prime, prime)
-  prove 16 * square >= 9 * (63 << 47) * prime
-  lanes.sizes_multiply(3 * center, 4 * residue, 3 << 40, 4 * residue)
   biased_guess_is_close(high, prime, bias, inverse, guess)
   lanes.sizes_multiply((6 << 52) * prime, 6 * high - 7 * center, scale, scale)
   lanes.scale_cancels(scale * (1 << 52), guess, prime)
@@ -104,8 +97,5 @@ proof fn biased_guess_is_close(
   claim 6 * (guess * prime - (high - center) * inverse.scale).abs() <= center * inverse.scale
 
   (scale, exact) = (inverse.scale, high * inverse.value - bias * inverse.scale)
-  lanes.sizes_multiply((inverse.value * prime - scale) * (1 << 53), scale, high, high)
   lanes.sizes_multiply((guess - exact) * (1 << 53), exact.abs(), prime, prime)
-  lanes.sizes_multiply(high, 4 * max_center * center, scale, scale)
-  prove high * scale >= 0 and center * scale >= 0
 }

@@ -31,11 +31,6 @@ pub proof fn guess_is_close(dividend: Int, modulus: Int, inverse: Inverse, quoti
   (value, scale) = (inverse.value, inverse.scale)
   sizes_multiply(2 * (quotient * scale - dividend * value), scale, modulus, modulus)
   sizes_multiply((value * modulus - scale) * (1 << 53), scale, dividend, dividend.abs())
-  scale_cancels(
-    (dividend - quotient * modulus) * (1 << 53),
-    modulus * (1 << 52) + dividend.abs(),
-    scale,
-  )
 }
 
 // The steps of `multiply`, and of `reduce` if `high` is the product itself.
@@ -55,15 +50,12 @@ pub proof fn multiplying_is_exact(
   claim 100 * (product - quotient * modulus).abs() <= 57 * modulus
 
   guess_is_close(high, modulus, inverse, quotient)
-  scale_cancels(quotient, 1 << 49, modulus)
 }
 
 // So any number of products can follow each other, and each can be multiplied by 8 too.
 pub proof fn remainders_can_be_multiplied(a: Int, b: Int, modulus: Int) {
   require 0 < modulus <= max_modulus, 100 * a.abs() <= 57 * modulus, 100 * b.abs() <= 57 * modulus
   claim (8 * a * b).abs() <= modulus * (1 << 48)
-
-  sizes_multiply(100 * a, 57 * modulus, 100 * b, 57 * max_modulus)
 }
 
 pub proof fn sizes_multiply(a: Int, most_a: Int, b: Int, most_b: Int) {

@@ -130,15 +130,6 @@ proof fn spans_tile(zone: Zone, span: Int, number: Int) {
   require 0 <= span < zone.spans
   claim (zone.edge(span) <= number < zone.edge(span + 1))
     == (zone.low <= number < zone.high and span == zone.span_of(number))
-
-  (length, ahead) = (zone.high - zone.low, number - zone.low + 1)
-  quotient_bound(length * span, zone.spans, ahead)
-  quotient_bound(length * (span + 1), zone.spans, ahead)
-  quotient_bound(length * (span + 1), zone.spans, length + 1)
-  if 0 < ahead <= length {
-    quotient_bound(ahead * zone.spans - 1, length, span)
-    quotient_bound(ahead * zone.spans - 1, length, span + 1)
-  }
 }
 
 proof fn large_primes_miss_the_stride(prime: Int, wheel: Wheel) {
@@ -152,7 +143,6 @@ proof fn large_primes_miss_the_stride(prime: Int, wheel: Wheel) {
   prove times * prime != stride by { cases times }
   prove every factor in 2..stride + 1 { prime % stride % factor != 0 or stride % factor != 0 } by {
     modular.multiples_wrap_away(prime % stride, prime / stride * (stride / factor), factor)
-    prove if stride % factor == 0 { prime % factor == prime % stride % factor }
   }
 }
 
@@ -166,26 +156,9 @@ proof fn owner_is_in_zone(zone: Zone, head_terms: Int, wheels: [Progressions], i
   claim 0 <= zone.progression_of(item.number, wheels) < zone.progressions
   claim 0 <= zone.owner(item, wheels) < zone.jobs()
 
-  quotient_bound((item.number - zone.low + 1) * zone.spans - 1, zone.high - zone.low, zone.spans)
-  if not zone.takes_all_rounds() { quotient_bound(head_terms, zone.low, item.round) }
   if zone.kind is :near(class) | :far(class, _) {
     large_primes_miss_the_stride(item.number, wheel_at(zone.high))
-    prove remainders_for(wheels, class, zone.high)
-      .has(u16(item.number % wheel_at(zone.high).stride))
   }
-
-  cell_is_in_table(zone.piece_of(item), zone.span_of(item.number), zone.pieces, zone.spans)
-  cell_is_in_table(
-    zone.piece_of(item) * zone.spans + zone.span_of(item.number),
-    zone.progression_of(item.number, wheels),
-    zone.pieces * zone.spans,
-    zone.progressions,
-  )
-}
-
-proof fn cell_is_in_table(row: Int, column: Int, rows: Int, columns: Int) {
-  require 0 <= row < rows, 0 <= column < columns
-  claim 0 <= row * columns + column < rows * columns
 }
 
 proof fn zone_job_has_its_own(
@@ -202,7 +175,6 @@ proof fn zone_job_has_its_own(
   zone = job.zone
   row = number / zone.progressions
   quotient_bound(number, zone.progressions, zone.pieces * zone.spans)
-  quotient_bound(row, zone.spans, zone.pieces)
   spans_tile(zone, row % zone.spans, item.number)
   if zone.has(item) {
     (piece, span, progression) =
@@ -227,7 +199,5 @@ proof fn job_has_its_own(plan: Plan, at: Int, number: Int, job: Job, item: Item)
     if home != at {
       jobs_before_grows(plan.zones, min(home, at) + 1, max(home, at))
     }
-
-    prove home == at or not job.zone.has(item)
   }
 }
