@@ -75,9 +75,10 @@ test "the narrowest survey's last heights are pi's too, where the shares do most
 }
 
 test "a survey's bound is all of its jobs' bounds, and holds back the digits that it reaches" {
-  var survey = Survey(100_000, 2)
+  var survey = Survey(each(100_000..100_008), 2)
   stretch = survey.advance(survey.job_count)
   bounds = List.filled_by(survey.job_count, job => survey.plan.run(job).tolerance)
   expect survey.sum.tolerance == bounds.sum(bound => Int(bound)) and survey.sum.tolerance > 0x8000
   expect stretch is some(found) and found.heights.size <= 12
+  expect stretch?.heights == survey.sum.value.certain_digits(survey.sum.tolerance)
 }
