@@ -54,6 +54,10 @@ test "no number is too large to refuse" {
   expect from_1000("9".repeat(50)) fails :past_end
 }
 
+test "a distance west that's longer than the trail ends before the trailhead" {
+  expect from_1000(each("-20t", "-16!", "-2^64", "-0xFFFFFFFFFFFF")) fails :before_start
+}
+
 test "a pace reads back as the game shows it" (pace: Pace, here: Pace) {
   expect read(pace.with_commas(), here) == pace
   expect read("{if pace < here { "-" } else { "+" }}{(pace - here).abs()}", here) == pace
