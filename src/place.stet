@@ -29,6 +29,13 @@ pub fn read(typed: Str, here: Pace = 0) -> Pace {
     }
   }
 
+  // A refusal never names the end of the trail that the hiker was heading away from.
+  claim if typed.trim().lower_ascii().starts_with("-") {
+    not fails Refusal.past_end
+  } else {
+    not fails Refusal.before_start
+  }
+
   text = typed.trim().lower_ascii()
   if text.strip_prefix("+") is some(distance) { return on_trail(here + amount(distance)) }
   if text.strip_prefix("-") is some(distance) { return on_trail(here - amount(distance)) }
