@@ -31,18 +31,24 @@ pub fn read(typed: Str, here: Pace = 0) -> Pace {
 
   // A refusal never names the end of the trail that the hiker was heading away from.
   claim if typed.trim().lower_ascii().starts_with("-") {
-    not fails Refusal.past_end
+    never fails Refusal.past_end
   } else {
-    not fails Refusal.before_start
+    never fails Refusal.before_start
   }
 
   text = typed.trim().lower_ascii()
   if text.strip_prefix("+") is some(distance) { return on_trail(here + amount(distance)) }
-  if text.strip_prefix("-") is some(distance) { return on_trail(here - amount(distance)) }
+  if text.strip_prefix("-") is some(distance) {
+    paces = amount(distance) catch :past_end { fail Refusal.before_start }
+    return on_trail(here - paces)
+  }
+
   amount(text)
 }
 
 fn amount(spaced: Str) -> Pace {
+  claim never fails Refusal.before_start
+
   text = spaced.trim()
   if text.strip_prefix("0x") is some(digits) { return number(digits, 16) }
   if text.strip_suffix("!") is some(n) { return factorial(decimal(n)) }
@@ -110,6 +116,7 @@ fn factorial(n: Pace) -> Pace {
 fn on_trail(n: i128) -> Pace {
   claim succeeds == (0 <= n <= last_pace)
   claim if succeeds { result == n }
+  claim (fails Refusal.before_start) == (n < 0)
 
   if n < 0 { fail Refusal.before_start }
   Pace.of(n) else fail Refusal.past_end
