@@ -58,6 +58,11 @@ test "a distance west that's longer than the trail ends before the trailhead" {
   expect from_1000(each("-20t", "-16!", "-2^64", "-0xFFFFFFFFFFFF")) fails :before_start
 }
 
+test "a place is judged only once all of it has been read" {
+  expect from_1000(each("pi.5", "1,5.5", "10!.5", "99999999999999^x")) fails :unreadable
+  expect from_1000(each("1^99999999999999", "99999999999999^0")) == 1
+}
+
 test "a pace reads back as the game shows it" (pace: Pace, here: Pace) {
   expect read(pace.with_commas(), here) == pace
   expect read("{if pace < here { "-" } else { "+" }}{(pace - here).abs()}", here) == pace
