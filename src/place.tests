@@ -85,6 +85,22 @@ test "any text is read or refused, without a panic" (pieces: List<Piece>, here: 
   _ = read(pieces.map(piece => piece.text).join(""), here) catch _ { 0 }
 }
 
+test "a stray character makes any text unreadable, wherever it is" (pieces: List<Piece>) {
+  texts = pieces.map(piece => piece.text)
+  for at in 0..=texts.size {
+    expect from_1000("{texts[..at].join("")}?{texts[at..].join("")}") fails :unreadable
+  }
+}
+
+type Zeros = Int where 0 <= it <= 30
+
+test "a power is judged by its value, however long its parts are" (leading: u8, zeros: Zeros) {
+  long = "{Int(leading) + 2}{"0".repeat(zeros)}"
+  expect from_1000("0^{long}") == 0 and from_1000("1^{long}") == 1 and from_1000("{long}^0") == 1
+  expect from_1000("{long}^44") fails :past_end
+  expect from_1000("2^{long}00") fails :past_end
+}
+
 test "a pace reads back in hexadecimal, and with each suffix" (pace: Pace, here: Pace) {
   expect read("0x{pace.hex(1)}", here) == pace
   for (suffix, zeros) in [("k", 3), ("m", 6), ("b", 9), ("t", 12)] {
