@@ -16,6 +16,13 @@ table Suffix | zeros: Int {
   t          | 12
 }
 
+// A number within a place, which may be off the trail though the place isn't, as in
+// 1^99999999999999. All that are past the last pace lead to the same places, so `too_far` stands
+// for each of them.
+type Number = Int where 0 <= it <= too_far
+
+const too_far = last_pace + 1
+
 pub fn read(typed: Str, here: Pace = 0) -> Pace {
   // A distance is measured from here. It's refused just when it can't be read or leaves the trail.
   claim amount.calls.size == 1
@@ -50,7 +57,7 @@ fn amount(spaced: Str) -> Pace {
   claim never fails Refusal.before_start
 
   text = spaced.trim()
-  if text.strip_prefix("0x") is some(digits) { return number(digits, 16) }
+  if text.strip_prefix("0x") is some(digits) { return on_trail(number(digits, 16)) }
   if text.strip_suffix("!") is some(n) { return factorial(decimal(n)) }
   if text.cut('^') is (base, some(exponent)) { return power(decimal(base), decimal(exponent)) }
   for suffix in Suffix.all {
@@ -62,16 +69,17 @@ fn amount(spaced: Str) -> Pace {
 
 // Reads a number that may have a decimal point, and multiplies it by 10^zeros.
 fn with_point(text: Str, zeros: Int) -> Pace {
-  (whole, rest) = text.cut('.')
+  (before_point, rest) = text.cut('.')
+  whole = decimal(before_point)
   after_point = rest else "0"
   if not is_number(after_point, 10) { fail Refusal.unreadable }
   padded = after_point.pad_end(zeros, '0')
   if padded[zeros..].bytes.any(digit => digit != '0') { fail Refusal.between_paces }
-  number("{decimal(whole)}{padded[..zeros]}", 10)
+  on_trail(number("{whole}{padded[..zeros]}", 10))
 }
 
 // Commas have to mark thousands, so that 1,5m isn't taken for 15m.
-fn decimal(text: Str) -> Pace {
+fn decimal(text: Str) -> Number {
   groups = text.trim().split(',').list()
   if groups[0].is_empty() or groups[1..].any(group => group.size != 3) { fail Refusal.unreadable }
   number(groups.join(""), 10)
@@ -81,24 +89,26 @@ fn is_number(text: Str, radix: Int) -> Bool {
   not text.is_empty() and text.bytes.all(digit => digit.to_digit(radix) is not none)
 }
 
-fn number(text: Str, radix: Int) -> Pace {
+fn number(text: Str, radix: Int) -> Number {
   require 2 <= radix <= 36
-  claim succeeds
-    == (is_number(text, radix) and text.parse_digits(radix) is some(n) and n <= last_pace)
-  claim if succeeds { result == value_of_digits(text, radix) }
+  claim if is_number(text, radix) {
+    succeeds and result == min(value_of_digits(text, radix), too_far)
+  } else {
+    fails Refusal.unreadable
+  }
 
   if not is_number(text, radix) { fail Refusal.unreadable }
-  on_trail(text.parse_digits(radix) else fail Refusal.past_end)
+  min(text.parse_digits(radix) else too_far, too_far)
 }
 
-fn power(base: Pace, exponent: Pace) -> Pace {
+fn power(base: Number, exponent: Number) -> Pace {
   claim succeeds == (0 <= Int(base).power(exponent) <= last_pace)
   claim if succeeds { result == Int(base).power(exponent) }
 
   on_trail(Int(base).checked_pow(exponent) else fail Refusal.past_end)
 }
 
-fn factorial(n: Pace) -> Pace {
+fn factorial(n: Number) -> Pace {
   claim succeeds == (factorial_of(n) <= last_pace)
   claim if succeeds { result == factorial_of(n) }
 
