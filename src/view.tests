@@ -82,3 +82,8 @@ test "following the first rumor finds the elf, and brings the next rumor" {
   expect player.press("j").contains("at pace 1,441")
   expect not player.press("j").contains("Journal")
 }
+
+test "four Fs are announced as one mesa" {
+  var player = Player {}
+  expect player.press_and_wait("t20176\r").count("found the mesa!") == 1
+}
