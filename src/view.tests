@@ -1,5 +1,7 @@
 // A Session runs the view with no terminal, and these tests do the scout's work by hand.
+import ./fraction { Digit }
 import ./scout { Errand }
+import ./survey { Stretch }
 
 with Scout = Errand()
 
@@ -86,4 +88,23 @@ test "following the first rumor finds the elf, and brings the next rumor" {
 test "four Fs are announced as one mesa" {
   var player = Player {}
   expect player.press_and_wait("t20176\r").count("found the mesa!") == 1
+}
+
+test "however two sights overlap, each that's underfoot is announced once, and no other is" {
+  (first, second) = (each(Sight.all).spelling, each(Sight.all).spelling)
+  for overlap in 0..second.size {
+    if not first.ends_with(second[..overlap]) { continue }
+    ground = "{first}{second[overlap..]}"
+    heights = ground.bytes.map(letter => Digit(letter.to_digit(16) else panic("it's hex")))
+    var player = Player {}
+    player.app.hike.learn(Stretch { start: 0, heights })
+    for pace in 0..ground.size {
+      screen = player.press("t{pace}\r")
+      for sight in Sight.all {
+        size = sight.spelling.size
+        around = ground[max(pace + 1 - size, 0)..min(pace + size, ground.size)]
+        expect screen.count("found the {sight.name}!") == Int(around.contains(sight.spelling))
+      }
+    }
+  }
 }
