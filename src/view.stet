@@ -100,8 +100,9 @@ fn App.story_line(self) -> Text {
 fn status_line(app: App) {
   ui.row(height: :fixed(1), gap: 2, () => {
     if not app.notice.is_empty() { ui.label(app.notice, style: warning) }
-    for sighting in sights.between(app.hike.pace, app.hike.pace, app.hike.trail) {
-      ui.label("You've found the {sighting.sight.name}!", style: bold)
+    underfoot = sights.between(app.hike.pace, app.hike.pace, app.hike.trail)
+    for sight in Set.of(underfoot.map(sighting => sighting.sight)) {
+      ui.label("You've found the {sight.name}!", style: bold)
     }
 
     if Scout.running() is some(survey) {
