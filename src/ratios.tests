@@ -60,3 +60,27 @@ test "the error bound holds when every lane is rounded the same way, by almost h
     expect not known.is_sum_of(found.value, added, found.tolerance * 49 / 100)
   }
 }
+
+// Whether every lane rounds this fraction by no more than a hair over half a unit.
+fn rounds_closely(numerator: Int, modulus: Int, width: Width) -> Bool {
+  nearest = F64(if 2 * numerator < modulus { numerator } else { numerator - modulus })
+  moduli = [[F64(modulus); row_size]; row_count]
+  var totals = Totals(width), remainders = [[nearest; row_size]; row_count]
+  totals.add(edit remainders, moduli, lanes.inverses_of(moduli))
+  known.is_sum_of(totals.sum(), [(rows_size * numerator, modulus)], tolerance: rows_size / 2 + 1)
+}
+
+// This share of pace 119,809,365 is so near a tie that its inverse's rounding tips it the far way.
+expect rounds_closely(293_959_812, 488_878_757, 16)
+
+test "the fractions that are nearest to a tie keep within the bound, at any size" (seed: u64) {
+  var rng = random.new(seed)
+  modulus = (2 + rng.below((lanes.max_modulus - 3) >> rng.below(44))) | 1
+  (width, half) = (2 + rng.below(40), (modulus + 1) / 2)
+
+  // A tie in an earlier word leaves the largest remainder for the next.
+  for tied_words in [width, 1 + rng.below(width)] {
+    unit = known.power_modulo(half, 32 * tied_words, modulus)
+    expect rounds_closely(modular.multiply(half - rng.below(2), unit, modulus), modulus, width)
+  }
+}
