@@ -2,7 +2,7 @@
 import ./pace { Pace, last_pace }
 import ./sights { Sight, Sighting }
 import ./survey { Stretch }
-import ./trail { Trail, usual_stretch }
+import ./trail { Trail, is_aimed_at, usual_stretch }
 
 pub table Direction | paces: Int {
   west              | -1
@@ -93,6 +93,13 @@ pub fn Hike.sights_left(self) -> List<Sight> { Sight.all.filter(sight => not @jo
 // Where the survey that should be running starts, to clear the fog within `reach` of the hiker.
 pub fn Hike.wanted_survey(self, running: Pace?, reach: u16) -> Pace? {
   claim if result is none { @trail.is_explored(@pace, reach) }
+
+  // A new survey is never a repeat, and is aimed at fog that's in reach.
+  claim result == running or result == @trail.next_survey(@pace, reach)
+
+  // A hiker in fog waits for no ground but their own, and its survey isn't started over.
+  claim @trail.is_settled(@pace) or (result is some(start) and is_aimed_at(start, @pace))
+  claim if running is some(start) and is_aimed_at(start, @pace) { result == running }
 
   if running is some(start) and @is_worth_finishing(start, reach) { return start }
   @trail.next_survey(@pace, reach)

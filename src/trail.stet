@@ -48,6 +48,15 @@ pub fn Trail.next_survey(self, center: Pace, reach: u16) -> Pace? {
 
   claim if result is none { @is_explored(center, reach) }
 
+  // It's aimed at some of that fog, and at the center's first.
+  claim if result is some(start) {
+    any pace in center - reach..=center + reach {
+      @height(pace) is none and is_aimed_at(start, pace)
+    }
+  }
+
+  claim @is_settled(center) or (result is some(start) and is_aimed_at(start, center))
+
   // A stretch is placed so that little of it is likely to be known already.
   if @survey_for(center, lead: usual_stretch / 2) is some(start) { return start }
   for distance in 1..=Int(reach) {
@@ -61,7 +70,9 @@ pub fn Trail.next_survey(self, center: Pace, reach: u16) -> Pace? {
 // Starts `lead` paces early. If that stretch fell short, starts at the pace itself, and if even
 // that left it in doubt, it stays in fog.
 fn Trail.survey_for(self, position: Int, lead: Size) -> Pace? {
+  proved require lead < usual_stretch
   claim if result is none { @is_settled(position) }
+  claim if result is some(start) { @height(position) is none and is_aimed_at(start, position) }
 
   pace = try Pace.of(position)
   if @height(pace) is not none { return none }
@@ -99,7 +110,7 @@ pub spec fn Trail.remembers(self, earlier: Trail) -> Bool {
 }
 
 // A pace on the trail is in fog only if its own survey left it in doubt.
-spec fn Trail.is_settled(self, position: Int) -> Bool {
+pub spec fn Trail.is_settled(self, position: Int) -> Bool {
   if 0 <= position <= last_pace {
     @height(position) is not none or @surveyed_from.has(position)
   } else {
@@ -110,6 +121,8 @@ spec fn Trail.is_settled(self, position: Int) -> Bool {
 pub spec fn Trail.is_explored(self, center: Int, reach: Int) -> Bool {
   every position in center - reach..=center + reach { @is_settled(position) }
 }
+
+pub spec fn is_aimed_at(start: Int, pace: Int) -> Bool { start <= pace < start + usual_stretch }
 
 spec fn Trail.describes(self, land: [Digit]) -> Bool {
   every pace: Int {
