@@ -66,7 +66,7 @@ The proofs are about calls that return. They stop at the vector lanes, whose flo
 
 The sum and its error bound:
 - The plain sum is the Bailey-Borwein-Plouffe series, by exact modular powers and long division, and no number of extra bits or terms could move it by more than its bound. It does all of a survey up to pace 512, and the last terms of any other. That the series comes to pi is taken from the paper.
-- Each of those last terms is in exactly one job, and so is each round of each prime's or power's share, up to one period. A job asks the sieve for just its own candidates. That the shares add up to the earlier terms is only tested.
+- Each of those last terms is in exactly one job, and so is each round of each prime's or power's share, up to one period. A job of large primes asks the sieve for just its own candidates, if it has any. Picking out a job's small primes and powers is only tested, and so is that the shares add up to the earlier terms.
 - A job's bound has a last bit for each fraction that the lanes add. That they round by no more than that is only tested.
 - A survey adds each job's sum and bound once, however it's sliced and on any number of cores. It gives no heights until then, and reads them from that sum by that whole bound.
 - The digits that are read are those of every number within the bound, and reading stops only at a digit that's in doubt. The survey that `look` and `digits` start with is repeated at 256 bits, if it was narrower and found no height.

@@ -353,6 +353,12 @@ fn Plan.with_segment(self, job: Job, class: Class, handle: fn(sieve.Segment)) {
       and start + (count - 1) * stride < job.high <= start + count * stride
   }
 
+  // The sieve is skipped only if the job has no candidate.
+  claim Sieve.segment called or every number in job.low..job.high {
+    remainders_for(@wheels, class, job.zone.high).get(job.progression) is some(remainder)
+      and (number - remainder).floor_mod(stride) != 0
+  }
+
   wheel = wheel_for(job.zone.high)
   first = job.low
     + (remainders_in(@wheels, class, job.zone.high)[job.progression] - job.low).floor_mod(

@@ -99,6 +99,7 @@ fn sum_jobs(plan: Plan, first: Size, end: Size) -> Estimate {
 // Runs a survey to its end, in one slice.
 pub fn stretch_from(start: Pace, width: Width = usual_width) -> Stretch {
   claim result.start == start
+  claim before Survey.advance(running, _) { running.plan.width == width }
   claim last Survey.advance returned found and found == result
 
   var survey = Survey(start, width)
@@ -112,7 +113,7 @@ pub fn stretch_for(start: Pace, count: Size) -> Stretch {
 
   // A height isn't left in doubt just because few were asked for.
   claim if result.heights.is_empty() {
-    last stretch_from(_, width) returned _ and width >= usual_width
+    last stretch_from(_, width) returned _ and 32 * width >= 256
   }
 
   with_second_opinion(width_for(start, count), width => stretch_from(start, width))
