@@ -64,6 +64,11 @@ const postcard_columns = 80
 const postcard_rows = 16
 
 fn print_postcard(center: Pace) -> u8 {
+  // It shows 8 paces to each side, and a sight at the edge can go on for 3 more.
+  claim before landscape.draw(_, ground, hiker) {
+    hiker == center and ground.is_explored(center, 11)
+  }
+
   var trail = Trail(), frame = Frame((postcard_columns, postcard_rows))
   trail.explore(center, landscape.reach(postcard_columns) + sights.overhang)
   landscape.draw(edit frame, trail, center)
@@ -80,7 +85,11 @@ fn print_digits(start: Pace, count: Count, next_stretch: fn(Pace, Size) -> Stret
     }
   }
 
-  // It's cut short only where a survey found no height, and then it exits with 1.
+  // It fails only for a walk that would leave the trail, or for output that's lost.
+  claim (fails place.Refusal) == (start + count - 1 > last_pace)
+  claim if fails { fails place.Refusal or io.write_stdout failed _ }
+
+  // Otherwise it's cut short only where a survey found no height, and then it exits with 1.
   claim if succeeds {
     io.printed() is some(out)
       and if result == 0 {
@@ -136,6 +145,19 @@ spec fn spells(text: [u8], count: Int, land: [Digit], start: Int) -> Bool {
 }
 
 fn run(command: Command?) -> u8 {
+  // Each command goes to the place that was typed.
+  claim before place.read(typed, here) {
+    if command is some(:look(asked) | :digits(asked, _)) { typed == asked and here == 0 }
+  }
+
+  claim before print_postcard(center) { last place.read returned pace and pace == center }
+  claim before print_digits(start, count, _) {
+    last place.read returned pace
+      and pace == start
+      and command is some(:digits(_, asked))
+      and count == asked.count
+  }
+
   match command {
     none => play()
     some(:look(center)) => print_postcard(place.read(center))

@@ -47,3 +47,9 @@ for ahead in (1001, 1990):
 # The sieve changes its stride between the two paces of each pair.
 for pace in (2**19, 2**27):
     assert digits(pace, 33)[1:] == digits(pace + 1, 32)
+
+# Digits that were lost never pass for a finished walk.
+reader, writer = os.pipe()
+os.close(reader)
+lost = subprocess.run([os.environ["PROGRAM"], "digits", "0"], stdout=writer, stderr=subprocess.PIPE)
+assert lost.returncode == 1 and b"standard output" in lost.stderr
