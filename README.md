@@ -76,7 +76,7 @@ The sum and its error bound:
 The hike:
 - Remembering a stretch puts each height at its own pace, and adds nothing else. Nothing changes or forgets a known height. The game chooses no new survey where the ground is all known, or from a start that's been surveyed. Each new one starts less than 48 paces before some nearby fog. The hiker's own pace comes first, and its survey isn't started over. The game wants none only when each nearby pace is known, or has had a survey of its own, and `look` explores until then too.
 - `look` and `digits` go to the pace that their PLACE is read as. `digits` prints the surveys' heights in order from there. It refuses a walk just when that would leave the trail. Unless its output can't be written, it stops short only where a survey found none, and then exits with 1.
-- A digit under the ridge, and a block in a pace's own column, is drawn from the trail's height at that pace. Fog gets only `?` and `~`. That no pace or block is left out or drawn over is only tested, as are the slopes and the heading.
+- A digit under the ridge, and a block in a pace's own column, is drawn from the trail's height at that pace. Fog gets only `?` and `~`, and no pace that's in view is skipped. That no block is left out, and nothing is drawn over, is only tested, as are the slopes and the heading.
 - A step moves exactly one pace, and is refused just when that's fog or off the trail. A teleport lands on the pace that it's given, and records where it left from unless that's the same pace. Going back undoes just the latest one.
 - Each sight in the journal is where it says, and the hiker stood on it. None that's underfoot is missing, and no entry changes.
 - A place with `+` or `-` is that far from the hiker, and is refused just when the distance is, or it leaves the trail. A run of digits, a power and a factorial have their exact values. Dividing the text at commas, points, suffixes and operators is only tested.

@@ -59,6 +59,13 @@ pub fn draw(edit frame: Frame, trail: Trail, hiker: Pace) {
       and identical(ground, trail)
   }
 
+  // No pace whose own column is on the frame is left out.
+  claim every pace: Pace {
+    if 0 <= (old frame.columns) / 2 + (pace - hiker) * pace_columns < old frame.columns {
+      draw_ground(pace: pace) called and draw_caption(pace: pace) called
+    }
+  }
+
   layout = Layout {
     center: hiker,
     center_column: frame.columns / 2,
@@ -68,7 +75,11 @@ pub fn draw(edit frame: Frame, trail: Trail, hiker: Pace) {
 
   paces = Int(reach(u16(frame.columns)))
   sightings = sights.between(hiker - paces, hiker + paces, trail)
-  for pace in max(hiker - paces, 0)..=hiker + paces {
+  for pace in max(hiker - paces, 0)..hiker + paces + 1 {
+    invariant every done in max(hiker - paces, 0)..pace {
+      draw_ground(pace: done) called and draw_caption(pace: done) called
+    }
+
     is_marked = sightings.any(sighting => sighting.start <= pace < sighting.end())
     draw_ground(edit frame, layout, trail, pace)
     draw_caption(edit frame, layout, trail, pace, if is_marked { marked } else { Style {} })

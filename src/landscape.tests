@@ -1,4 +1,5 @@
 import ./pace { last_pace }
+import ./sights { Sight }
 import ./survey { Stretch }
 
 type Heights = List<Digit> where it.size <= 16
@@ -45,4 +46,19 @@ test "any size of frame can be drawn, anywhere" (columns: u8, rows: u8, heights:
 test "a sight is labeled, with room for the hiker on its peak" {
   rows = picture(1000, [15, 15, 15], hiker: 1001)
   expect rows[0].contains("mesa") and rows[1].trim() == "@"
+}
+
+type Crowd = List<Sight> where it.size <= 5
+
+// A block that was drawn over would make its mountain too short.
+test "no label or hiker covers a mountain, on a frame of any height" (crowd: Crowd, spare: u8) {
+  letters = crowd.map(sight => sight.spelling).join("").first_bytes(16)
+  heights = letters.bytes.map(letter => Digit(letter.to_digit(16) else panic("it's hex")))
+  ridge_rows = 2 + Int(spare) % 15
+  rows = picture(1000, heights, hiker: 1008, (80, ridge_rows + 4))
+  for at, height in heights {
+    column = column_text(rows, at * pace_columns)
+    eighths = List.filled_by(9, size => size * column.count(blocks[size])).sum()
+    expect eighths == (height + 1) * ridge_rows / 2
+  }
 }
