@@ -80,6 +80,4 @@ pub proof fn next_power(base: Int, half: Int, modulus: Int) {
   claim root * root % modulus == base.power(2 * half) % modulus
   claim root * root % modulus * base % modulus == base.power(2 * half + 1) % modulus
   claim root * root * base % modulus == base.power(2 * half + 1) % modulus
-
-  power_of_sum(base, half, half)
 }

@@ -114,6 +114,7 @@ fn factorial(n: Number) -> Pace {
 
   var product: Pace = 1
   for factor in 1..n + 1 {
+    // The product has each factor that comes before this one.
     invariant product == factorial_of(factor - 1)
 
     proof factorials_grow(factor, n)

@@ -15,7 +15,6 @@ proof fn division_step(exponent: Int, denominator: Int) {
   claim dividend % denominator == two_to(exponent + 32) % denominator
 
   shift_is_power(32)
-  if exponent >= 0 { power_of_sum(2, exponent, 32) }
 }
 
 proof fn words_make_the_quotient(
