@@ -27,7 +27,7 @@ pub fn Hike.new() -> Hike { Hike {} }
 
 // Returns false, and stays put, if that way is in fog or off the trail.
 pub fn Hike.step(edit self, direction: Direction) -> Bool {
-  spec ahead = (old @pace) + direction.paces
+  spec ahead = (old @pace) + if direction is :east { 1 } else { -1 }
   claim result == (0 <= ahead <= last_pace and @trail.height(ahead) is not none)
   claim @pace == if result { ahead } else { old @pace }
   claim @departures == old @departures
