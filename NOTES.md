@@ -3,7 +3,10 @@
 ## Open questions
 - Does the spec's "adding the terms" allow regrouping them? I took it that it does. The sum is still the Bailey-Borwein-Plouffe series, by modular powers and wrapping fractions, but its fractions are gathered by prime before they're added, which is about twelve times as fast.
 - Should "remembered" outlast the game? The spec names no file, so the ground and the journal are kept only until the player quits.
-- The spec gives the trail no end, but exact arithmetic in the vector lanes does: pace 10^13. A jump there would take roughly half a day on four cores, by estimate. A place beyond it is refused.
+- The spec gives the trail no end, but exact arithmetic in the vector lanes does: pace 10^13. A jump there would take roughly half a day on four cores, by estimate. A place beyond it is refused, though the land there is still drawn.
+- Should lost output have an exit code of its own? On a full disk or a closed pipe, as after `| head`, `digits` says so and exits with 1, as it does for doubt. `look` exits with 101 for the disk, and quietly with 141 for the pipe. `digits` could do as `look` does.
+- Should a comma that can't mark thousands be refused? `0,500k` is read as 500,000 and `1234,567k` as 1,234,567,000, though someone who writes a decimal comma means a thousandth of that.
+- How small a terminal should the game suit? The heading needs about 55 columns, or 75 at the farthest paces. With fewer, the pace and the height are cut short along with the title, which could give way first. Below nine rows the hiker can be out of view.
 
 ## Rules that must always hold
 1. The land is pi: the height at pace n is the nth hexadecimal digit after the point, and the opening stretch matches the known digits.

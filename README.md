@@ -79,7 +79,7 @@ The hike:
 - A digit under the ridge, and a block in a pace's own column, is drawn from the trail's height at that pace. Fog gets only `?` and `~`, and no pace that's in view is skipped. That no block is left out, and nothing is drawn over, is only tested, as are the slopes and the heading.
 - A step moves exactly one pace, and is refused just when that's fog or off the trail. A teleport lands on the pace that it's given, and records where it left from unless that's the same pace. Going back undoes just the latest one.
 - Each sight in the journal is where it says, and the hiker stood on it. None that's underfoot is missing, and no entry changes.
-- A place with `+` or `-` is that far from the hiker, and is refused just when the distance is, or it leaves the trail. A run of digits, a power and a factorial have their exact values. Dividing the text at commas, points, suffixes and operators is only tested.
+- A place with `+` or `-` is that far from the hiker, and is refused just when the distance is, or it leaves the trail. A refusal never names the wrong end of the trail. A run of digits, a power and a factorial have their exact values, up to the last pace. Dividing the text at commas, points, suffixes and operators is only tested.
 
 ### Checked at run time
 - Where two remembered stretches overlap, they agree.
