@@ -90,7 +90,7 @@ The hike:
 - Six claims about floats: the lanes' remainders, products, inverses and modular powers are exact, each prime's first multiple is found, and a segment is crossed off as by a plain sieve. The plain sieve is proved to mark just the multiples of its primes. The tests' own calls try these claims, though a busy test tries only a sample, and skips its largest segments. Whole segments are compared at four sizes, up to the last pace's.
 - A job's sum is, to the last bit, that of a plain model that rounds each share to the nearest. That's every job of shares at three paces up to 40,021, and both ends of every zone at 10^7, on each side of 2^37 and at the last pace. Elsewhere a share that's within a millionth of a last bit of a tie may round the other way, which the bound allows for. Such ties are tested at all sizes.
 - With two more words to hold the rounding, a whole survey has every bit of the plain sum, at paces up to 10^7. slow/far.sh does 2^27 + 1.
-- The first 10,000 digits are those of Machin's formula, and those at 10^6 and 10^7 are the published ones. slow/far.sh does each power of ten from 10^8 to 10^11, and 10^12 if it's asked to. Its digits were written from memory. No whole survey has been run beyond 10^12.
+- The first 10,000 digits are those of Machin's formula, and those at 10^6 and 10^7 are the published ones. slow/far.sh does each power of ten from 10^8 to 10^11, and 10^12 and 1.25 × 10^12 if it's asked to. Its digits were written from memory. No whole survey has been run beyond those.
 - What happens at a height that's in doubt, with made-up surveys, since no such pace is known.
 - That the fog does clear, the keys, and the time of a jump of ten million. The table's times were measured by hand.
 - Memory, on four cores: at most 4.5 MB for a `look`, 5.5 MB for a long walk or a jump in the game, and 15 MB on setting out for the last pace.

@@ -15,7 +15,8 @@ test "${before#?}" = "$after"
 # The plain sum, just past where the sieve takes its widest stride.
 stet run "$(dirname "$0")/../test/plain_sum.stet" -- 134217729
 
-# This one takes about an hour, so it's only run with FARTHEST=1.
+# These take about an hour each, so they're only run with FARTHEST=1.
 if [ -n "$FARTHEST" ]; then
   test "$("$PROGRAM" digits 1000000000000 -n 25)" = 5B4466E8D215388C4E014CEC5
+  test "$("$PROGRAM" digits 1250000000000 -n 20)" = 07E45733CC790B5B5979
 fi
