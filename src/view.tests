@@ -108,3 +108,33 @@ test "however two sights overlap, each that's underfoot is announced once, and n
     }
   }
 }
+
+fn Player.new(size: (Int, Int)) -> Player { Player { session: ui.Session.new(size) } }
+
+// The parts of the screen's top row, which have at least three spaces between them.
+fn heading_on(screen: Str) -> List<Text> {
+  parts = screen.cut('\n').0.split_text("   ").map(part => "{part.trim()}")
+  parts.filter(part => not part.is_empty())
+}
+
+test "in a narrow terminal the title gives way, and then the count of sights" {
+  expect heading_on(Player((60, 24)).press("t123456789\r"))
+    == ["pace 123,456,789", "height unknown", "sights 0/11"]
+
+  var player = Player((40, 12))
+  expect heading_on(player.press_and_wait("t20176\r"))
+    == ["pace 20,176", "height 15", "sights 1/11"]
+  expect heading_on(player.press("t10t\r")) == ["pace 10,000,000,000,000", "height unknown"]
+}
+
+test "in 80 columns the whole heading shows, with the count of sights at the right" {
+  expect Player((80, 24)).press("t10t\r").lines()[0]
+    == "Hiking Across π   pace 10,000,000,000,000   height unknown           sights 0/11"
+}
+
+test "in a short terminal the journal leaves the heading in view, and scrolls to its end" {
+  var player = Player((80, 12))
+  expect heading_on(player.press("j"))
+    == ["Hiking Across π", "pace 0", "height unknown", "sights 0/11"]
+  expect player.press("\x1b[6~").contains("dodo  D0D0")
+}
