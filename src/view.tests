@@ -95,9 +95,8 @@ test "however two sights overlap, each that's underfoot is announced once, and n
   for overlap in 0..second.size {
     if not first.ends_with(second[..overlap]) { continue }
     ground = "{first}{second[overlap..]}"
-    heights = ground.bytes.map(letter => Digit(letter.to_digit(16) else panic("it's hex")))
     var player = Player {}
-    player.app.hike.learn(Stretch { start: 0, heights })
+    player.learn(0, ground)
     for pace in 0..ground.size {
       screen = player.press("t{pace}\r")
       for sight in Sight.all {
@@ -137,4 +136,94 @@ test "in a short terminal the journal leaves the heading in view, and scrolls to
   expect heading_on(player.press("j"))
     == ["Hiking Across π", "pace 0", "height unknown", "sights 0/11"]
   expect player.press("\x1b[6~").contains("dodo  D0D0")
+}
+
+type Columns = Int where 40 <= it <= 100
+type Rows = Int where 12 <= it <= 30
+
+table Move | keys: Str {
+  west     | "h"
+  east     | "l"
+  back     | "b"
+  rumor    | "r"
+  journal  | "j"
+  prompt   | "t"
+  refused  | "tx\r"
+  teleport | "t10t\r"
+  cancel   | "\x1b"
+}
+
+// Makes up ground that spells these hexadecimal digits.
+fn Player.learn(edit self, start: Pace, ground: Str) {
+  heights = ground.bytes.map(letter => Digit(letter.to_digit(16) else panic("it's hex")))
+  @app.hike.learn(Stretch { start, heights })
+}
+
+// Puts the first sights in the journal, from made-up ground that's out of the way of round paces.
+fn Player.find_sights(edit self, count: Size) {
+  for at, sight in Sight.all[..count] {
+    @learn(500 + 10 * at, sight.spelling)
+    @app.hike.teleport(500 + 10 * at)
+  }
+}
+
+// Expects what a terminal of at least 40 columns by 12 rows has to show.
+fn Player.expect_readable(edit self, keys: Str, columns: Columns) {
+  screen = @press(keys)
+  hike = @app.hike
+  height = if hike.trail.height(hike.pace) is some(digit) { "{digit}" } else { "unknown" }
+  needed: List<Text> = ["pace {hike.pace.with_commas()}", "height {height}"]
+  with_count = needed + ["sights {hike.journal.size}/11"]
+  choices = [["Hiking Across π"] + with_count, with_count, needed]
+  expect heading_on(screen)
+    == choices.first_where(parts => parts.join("   ").char_count() <= columns)
+  expect screen.contains("@") or @app.is_journal_open or @app.teleport is not none
+}
+
+test "at any width the heading has all that fits, for each length of its parts" {
+  (zeros, (ground, found)) = (each(0..=13), each(("", 0), ("7", 0), ("F", 0), ("", 11), ("F", 11)))
+  var player = Player {}
+  player.find_sights(found)
+  player.learn(10.pow(zeros), ground)
+  player.app.hike.teleport(10.pow(zeros))
+  for columns in 40..=80 {
+    player.session.resize((columns, 12))
+    player.expect_readable("", columns)
+  }
+}
+
+test "no rumor crowds the hiker out of the shortest terminal" {
+  (columns, ground) = (each(40..=80), each("", "0", "F"))
+  var player = Player((columns, 12))
+  player.learn(0, ground)
+  for _ in Sight.all { player.expect_readable("r", columns) }
+}
+
+type Turns = List<(Move, Columns, Rows)> where it.size <= 8
+
+test "no key or resize hides the pace, the height or the hiker" (
+  start: Pace,
+  height: Digit,
+  turns: Turns,
+) {
+  var player = Player {}
+  player.learn(start, fraction.spell([height]))
+  player.app.hike.teleport(start)
+  for (move, columns, rows) in turns {
+    player.session.resize((columns, rows))
+    player.expect_readable("", columns)
+    player.expect_readable(move.keys, columns)
+  }
+}
+
+test "the keys work in a terminal that's too small" {
+  var player = Player((each(0, 1, 2, 10, 39, 80), each(0..12)))
+  player.learn(40, "123")
+  for (keys, pace) in [("t40\r", 40), ("ll", 42), ("h", 41), ("tx\r\x7f7\r", 7), ("jjb", 41)] {
+    _ = player.press(keys)
+    expect player.app.hike.pace == pace
+  }
+
+  _ = player.press("q")
+  expect player.session.has_quit()
 }
