@@ -6,7 +6,6 @@
 - The spec gives the trail no end, but exact arithmetic in the vector lanes does: pace 10^13. A jump there would take roughly half a day on four cores, by estimate. A place beyond it is refused, though the land there is still drawn.
 - Should lost output have an exit code of its own? On a full disk or a closed pipe, as after `| head`, `digits` says so and exits with 1, as it does for doubt. `look` exits with 101 for the disk, and quietly with 141 for the pipe. `digits` could do as `look` does.
 - Should a comma that can't mark thousands be refused? `0,500k` is read as 500,000 and `1234,567k` as 1,234,567,000, though someone who writes a decimal comma means a thousandth of that.
-- How small a terminal should the game suit? The heading needs about 55 columns, or 75 at the farthest paces. With fewer, the pace and the height are cut short along with the title, which could give way first. Below nine rows the hiker can be out of view.
 
 ## Rules that must always hold
 1. The land is pi: the height at pace n is the nth hexadecimal digit after the point, and the opening stretch matches the known digits.
@@ -15,6 +14,7 @@
 4. Ground that I've seen is remembered, so I never wait for it twice.
 5. A jump of ten million paces takes seconds at most, and hardly any memory, which I take to be 5.5 MB on four cores.
 6. I arrive exactly where I asked to go, or I'm told why not and stay where I am.
+7. In 40 columns by 12 rows or more, I can always read my whole pace and height.
 
 ## Other rules that a player would notice
 - A step into fog is refused, and isn't saved up for when the fog lifts.
@@ -22,5 +22,7 @@
 - A pace whose own survey leaves it in doubt stays in fog, and can be passed only by teleporting. `digits` stops there and exits with 1. That would take a run of about fifty 0s or Fs.
 - Teleporting to where you stand isn't a teleport that `b` undoes.
 - A sight counts once all of its paces are out of the fog, and the journal keeps the first place where it was found.
+- A heading that doesn't fit, with three spaces between its parts, loses its title, and then its count of sights. Each is shown whole or not at all.
+- In 40 columns by 12 rows or more, no dialog covers the heading, and the hiker is in view unless one is open.
 - A comma in a place has to have three digits after it, and a place has to be a whole pace.
 - A refused command line exits with 2, no terminal with 1, and Ctrl-C in the game with 130.

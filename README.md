@@ -28,6 +28,8 @@ A terminal hiking game in which each hexadecimal digit of pi is a mountain's hei
     tmp/pi-hike look 1440            # print the picture above
     tmp/pi-hike digits 10m -n 14     # print 17AF5863EFED8D
 
+The game needs a terminal of at least 40 columns by 12 rows. A smaller one may cut things short, but the keys still work.
+
 Here and there the heights spell something: an E1F, a 5EA, a CAFE. There are eleven such sights, and each has a rumor, which is a small riddle whose answer is within 50 paces of one. Stand on a sight, wherever you find it, to put it in your journal.
 
 | Key | What it does |
@@ -36,7 +38,7 @@ Here and there the heights spell something: an E1F, a 5EA, a CAFE. There are ele
 | `t` | Teleport to a place: `1,000,000`, `2.5m` (also `k`, `b` and `t`), `2^20`, `10!`, `0xCAFE`, or `+500` and `-500` from here |
 | `b` | Go back from the last teleport, even before its fog has lifted |
 | `r` | Hear another rumor |
-| `j` | Open the journal |
+| `j` | Open the journal. In a short terminal, Page Up and Page Down scroll it |
 | `q` | Quit |
 
 ## How it works
@@ -92,5 +94,6 @@ The hike:
 - With two more words to hold the rounding, a whole survey has every bit of the plain sum, at paces up to 10^7. slow/far.sh does 2^27 + 1.
 - The first 10,000 digits are those of Machin's formula, and those at 10^6 and 10^7 are the published ones. slow/far.sh does each power of ten from 10^8 to 10^11, and 10^12 and 1.25 × 10^12 if it's asked to. Its digits were written from memory. No whole survey has been run beyond those.
 - What happens at a height that's in doubt, with made-up surveys, since no such pace is known.
+- That the heading shows the whole pace and height, and that the hiker is in view. Both are tested at each width from 40 to 80 columns, and after drawn keys and resizes up to 100 by 30.
 - That the fog does clear, the keys, and the time of a jump of ten million. The table's times were measured by hand.
 - Memory, on four cores: at most 4.5 MB for a `look`, 5.5 MB for a long walk or a jump in the game, and 15 MB on setting out for the last pace.

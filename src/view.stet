@@ -14,6 +14,12 @@ const scout_period = 1ms
 // Surveys run this many paces beyond the screen's edge, so that a walker seldom sees fog.
 const lookahead = 6
 
+// The shortest terminal that the game has to suit.
+const min_rows = 12
+
+const title = "Hiking Across π"
+const heading_gap = 3
+
 const bold = Style { bold: true }
 const story = Style { color: :cyan }
 const warning = Style { color: :yellow }
@@ -32,13 +38,18 @@ pub fn App.new() -> App { App {} }
 
 // This runs again after every key or timer, so it changes the state only inside a handler.
 pub fn show(edit app: App) {
-  ui.with_size((columns, _) => {
+  ui.with_size((columns, rows) => {
     direct_scout(edit app.hike, landscape.reach(u16(columns)) + lookahead)
-    heading(app.hike)
+    heading(app.hike, columns)
     ui.text(app.story_line(), style: story)
     ui.canvas((edit frame) => landscape.draw(edit frame, app.hike.trail, app.hike.pace))
     status_line(app)
     ui.key_help()
+
+    // A dialog is centered, so with two rows to spare it leaves the heading in view.
+    height: ui.Length = :at_most(max(rows, min_rows) - 2)
+    if app.teleport is not none { teleport_dialog(edit app, height) }
+    if app.is_journal_open { journal_dialog(edit app, height) }
   })
 
   if ui.is_pressed(:left, help: "west") or ui.is_pressed(:char('h')) { app.walk(:west) }
@@ -54,8 +65,6 @@ pub fn show(edit app: App) {
   if ui.is_pressed(:char('r'), help: "next rumor") { app.rumors_skipped += 1 }
   if ui.is_pressed(:char('j'), help: "journal") { app.is_journal_open = true }
   if ui.is_pressed(:char('q'), help: "quit") { ui.quit() }
-  if app.teleport is not none { teleport_dialog(edit app) }
-  if app.is_journal_open { journal_dialog(edit app) }
 }
 
 // The timer stops once the fog has cleared, so a resting hiker costs nothing.
@@ -77,15 +86,28 @@ fn App.walk(edit self, direction: Direction) {
   }
 }
 
-fn heading(hike: Hike) {
-  height = if hike.trail.height(hike.pace) is some(digit) { "{digit}" } else { "unknown" }
-  ui.row(gap: 3, () => {
-    ui.label("Hiking Across π", style: bold)
-    ui.label("pace {hike.pace.with_commas()}")
-    ui.label("height {height}")
-    ui.spacer()
-    ui.label("sights {hike.journal.size}/{Sight.all.size}")
+// The longest pace and height just fill 40 columns. The other parts are shown whole or not at all.
+fn heading(hike: Hike, columns: Size) {
+  pace = "pace {hike.pace.with_commas()}"
+  height = if hike.trail.height(hike.pace) is some(digit) {
+    "height {digit}"
+  } else {
+    "height unknown"
+  }
+
+  count = "sights {hike.journal.size}/{Sight.all.size}"
+  ui.row(gap: heading_gap, () => {
+    if heading_width([title, pace, height, count]) <= columns { ui.label(title, style: bold) }
+    ui.label(pace)
+    ui.label(height)
+    if heading_width([pace, height, count]) <= columns {
+      ui.label(count, align: :right, width: :fill)
+    }
   })
+}
+
+fn heading_width(parts: [Str]) -> Int {
+  parts.sum(part => part.char_count()) + heading_gap * (parts.size - 1)
 }
 
 fn App.story_line(self) -> Text {
@@ -112,8 +134,8 @@ fn status_line(app: App) {
   })
 }
 
-fn teleport_dialog(edit app: App) {
-  ui.dialog("teleport", "Teleport to which pace?", width: :fixed(60), () => {
+fn teleport_dialog(edit app: App, height: ui.Length) {
+  ui.dialog("teleport", "Teleport to which pace?", width: :fixed(60), height: height, () => {
     edit form = app.teleport else return
     is_entered = ui.text_input(
       "place",
@@ -136,8 +158,8 @@ fn teleport_dialog(edit app: App) {
   })
 }
 
-fn journal_dialog(edit app: App) {
-  ui.dialog("journal", "Journal", () => {
+fn journal_dialog(edit app: App, height: ui.Length) {
+  ui.dialog("journal", "Journal", height: height, () => {
     for sight in Sight.all {
       entry = "{sight.name.pad_end(5)} {sight.spelling.pad_end(5)}"
       if app.hike.journal.get(sight) is some(start) {
