@@ -29,6 +29,22 @@ test "a place on the command line can be written in any of the game's ways" with
   })
 }
 
+test "a command refuses a comma that can't mark thousands" with scenarios {
+  with_tool(() => {
+    refusal = run_command(
+      each(
+        "digits 0,500k",
+        "look 1234,567k",
+        "digits 2^0,010",
+        "digits 1234,567t",
+        "digits +012,345.5",
+      )
+    )
+    expect refusal.exit_code == 2 and refusal.stdout == ""
+    expect refusal.stderr.contains("that isn't a place")
+  })
+}
+
 test "look draws the mountains around a place" with scenarios {
   with_tool(() => {
     postcard = run_command("look 3")

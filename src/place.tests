@@ -109,3 +109,13 @@ test "a pace reads back in hexadecimal, and with each suffix" (pace: Pace, here:
     expect read("{scaled}1{suffix}", here) fails :between_paces
   }
 }
+
+test "a comma that can't mark thousands is refused, whatever else is wrong with the place" {
+  text = each("0,500k", "1234,567k", "2^0,010", "0,010!", "1234,567t", "+012,345.5", "-0,500k")
+  expect from_1000(text) fails :unreadable
+}
+
+test "a comma that can mark thousands does, and a number with none can begin with 0" {
+  expect from_1000("1,500k") == 1_500_000 and from_1000("+999,999") == 1_000_999
+  expect from_1000("007") == 7 and from_1000(each("0.5k", "00.5k")) == 500
+}

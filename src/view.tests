@@ -54,6 +54,11 @@ test "a place that's refused leaves the hiker where they were, and can be correc
   expect player.press("k\r").contains("pace 2,500 ")
 }
 
+test "a decimal comma takes the hiker nowhere" {
+  refused = Player {}.press("t0,500k\r")
+  expect refused.contains("that isn't a place") and refused.contains("pace 0 ")
+}
+
 test "going back abandons a long survey, and the old ground is there at once" {
   var player = Player {}
   _ = player.press_and_wait("")

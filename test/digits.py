@@ -48,6 +48,11 @@ for ahead in (1001, 1990):
 for pace in (2**19, 2**27):
     assert digits(pace, 33)[1:] == digits(pace + 1, 32)
 
+# A comma marks thousands, and a point marks a fraction.
+assert digits("1,500k", 12) == "7FA0BBC82E68"
+assert digits("+999,999", 12) == "626C65E52CB4"
+assert digits("00.5k", 12) == "486AF7C72E99"
+
 # Digits that were lost never pass for a finished walk.
 reader, writer = os.pipe()
 os.close(reader)
