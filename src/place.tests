@@ -119,3 +119,39 @@ test "a comma that can mark thousands does, and a number with none can begin wit
   expect from_1000("1,500k") == 1_500_000 and from_1000("+999,999") == 1_000_999
   expect from_1000("007") == 7 and from_1000(each("0.5k", "00.5k")) == 500
 }
+
+// Wherever a place can have a decimal number, which goes at the #.
+const forms = ["#", "#k", "#t", "#.5", "#.5m", "#^1", "#^0", "1^#", "2^#", "#!", "+#", "-#", "- #k"]
+
+fn outcome(text: Str) -> Text { "{from_1000(text) catch refusal { return refusal.name }}" }
+
+// A comma is right only where the game itself would print one, and then it changes nothing.
+fn expect_only_thousands(grouped: Str) {
+  plain = grouped.replace(",", "")
+  is_right = grouped == plain or plain.to_int()?.with_commas() == grouped
+  for form in forms {
+    expected = if is_right { outcome(form.replace("#", plain)) } else { "unreadable" }
+    expect outcome(form.replace("#", grouped)) == expected
+  }
+}
+
+test "every short run of digits and commas is read only if the commas mark thousands" {
+  size = each(1..=8)
+  for code in 0..3.pow(size) {
+    expect_only_thousands(code.to_radix(3, size).replace("2", ","))
+  }
+}
+
+type Group = Int where 0 <= it <= 999
+type Groups = List<Group> where it.size <= 5
+
+test "a long number is read only if its commas mark thousands" (first: Group, rest: Groups) {
+  grouped = rest.map(group => ",{group.zero_pad(3)}").join("")
+  whole = "{first}{grouped}"
+  expect_only_thousands(whole)
+  expect_only_thousands("0{whole}")
+  for at in 0..whole.size {
+    expect_only_thousands("{whole[..at]}{whole[at + 1..]}")
+    expect_only_thousands("{whole[..at]},{whole[at..]}")
+  }
+}
