@@ -5,7 +5,6 @@
 - Should "remembered" outlast the game? The spec names no file, so the ground and the journal are kept only until the player quits.
 - The spec gives the trail no end, but exact arithmetic in the vector lanes does: pace 10^13. A jump there would take roughly half a day on four cores, by estimate. A place beyond it is refused, though the land there is still drawn.
 - Should lost output have an exit code of its own? On a full disk or a closed pipe, as after `| head`, `digits` says so and exits with 1, as it does for doubt. `look` exits with 101 for the disk, and quietly with 141 for the pipe. `digits` could do as `look` does.
-- Should a comma that can't mark thousands be refused? `0,500k` is read as 500,000 and `1234,567k` as 1,234,567,000, though someone who writes a decimal comma means a thousandth of that.
 
 ## Rules that must always hold
 1. The land is pi: the height at pace n is the nth hexadecimal digit after the point, and the opening stretch matches the known digits.
@@ -24,5 +23,6 @@
 - A sight counts once all of its paces are out of the fog, and the journal keeps the first place where it was found.
 - A heading that doesn't fit, with three spaces between its parts, loses its title, and then its count of sights. Each is shown whole or not at all.
 - In 40 columns by 12 rows or more, no dialog covers the heading, and the hiker is in view unless one is open.
-- A comma in a place has to have three digits after it, and a place has to be a whole pace.
+- In a number with commas, the first group has one to three digits and doesn't begin with 0, and each later group has three. Any other comma means that it "isn't a place", even if it would also be off the trail or between two paces.
+- A place has to be a whole pace.
 - A refused command line exits with 2, no terminal with 1, and Ctrl-C in the game with 130.

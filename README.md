@@ -41,6 +41,8 @@ Here and there the heights spell something: an E1F, a 5EA, a CAFE. There are ele
 | `j` | Open the journal. In a short terminal, Page Up and Page Down scroll it |
 | `q` | Quit |
 
+A comma only ever marks thousands, so `1,500k` is 1,500,000, and `0,500k` and `1234,567k` are refused. For a fraction, use a point: `1.5k`.
+
 ## How it works
 
 New ground is fog until it's surveyed. A survey sums the Bailey-Borwein-Plouffe series in fixed-point fractions whose whole parts wrap away. They have 256 bits in the game, which gives about 55 heights. `look` and `digits` choose a width to suit what they print, so a long walk can take about 4,000 heights from one survey.

@@ -78,11 +78,17 @@ fn with_point(text: Str, zeros: Int) -> Pace {
   on_trail(number("{whole}{padded[..zeros]}", 10))
 }
 
-// Commas have to mark thousands, so that 1,5m isn't taken for 15m.
 fn decimal(text: Str) -> Number {
   groups = text.trim().split(',').list()
-  if groups[0].is_empty() or groups[1..].any(group => group.size != 3) { fail Refusal.unreadable }
+  if groups.size > 1 and not are_thousands(groups) { fail Refusal.unreadable }
   number(groups.join(""), 10)
+}
+
+// Commas have to mark thousands, so that 1,5m isn't taken for 15m, nor 0,500k for 500k.
+fn are_thousands(groups: [Str]) -> Bool {
+  1 <= groups[0].size <= 3
+    and not groups[0].starts_with("0")
+    and groups[1..].all(group => group.size == 3)
 }
 
 fn is_number(text: Str, radix: Int) -> Bool {
