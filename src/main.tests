@@ -1,5 +1,5 @@
 // These tests run the real main on a simulated machine.
-import server/scenarios { CommandResult, run_command }
+import server/scenarios { CommandResult, run_command, start_command }
 import ./known
 
 fn with_tool(scene: fn()) { scenarios.run(main, autostart: false, scene) }
@@ -50,6 +50,14 @@ test "look draws the mountains around a place" with scenarios {
     postcard = run_command("look 3")
     expect postcard.exit_code == 0 and postcard.stdout.contains("@█")
     expect postcard.stdout.contains("3    2    4   [3]   F    6    A    8    8    8    5\n")
+  })
+}
+
+test "a command ends quietly with 141 when its reader has gone" with scenarios {
+  with_tool(() => {
+    command = start_command(each("look 0", "digits 0", "digits 0 -n 1000000000"))
+    command.close_output()
+    expect command.wait_for_exit(1s) == 141 and command.stderr() == ""
   })
 }
 

@@ -52,9 +52,3 @@ for pace in (2**19, 2**27):
 assert digits("1,500k", 12) == "7FA0BBC82E68"
 assert digits("+999,999", 12) == "626C65E52CB4"
 assert digits("00.5k", 12) == "486AF7C72E99"
-
-# Digits that were lost never pass for a finished walk.
-reader, writer = os.pipe()
-os.close(reader)
-lost = subprocess.run([os.environ["PROGRAM"], "digits", "0"], stdout=writer, stderr=subprocess.PIPE)
-assert lost.returncode == 1 and b"standard output" in lost.stderr
