@@ -89,6 +89,10 @@ fn print_digits(start: Pace, count: Count, next_stretch: fn(Pace, Size) -> Stret
   claim (fails place.Refusal) == (start + count - 1 > last_pace)
   claim if fails { fails place.Refusal or io.write_stdout failed _ }
 
+  // Lost output always stops it, before another survey.
+  claim if io.write_stdout failed _ { fails io.Error }
+  claim before heights_from(_, _, _) { not io.write_stdout failed _ }
+
   // Otherwise it's cut short only where a survey found no height, and then it exits with 1.
   claim if succeeds {
     io.printed() is some(out)
@@ -167,6 +171,17 @@ fn run(command: Command?) -> u8 {
 }
 
 fn main() -> u8 {
+  // If main failed it would exit with 1, which `digits` keeps for a height in doubt.
+  claim succeeds
+  claim if print_digits called and succeeds {
+    (result == 0) == (print_digits returned 0) and (result == 1) == (print_digits returned 1)
+  }
+
+  // Lost output has exit codes of its own.
+  claim every io.write_stdout failed lost {
+    succeeds and result == if lost.reason is :closed { 141 } else { 101 }
+  }
+
   options = cli.read<Options>("pi-hike") catch e { return cli.report(e) }
   run(options.command) catch place.Refusal(refusal) { io.report(2, "pi-hike: {refusal.message}") }
 }
