@@ -4,7 +4,6 @@
 - Does the spec's "adding the terms" allow regrouping them? I took it that it does. The sum is still the Bailey-Borwein-Plouffe series, by modular powers and wrapping fractions, but its fractions are gathered by prime before they're added, which is about twelve times as fast.
 - Should "remembered" outlast the game? The spec names no file, so the ground and the journal are kept only until the player quits.
 - The spec gives the trail no end, but exact arithmetic in the vector lanes does: pace 10^13. A jump there would take roughly half a day on four cores, by estimate. A place beyond it is refused, though the land there is still drawn.
-- Should lost output have an exit code of its own? On a full disk or a closed pipe, as after `| head`, `digits` says so and exits with 1, as it does for doubt. `look` exits with 101 for the disk, and quietly with 141 for the pipe. `digits` could do as `look` does.
 
 ## Rules that must always hold
 1. The land is pi: the height at pace n is the nth hexadecimal digit after the point, and the opening stretch matches the known digits.
@@ -14,6 +13,7 @@
 5. A jump of ten million paces takes seconds at most, and hardly any memory, which I take to be 5.5 MB on four cores.
 6. I arrive exactly where I asked to go, or I'm told why not and stay where I am.
 7. In 40 columns by 12 rows or more, I can always read my whole pace and height.
+8. `digits` exits with 0 only if it wrote every height that I asked for.
 
 ## Other rules that a player would notice
 - A step into fog is refused, and isn't saved up for when the fog lifts.

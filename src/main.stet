@@ -170,6 +170,13 @@ fn run(command: Command?) -> u8 {
   }
 }
 
+// Ends `digits` in the same ways that a failed `Console.print` ends `look`.
+fn report_lost_output(lost: io.Error) -> u8 {
+  if lost.reason is not :closed { return io.report(101, "pi-hike: output was lost: {lost}") }
+  Signals.exit_with_signal(:pipe)
+  141  // as a shell reports SIGPIPE
+}
+
 fn main() -> u8 {
   // If main failed it would exit with 1, which `digits` keeps for a height in doubt.
   claim succeeds
@@ -183,5 +190,10 @@ fn main() -> u8 {
   }
 
   options = cli.read<Options>("pi-hike") catch e { return cli.report(e) }
-  run(options.command) catch place.Refusal(refusal) { io.report(2, "pi-hike: {refusal.message}") }
+  run(options.command) catch e {
+    match e {
+      place.Refusal(refusal) => io.report(2, "pi-hike: {refusal.message}")
+      io.Error(lost) => report_lost_output(lost)
+    }
+  }
 }
