@@ -90,7 +90,7 @@ fn print_digits(start: Pace, count: Count, next_stretch: fn(Pace, Size) -> Stret
   claim if fails { fails place.Refusal or io.write_stdout failed _ }
 
   // Lost output always stops it, before another survey.
-  claim if io.write_stdout failed _ { fails io.Error }
+  claim every io.write_stdout failed lost { fails io.Error(e) and e.reason == lost.reason }
   claim before heights_from(_, _, _) { not io.write_stdout failed _ }
 
   // Otherwise it's cut short only where a survey found no height, and then it exits with 1.
@@ -182,6 +182,12 @@ fn main() -> u8 {
   claim succeeds
   claim if print_digits called and succeeds {
     (result == 0) == (print_digits returned 0) and (result == 1) == (print_digits returned 1)
+  }
+
+  // `digits` can't exit with 0 or 1 unless it has set out on its walk.
+  claim cli.read<Options> called
+  claim after cli.read<Options>(_, _, _, _, _) returned Options { command: some(:digits(_, _)) } {
+    result == 2 or print_digits called
   }
 
   // Lost output has exit codes of its own.
