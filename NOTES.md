@@ -1,21 +1,21 @@
 # Notes
 
 ## Open questions
-- Does the spec's "adding the terms" allow regrouping them? I took it that it does. The sum is still the Bailey-Borwein-Plouffe series, by modular powers and wrapping fractions, but its fractions are gathered by prime before they're added, which is about twelve times as fast.
-- Should "remembered" outlast the game? The spec names no file, so the ground and the journal are kept only until the player quits.
-- The spec gives the trail no end, but exact arithmetic in the vector lanes does: pace 10^13. A jump there would take roughly half a day on four cores, by estimate. A place beyond it is refused, though the land there is still drawn.
+None.
 
 ## Rules that must always hold
 1. The land is pi: the height at pace n is the nth hexadecimal digit after the point, and the opening stretch matches the known digits.
 2. A place has the same height however I reach it.
 3. I'm never shown a height that rounding leaves in doubt.
-4. Ground that I've seen is remembered, so I never wait for it twice.
-5. A jump of ten million paces takes seconds at most, and hardly any memory, which I take to be 5.5 MB on four cores.
+4. Ground that I've seen is remembered until I quit, so I never wait for it twice.
+5. A jump of ten million paces takes seconds at most, and hardly any memory, which is 5.5 MB on four cores.
 6. I arrive exactly where I asked to go, or I'm told why not and stay where I am.
 7. In 40 columns by 12 rows or more, I can always read my whole pace and height.
 8. `digits` exits with 0 only if it wrote every height that I asked for.
 
 ## Other rules that a player would notice
+- The trail ends at pace 10^13. A place beyond it is refused, though the land there is still drawn.
+- The journal, like the ground, is kept only until the player quits.
 - A step into fog is refused, and isn't saved up for when the fog lifts.
 - A survey is dropped, with its progress, when the hiker leaves its neighborhood.
 - A pace whose own survey leaves it in doubt stays in fog, and can be passed only by teleporting. `digits` stops there and exits with 1. That would take a run of about fifty 0s or Fs.

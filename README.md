@@ -81,7 +81,7 @@ The sum and its error bound:
 
 The hike:
 - Remembering a stretch puts each height at its own pace, and adds nothing else. Nothing changes or forgets a known height. The game chooses no new survey where the ground is all known, or from a start that's been surveyed. Each new one starts less than 48 paces before some nearby fog. The hiker's own pace comes first, and its survey isn't started over. The game wants none only when each nearby pace is known, or has had a survey of its own, and `look` explores until then too.
-- `look` and `digits` go to the pace that their PLACE is read as. `digits` prints the surveys' heights in order from there. It refuses a walk just when that would leave the trail. Unless its output can't be written, it stops short only where a survey found none, and then exits with 1. Nothing else makes it exit with 1.
+- `look` and `digits` go to the pace that their PLACE is read as. `digits` prints the surveys' heights in order from there. It refuses a walk just when that would leave the trail. Unless its output can't be written, it stops short only where a survey found none, and then exits with 1. It exits with 0 only once it has written every height, and with 1 for nothing but doubt.
 - After a write fails, `digits` starts no further survey, and its exit code is 141 for a closed pipe and 101 for anything else. What it says then, and that the 141 comes by SIGPIPE, are only tested.
 - A digit under the ridge, and a block in a pace's own column, is drawn from the trail's height at that pace. Fog gets only `?` and `~`, and no pace that's in view is skipped. That no block is left out, and nothing is drawn over, is only tested, as are the slopes and the heading.
 - A step moves exactly one pace, and is refused just when that's fog or off the trail. A teleport lands on the pace that it's given, and records where it left from unless that's the same pace. Going back undoes just the latest one.
