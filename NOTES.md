@@ -1,21 +1,22 @@
 # Notes
 
 ## Open questions
-None.
+- Should `look` and `digits` catch Ctrl-C and SIGTERM, to say that something is unsaved? For now a signal ends them at once, as it always has. They save each survey as it finishes, so this only matters after a save has failed.
 
 ## Rules that must always hold
 1. The land is pi: the height at pace n is the nth hexadecimal digit after the point, and the opening stretch matches the known digits.
 2. A place has the same height however I reach it.
 3. I'm never shown a height that rounding leaves in doubt.
-4. Ground that I've seen is remembered until I quit, so I never wait for it twice.
-5. A jump of ten million paces takes seconds at most, and hardly any memory, which is 5.5 MB on four cores.
+4. Ground that I've seen in a hike is remembered after I quit, so I never wait for it twice.
+5. A jump of ten million paces takes seconds at most, and hardly any memory, which is 5.5 MB on four cores, even in a hike of 100,000 heights.
 6. I arrive exactly where I asked to go, or I'm told why not and stay where I am.
 7. In 40 columns by 12 rows or more, I can always read my whole pace and height.
 8. `digits` exits with 0 only if it wrote every height that I asked for.
+9. A damaged file never shows me a wrong height, and is never written over.
+10. However the program stops, my hike opens again, as it really was at some moment.
 
 ## Other rules that a player would notice
 - The trail ends at pace 10^13. A place beyond it is refused, though the land there is still drawn.
-- The journal, like the ground, is kept only until the player quits.
 - A step into fog is refused, and isn't saved up for when the fog lifts.
 - A survey is dropped, with its progress, when the hiker leaves its neighborhood.
 - A pace whose own survey leaves it in doubt stays in fog, and can be passed only by teleporting. `digits` stops there and exits with 1. That would take a run of about fifty 0s or Fs.
@@ -26,3 +27,10 @@ None.
 - In a number with commas, the first group has one to three digits and doesn't begin with 0, and each later group has three. Any other comma means that it "isn't a place", even if it would also be off the trail or between two paces.
 - A place has to be a whole pace.
 - A refused command line exits with 2, no terminal with 1, and Ctrl-C in the game with 130.
+- A hike doesn't keep which rumor is showing, or an open dialog.
+- A game with no terminal creates no file.
+- A hike's file is opened before a PLACE is read, since that may count from the saved pace. So a bad place in a damaged or busy hike exits with 3, and not 2.
+- If the file is damaged or becomes another hike during a run, it's left alone, and saves fail until it's removed or put back. If it's removed, the next save creates it again.
+- A read-only hike opens, and its saves fail.
+- A hike that's named by a symbolic link is saved where the link leads, and is in use under both names.
+- The game saves before Ctrl-Z suspends it, and the hike stays in use meanwhile.
