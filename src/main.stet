@@ -51,12 +51,12 @@ fn play() -> u8 {
   }
 }
 
+// `ui.run` would copy the whole hike twice for each key and frame.
 fn run_view() -> ui.Ending {
   var app = App()
-  ui.run(
-    edit app,
+  ui.run_without_undo(
     ui.Options { uses_mouse: false },
-    (edit draft, edit provider) => with ui.View = edit provider { view.show(edit draft) },
+    (edit provider) => with ui.View = edit provider { view.show(edit app) },
   )
 }
 

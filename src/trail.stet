@@ -6,12 +6,33 @@ import ./survey { Stretch }
 // A stretch is at least this long, even at the last pace, unless it meets a run of 0s or Fs.
 pub const usual_stretch = 48
 
-pub type Trail { heights: Map<Int, Digit> = Map(), surveyed_from: Set<Pace> = Set() }
+// The trail is divided into patches, with a byte for each pace, so that a long hike stays small.
+const patch_paces = 64
+const fog = 16
+
+type Ground = u8 where it <= fog
+type Patch = [Ground; patch_paces]
+
+pub type Trail { patches: Map<Int, Patch> = Map(), surveyed_from: Set<Pace> = Set() }
 
 pub fn Trail.new() -> Trail { Trail {} }
 
 // Returns none for ground that's still in fog.
-pub fn Trail.height(self, pace: Int) -> Digit? { @heights.get(pace) }
+pub fn Trail.height(self, pace: Int) -> Digit? {
+  patch = try @patches.get(pace.floor_div(patch_paces))
+  Digit.of(patch[pace.floor_mod(patch_paces)])
+}
+
+fn Trail.set_height(edit self, pace: Int, height: Digit) {
+  claim every other: Int {
+    @height(other) == if other == pace { height } else { (old self).height(other) }
+  }
+
+  claim identical(@surveyed_from, old @surveyed_from)
+
+  edit patch = @patches.get_or_insert(pace.floor_div(patch_paces), [fog; patch_paces])
+  patch[pace.floor_mod(patch_paces)] = u8(height)
+}
 
 pub fn Trail.learn(edit self, stretch: Stretch) {
   // A height that's known is never changed or forgotten.
@@ -33,7 +54,8 @@ pub fn Trail.learn(edit self, stretch: Stretch) {
   @surveyed_from.add(stretch.start)
   for at, height in stretch.heights {
     pace = stretch.start + at
-    if @heights.get_or_insert(pace, height) != height { panic("surveys disagree at pace {pace}") }
+    if @height(pace) is some(known) and known != height { panic("surveys disagree at pace {pace}") }
+    @set_height(pace, height)
   }
 }
 

@@ -16,7 +16,18 @@ test "the ground is pi, in whatever order it's explored" (visits: Visits) {
     expect every pace in max(center - 30, 0)..=center + 30 { trail.height(pace) is not none }
   }
 
-  for pace, height in trail.heights { expect pi[pace].to_digit(16) == height }
+  for pace in -100..1000 {
+    if trail.height(pace) is some(height) { expect pi[pace].to_digit(16) == height }
+  }
+}
+
+test "a stretch is remembered wherever it falls among the patches, and nothing around it is" {
+  (start, size) = (each(0, 1, 63, 64, last_pace - 1, last_pace), each(0, 1, 63, 64, 65, 200))
+  var trail = Trail()
+  trail.learn(Stretch { start, heights: List.filled_by(size, at => Digit(at % 16)) })
+  for at in -130..size + 130 {
+    expect trail.height(start + at) == if 0 <= at < size { Digit(at % 16) } else { none }
+  }
 }
 
 test "a survey is centered on a new place, and then extends the ground each way" {

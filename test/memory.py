@@ -1,18 +1,11 @@
 #!/usr/bin/env python3
 """Checks that a jump takes hardly any memory, however far it goes."""
 import os
-import pty
-import select
 import subprocess
 import sys
-import termios
 import time
 
-PROGRAM = os.environ["PROGRAM"]
-PATIENCE = 120
-
-# Each core has buffers of its own, so the limits are for at most four.
-ENVIRONMENT = os.environ | {"STET_CORES": "4", "TERM": "xterm-256color"}
+from game import ENVIRONMENT, PROGRAM, Game
 
 if not os.path.exists("/proc/self/status"):
     with open(os.environ["SKIP_FILE"], "w") as reason:
@@ -51,27 +44,13 @@ for arguments, runs, limit_kb in [
 ]:
     check(arguments, max(command_kb(arguments) for _ in range(runs)), limit_kb)
 
-
-def press(terminal, keys, until):
-    os.write(terminal, keys)
-    shown, deadline = b"", time.monotonic() + PATIENCE
-    while until not in shown:
-        assert time.monotonic() < deadline, f"it didn't show {until}"
-        if select.select([terminal], [], [], 1)[0]:
-            shown += os.read(terminal, 1 << 16)
-
-
-terminal, inner = pty.openpty()
-termios.tcsetwinsize(inner, (24, 80))
-with subprocess.Popen([PROGRAM], stdin=inner, stdout=inner, env=ENVIRONMENT) as game:
-    try:
-        press(terminal, b"", until=b"Rumor")
-
-        # The bee is at pace 13,983,815, and its emblem shows once the fog has lifted.
-        press(terminal, b"t13983815\r", until=b"-=8>")
-        check("a jump of 14 million in the game", peak_kb(game), 5500)
-        press(terminal, b"t10t\r", until=b"0%")
-        press(terminal, b"j", until=b"Journal")
-        check("setting out for the last pace", peak_kb(game), 15_000)
-    finally:
-        game.kill()
+with Game() as game:
+    # The bee is at pace 13,983,815, and its emblem shows once the fog has lifted.
+    game.press("t13983815\r", until="-=8>")
+    check("a jump of 14 million in the game", peak_kb(game.process), 5500)
+    for pace in range(1000, 401_000, 1000):
+        game.teleport(pace)
+    check("400 teleports", peak_kb(game.process), 5500)
+    game.press("t10t\r", until="0%")
+    game.press("j", until="Journal")
+    check("setting out for the last pace", peak_kb(game.process), 15_000)

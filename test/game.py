@@ -1,0 +1,79 @@
+"""Plays the built game, PROGRAM, on a terminal of its own. The other scripts import this."""
+import codecs
+import os
+import pty
+import re
+import select
+import subprocess
+import termios
+import time
+
+PROGRAM = os.environ["PROGRAM"]
+PATIENCE = 120
+ROWS, COLUMNS = 24, 80
+
+# Each core has buffers of its own, so the limits on memory are for at most four.
+ENVIRONMENT = os.environ | {"STET_CORES": "4", "TERM": "xterm-256color"}
+
+# A control sequence, or else one character.
+TOKEN = re.compile(r"\x1b\[([0-?]*)[ -/]*([@-~])|[^\x1b]")
+
+
+class Game:
+    def __init__(self):
+        self.terminal, inner = pty.openpty()
+        termios.tcsetwinsize(inner, (ROWS, COLUMNS))
+        self.process = subprocess.Popen([PROGRAM], stdin=inner, stdout=inner, env=ENVIRONMENT)
+        os.close(inner)
+        self.decoder, self.unread = codecs.getincrementaldecoder("utf-8")(), ""
+        self.cells, self.row, self.column = {}, 0, 0
+        self.press("", until="pace")
+
+    def __enter__(self):
+        return self
+
+    def __exit__(self, *_):
+        self.process.kill()
+        self.process.wait()
+        os.close(self.terminal)
+
+    def screen(self):
+        rows = ([self.cells.get((y, x), " ") for x in range(COLUMNS)] for y in range(ROWS))
+        return "\n".join("".join(row) for row in rows)
+
+    def press(self, keys, until):
+        """Types the keys, and waits for the screen to match a pattern."""
+        os.write(self.terminal, keys.encode())
+        deadline = time.monotonic() + PATIENCE
+        while not re.search(until, self.screen()):
+            assert time.monotonic() < deadline, f"it didn't show {until}, but\n{self.screen()}"
+            self.watch(1)
+
+    def teleport(self, pace):
+        """Waits for the fog there to lift."""
+        self.press(f"t{pace}\r", until=rf"pace {pace:,}   height \d")
+
+    def watch(self, seconds):
+        """Draws the game's next output, if there's any in that time."""
+        if not select.select([self.terminal], [], [], seconds)[0]:
+            return
+        self.unread += self.decoder.decode(os.read(self.terminal, 1 << 16))
+        at = 0
+        while token := TOKEN.match(self.unread, at):
+            self.draw(token)
+            at = token.end()
+        self.unread = self.unread[at:]
+
+    def draw(self, token):
+        """Knows just the sequences that the game uses to move and to erase."""
+        numbers, action = token.groups()
+        if action == "H":
+            row, _, column = numbers.partition(";")
+            self.row, self.column = int(row or 1) - 1, int(column or 1) - 1
+        elif action == "J":
+            self.cells.clear()
+        elif action == "K":
+            self.cells.update({(self.row, x): " " for x in range(self.column, COLUMNS)})
+        elif action is None:
+            self.cells[self.row, self.column] = token[0]
+            self.column += 1
