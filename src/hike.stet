@@ -1,4 +1,5 @@
 // The game's state and rules. This module knows nothing about the screen or about tasks.
+import bytes { Bytes }
 import ./pace { Pace, last_pace }
 import ./sights { Sight, Sighting }
 import ./survey { Stretch }
@@ -17,11 +18,18 @@ pub type Hike {
   // Where each sight starts, at the place where the hiker first stood on one.
   pub readonly journal: Map<Sight, Int> = Map(),
 }
-  // Each sight in the journal is where it says, and none that's underfoot is missing.
+  // Each sight in the journal is where it says, and none that's underfoot is missing. Both are
+  // tested of a hike that's read from a file, so they go over no more than its own paces.
   claim every sight, start in @journal { sights.is_spelled(sight.spelling, start, @trail) }
-  claim has_all_underfoot(@journal, @pace, @trail)
+  claim every sight in Sight.all {
+    every start in @pace - sight.spelling.size + 1..@pace + 1 {
+      if sights.is_spelled(sight.spelling, start, @trail) { @journal.has(sight) }
+    }
+  }
   claim every method { @trail.remembers(old @trail) }
   claim every method { adds_only_underfoot(old @journal, @journal, @pace, @trail) }
+
+pub Hike is Bytes { is_saved = true }
 
 pub fn Hike.new() -> Hike { Hike {} }
 
@@ -114,8 +122,8 @@ fn Hike.is_worth_finishing(self, start: Pace, reach: u16) -> Bool {
 // What the claims mean
 
 spec fn has_all_underfoot(journal: Map<Sight, Int>, pace: Int, trail: Trail) -> Bool {
-  every sighting: Sighting {
-    if sighting.is_seen(pace, pace, trail) { journal.has(sighting.sight) }
+  every sight: Sight, start: Int {
+    if Sighting { sight, start }.is_seen(pace, pace, trail) { journal.has(sight) }
   }
 }
 

@@ -1,4 +1,5 @@
 // The ground that has been surveyed so far, and where to survey next.
+import bytes { Bytes }
 import ./fraction { Digit }
 import ./pace { Pace, last_pace }
 import ./survey { Stretch }
@@ -10,10 +11,11 @@ pub const usual_stretch = 48
 const patch_paces = 64
 const fog = 16
 
-type Ground = u8 where it <= fog
-type Patch = [Ground; patch_paces]
+type Patch = [u8; patch_paces]
 
 pub type Trail { patches: Map<Int, Patch> = Map(), surveyed_from: Set<Pace> = Set() }
+
+pub Trail is Bytes
 
 pub fn Trail.new() -> Trail { Trail {} }
 
