@@ -9,6 +9,7 @@ pub const header_size = 24
 
 pub fn encode(hike: Hike) -> List<u8> {
   claim is_intact(result) and bytes.spells(result[header_size..], hike)
+  claim suits_size(result[..header_size], result.size)
 
   // The header is filled in afterward, so that a long hike's bytes aren't copied.
   var contents = List.filled(header_size, u8(0))
@@ -24,6 +25,11 @@ pub fn decode(contents: [u8]) -> Hike? {
 
   if not is_intact(contents) { return none }
   bytes.try_decode<Hike>(contents[header_size..])
+}
+
+// Whether a file of this size could be a hike, so that a huge one that isn't needn't be read.
+pub fn suits_size(header: [u8], file_size: Size) -> Bool {
+  header.le64(signature.size) is some(body_size) and u64.of(file_size - header_size) == body_size
 }
 
 fn is_intact(contents: [u8]) -> Bool {

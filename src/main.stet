@@ -7,22 +7,28 @@ import terminal
 import extra/term_ui as ui
 import extra/tui { Frame }
 import ./fraction { Digit }
+import ./hike { Hike }
+import ./hike_file { Trouble }
 import ./landscape
 import ./pace { Pace, last_pace }
 import ./place
 import ./scout { Errand, Scout }
-import ./sights
+import ./sights { Sight }
 import ./survey { Stretch }
 import ./trail { Trail }
 import ./view { App }
 
 // Hike across the hexadecimal digits of pi. With no command, it starts the game.
 // A PLACE is a pace, such as 1,000,000, 2.5m, 2^20 or 10!
-data Options { command: Command? }
+data Options {
+  hike: cli.File?,  // the file that a hike is kept in
+  command: Command?,
+}
 
 type Command =
   | look(place: Text)                   // draw the mountains around a place
   | digits(place: Text, DigitsOptions)  // print the heights from a place onward
+  | journal                             // print the saved pace, and the sights found so far
 
 data DigitsOptions {
   count: Count = 32,  // how many heights to print
@@ -30,7 +36,7 @@ data DigitsOptions {
 
 type Count = Int where it >= 1
 
-Options is cli.Cli { command as "COMMAND" }
+Options is cli.Cli { hike as "--hike FILE", command as "COMMAND" }
 DigitsOptions is cli.Cli { count as "-n --count" }
 
 // How long the game has to finish after a signal such as SIGTERM.
@@ -58,6 +64,18 @@ fn run_view() -> ui.Ending {
     ui.Options { uses_mouse: false },
     (edit provider) => with ui.View = edit provider { view.show(edit app) },
   )
+}
+
+fn print_journal(hike: Hike) -> u8 {
+  var lines = "pace {hike.pace.with_commas()}\nsights {hike.journal.size}/{Sight.all.size}\n"
+  for sight in Sight.all {
+    if hike.journal.get(sight) is some(start) {
+      lines.add("{sight.name} at pace {start.with_commas()}\n")
+    }
+  }
+
+  io.write_stdout(lines)
+  0
 }
 
 const postcard_columns = 80
@@ -148,7 +166,7 @@ spec fn spells(text: [u8], count: Int, land: [Digit], start: Int) -> Bool {
   }
 }
 
-fn run(command: Command?) -> u8 {
+fn run(command: Command?, file: Path?) -> u8 {
   // Each command goes to the place that was typed.
   claim before place.read(typed, here) {
     if command is some(:look(asked) | :digits(asked, _)) { typed == asked and here == 0 }
@@ -167,6 +185,7 @@ fn run(command: Command?) -> u8 {
     some(:look(center)) => print_postcard(place.read(center))
     some(:digits(start, digits)) =>
       print_digits(place.read(start), digits.count, survey.stretch_for)
+    some(:journal) => print_journal(hike_file.read(hike_file.locate(file)))
   }
 }
 
@@ -186,7 +205,10 @@ fn main() -> u8 {
 
   // `digits` can't exit with 0 or 1 unless it has set out on its walk.
   claim cli.read<Options> called
-  claim after cli.read<Options>(_, _, _, _, _) returned Options { command: some(:digits(_, _)) } {
+  claim after cli.read<Options>(_, _, _, _, _) returned Options {
+    command: some(:digits(_, _)),
+    ..,
+  } {
     result == 2 or print_digits called
   }
 
@@ -196,9 +218,10 @@ fn main() -> u8 {
   }
 
   options = cli.read<Options>("pi-hike") catch e { return cli.report(e) }
-  run(options.command) catch e {
+  run(options.command, options.hike?.path()) catch e {
     match e {
       place.Refusal(refusal) => io.report(2, "pi-hike: {refusal.message}")
+      Trouble(trouble) => io.report(3, "pi-hike: {trouble}")
       io.Error(lost) => report_lost_output(lost)
     }
   }

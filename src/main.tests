@@ -1,5 +1,8 @@
 // These tests run the real main on a simulated machine.
-import server/scenarios { CommandResult, run_command, start_command }
+import server/scenarios {
+  CommandResult, main_host, read_file_bytes, run_command, start_command, write_file,
+}
+import ./hike_format
 import ./known
 
 fn with_tool(scene: fn()) { scenarios.run(main, autostart: false, scene) }
@@ -95,4 +98,74 @@ test "digits can end on the last pace" with scenarios {
     autostart: false,
     () => { expect run_command("") == CommandResult { stdout: "DEF0\n" } },
   )
+}
+
+// The hiker found a mesa and then an elf, and stands in fog at pace 10,000,000.
+fn seasoned_hike() -> List<u8> {
+  var hike = Hike()
+  hike.teleport(15_631)
+  hike.learn(Stretch { start: 15_631, heights: [0xF, 0xF, 0xF] })
+  hike.teleport(1441)
+  hike.learn(Stretch { start: 1441, heights: [0xE, 1, 0xF] })
+  hike.teleport(10_000_000)
+  hike_format.encode(hike)
+}
+
+const seasoned_journal = "pace 10,000,000\nsights 2/11\nelf at pace 1,441\nmesa at pace 15,631\n"
+
+fn expect_trouble(ended: CommandResult, file: Str, words: Str) {
+  expect ended.exit_code == 3 and ended.stdout == ""
+  expect ended.stderr.contains(file) and ended.stderr.contains(words)
+}
+
+test "journal prints the pace, and the sights in the game's order" with scenarios {
+  (file, command) = each(
+    ("my.hike", "journal --hike my.hike"),
+    ("my.hike", "--hike my.hike journal"),
+    ("/state/pi-hike/hike", "XDG_STATE_HOME=/state HOME=/me journal"),
+    ("/me/.local/state/pi-hike/hike", "HOME=/me journal"),
+    ("/me/.local/state/pi-hike/hike", "XDG_STATE_HOME= HOME=/me journal"),
+  )
+  with_tool(() => {
+    write_file(file, seasoned_hike())
+    expect run_command(command) == CommandResult { stdout: seasoned_journal }
+    expect read_file_bytes(file) == seasoned_hike()
+  })
+}
+
+test "journal says so if there's no file, and makes none" with scenarios {
+  with_tool(() => {
+    expect_trouble(run_command("journal --hike new.hike"), "new.hike", "missing")
+    expect_trouble(run_command("HOME=/me journal"), "/me/.local/state/pi-hike/hike", "missing")
+    expect_trouble(run_command("HOME= journal"), "pi-hike/hike", "HOME")
+    expect main_host().edit_disk(disk => disk.files.is_empty() and not disk.is_folder("/me"))
+  })
+}
+
+test "a damaged file is refused, and left as it was" with scenarios {
+  sound = seasoned_hike()
+  var altered = copy sound
+  altered[sound.size / 2] ^= 1
+  damaged: List<u8> = each(
+    [],
+    copy "pace 0\nsights 0/11\n".bytes,
+    copy seasoned_journal.bytes,
+    copy sound[..sound.size - 1],
+    sound + [0],
+    altered,
+  )
+  with_tool(() => {
+    write_file("notes.txt", damaged)
+    expect_trouble(run_command("journal --hike notes.txt"), "notes.txt", "damaged")
+    expect read_file_bytes("notes.txt") == damaged
+  })
+}
+
+test "a file that can't be read is refused" with scenarios {
+  with_tool(() => {
+    write_file("folder/my.hike", seasoned_hike())
+    main_host().edit_disk(disk => { disk.denied = ["folder/my.hike"] })
+    file = each("folder", "folder/my.hike")
+    expect_trouble(run_command("journal --hike {file}"), file, "can't read")
+  })
 }
