@@ -17,6 +17,8 @@ pub type Hike {
   pub readonly departures: List<Pace> = [],
   // Where each sight starts, at the place where the hiker first stood on one.
   pub readonly journal: Map<Sight, Int> = Map(),
+  // This shows whether there's anything new to save, with no need for a copy to compare.
+  pub readonly changes: Size = 0,
 }
   // Each sight in the journal is where it says, and none that's underfoot is missing. Both are
   // tested of a hike that's read from a file, so they go over no more than its own paces.
@@ -28,6 +30,7 @@ pub type Hike {
   }
   claim every method { @trail.remembers(old @trail) }
   claim every method { adds_only_underfoot(old @journal, @journal, @pace, @trail) }
+  claim every method { @changes > old @changes or identical(self, old self) }
 
 pub Hike is Bytes { is_saved = true }
 
@@ -44,6 +47,7 @@ pub fn Hike.step(edit self, direction: Direction) -> Bool {
   next = Pace.of(@pace + direction.paces) else return false
   if @trail.height(next) is none { return false }
   @pace = next
+  @changes += 1
   look_underfoot(edit @journal, @pace, @trail)
   true
 }
@@ -54,8 +58,10 @@ pub fn Hike.teleport(edit self, destination: Pace) {
     == if destination == old @pace { old @departures } else { old @departures + [old @pace] }
   claim identical(@trail, old @trail)
 
-  if destination != @pace { @departures.push(@pace) }
+  if destination == @pace { return }
+  @departures.push(@pace)
   @pace = destination
+  @changes += 1
   look_underfoot(edit @journal, @pace, @trail)
 }
 
@@ -67,6 +73,7 @@ pub fn Hike.go_back(edit self) -> Bool {
   claim identical(@trail, old @trail)
 
   @pace = @departures.pop() else return false
+  @changes += 1
   look_underfoot(edit @journal, @pace, @trail)
   true
 }
@@ -83,6 +90,7 @@ pub fn Hike.learn(edit self, stretch: Stretch) {
   }
 
   @trail.learn(stretch)
+  @changes += 1
   look_underfoot(edit @journal, @pace, @trail)
 }
 

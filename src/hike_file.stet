@@ -1,35 +1,48 @@
-// The file that a hike is kept in.
+// The file that a hike is kept in. A save replaces it whole, so it can be read at any time. A run
+// that may save it holds a lock on the file itself, which ends with the process.
+import crc
 import file_details
 import io
 import settings
-import system { FsError }
+import system { Disk, FsError }
 import ./hike { Hike }
 import ./hike_format
 
 pub data Trouble { file: Text, cause: Cause }
 
-pub type Cause = damaged | missing | no_home | unreadable(FsError)
+pub type Cause =
+  | damaged
+  | missing
+  | in_use
+  | changed
+  | no_home
+  | unreadable(FsError)
+  | unwritable(FsError)
 
 pub Trouble is Shown {
   fn text(self) -> LogLine {
     match @cause {
       :damaged => "{@file} is damaged, or isn't a hike. To start afresh, move it away"
       :missing => "{@file} is missing"
+      :in_use => "{@file} is in use by another game or command"
+      :changed => "{@file} has been damaged or replaced since it was opened"
       :no_home => "can't find {@file}, since neither XDG_STATE_HOME nor HOME names a folder"
       :unreadable(reason) => "can't read {io.Error { path: @file, reason }}"
+      :unwritable(reason) => "can't write {io.Error { path: @file, reason }}"
     }
   }
 }
 
-pub type Location { path: Path }
+// Only the game's usual file has a folder that's made as needed.
+pub type Location { path: Path, folder_to_make: Path? = none }
 
 // With no name, it's the game's usual file.
 pub fn locate(named: Path?) -> Location {
   if named is some(path) { return Location { path } }
 
   no_home = Trouble { file: "pi-hike/hike", cause: :no_home }
-  folder = usual_folder() catch _ { fail no_home }
-  Location { path: "{folder else fail no_home}/hike" }
+  folder = (usual_folder() catch _ { fail no_home }) else fail no_home
+  Location { path: "{folder}/hike", folder_to_make: folder }
 }
 
 fn usual_folder() -> Path? {
@@ -38,6 +51,7 @@ fn usual_folder() -> Path? {
 
 fn Location.trouble(self, cause: Cause) -> Trouble { Trouble { file: @path.display(), cause } }
 
+// It takes no lock, so it works while the hike is in use.
 pub fn read(location: Location) -> Hike {
   claim never uses files except [files.read]
 
@@ -53,4 +67,132 @@ fn read_from(file: io.File) -> Hike? {
   header = try file.read_exact(0, hike_format.header_size)
   if not hike_format.suits_size(header, file.size()) { return none }
   hike_format.decode(file.read_all())
+}
+
+// A hike as it was at one moment, ready to be saved.
+pub type Version { pub readonly changes: Size, contents: List<u8> }
+
+pub fn Version.new(hike: Hike) -> Version {
+  Version { changes: hike.changes, contents: hike_format.encode(hike) }
+}
+
+pub type HikeFile {
+  location: Location,
+  // The locked file that this run last read or wrote. It's none until a missing one is created.
+  held: Held? = none,
+  pub readonly saved_changes: Size = 0,
+}
+
+type Held { file: io.File, size: Size, checksum: u64 }
+
+// A missing file is a new hike, and isn't created yet.
+pub fn open(location: Location) -> (HikeFile, Hike) {
+  {
+    file = open_locked(location) else return (HikeFile { location }, Hike())
+    hike = read_from(file) else fail location.trouble(:damaged)
+    (size, checksum) = (file.size(), checksum_of(file))
+    (HikeFile { location, held: Held { file, size, checksum }, saved_changes: hike.changes }, hike)
+  } catch io.Error(e) {
+    fail location.trouble(:unreadable(e.reason))
+  }
+}
+
+// Returns none if it's missing.
+fn open_locked(location: Location) -> io.File? {
+  reader = file_details.open_regular_file(location.path) catch io.Error { reason: :missing, .. } {
+    return none
+  }
+
+  // A read-only file can have only a shared lock, which still keeps out any run that could save it.
+  (file, shared) = (io.open_to_write(location.path, create: false), false) catch io.Error {
+    reason: :denied | :read_only,
+    ..,
+  } {
+    (reader, true)
+  }
+
+  file.lock(0s, shared: shared) catch io.Error { reason: :busy, .. } {
+    fail location.trouble(:in_use)
+  }
+
+  // Another run may have saved a new version since this one was opened, and let go of this one.
+  if not location.leads_to(file) { fail location.trouble(:in_use) }
+  file
+}
+
+fn Location.leads_to(self, file: io.File) -> Bool {
+  io.stat(@path) is some(found) and found.is_same_file(file.stat())
+}
+
+fn checksum_of(file: io.File) -> u64 {
+  var checksum: u64 = 0
+  file.read_with(chunk => { checksum = crc.crc64(checksum, chunk) })
+  checksum
+}
+
+pub fn HikeFile.create_if_missing(edit self) {
+  if @held is none { @save(Version(Hike())) }
+}
+
+// If this fails, the file has this version or the one that it had before.
+pub fn HikeFile.save(edit self, version: Version) {
+  {
+    is_there = @check_unchanged()
+    if not is_there and @location.folder_to_make is some(folder) { io.make_folders(folder) }
+    file_details.with_parent(file_details.resolve_link(@location.path), (folder, name) => {
+      @put(version.contents, folder, name, if is_there { :writable } else { :nothing })
+    })
+  } catch io.Error(e) {
+    fail @location.trouble(
+      if e.reason is :exists | :busy { :in_use } else { :unwritable(e.reason) }
+    )
+  }
+
+  @saved_changes = version.changes
+}
+
+// A lock doesn't stop other programs from changing the file, and what they leave there mustn't be
+// written over. Returns false if there's no file.
+fn HikeFile.check_unchanged(edit self) -> Bool {
+  if io.stat(@location.path) is none { return false }
+  edit held = @held else fail @location.trouble(:in_use)
+  is_held = @location.leads_to(held.file)
+  found = if is_held { io.open(@location.path) } else { open_locked(@location) else return false }
+  if found.size() != held.size or checksum_of(found) != held.checksum {
+    fail @location.trouble(:changed)
+  }
+
+  if not is_held { held.file = found }
+  true
+}
+
+// This is `io.save`, but it locks the new file before that gets the name, and keeps it open. So
+// there's no moment at which another run could take the hike.
+fn HikeFile.put(edit self, contents: [u8], folder: io.Folder, name: Str, over: system.Overwrite) {
+  draft = match Disk.draft(folder.handle, system.raw_name_bytes(name), over, none) {
+    :ok(handle) => io.File.of(handle, name)
+    :failed(reason) => fail folder.error(name, reason)
+  }
+
+  publish(draft, contents) catch e {
+    // A failing disk may have renamed it all the same.
+    if not (@location.leads_to(draft) catch _ { false }) {
+      _ = Disk.unlink(draft.handle)
+      fail e
+    }
+  }
+
+  @held = Held { file: draft, size: contents.size, checksum: crc.crc64(0, contents) }
+  folder.sync()
+}
+
+fn publish(draft: io.File, contents: [u8]) {
+  draft.lock(0s)
+  draft.add(contents)
+  draft.sync()
+  match Disk.publish(draft.handle, even_if_canceled: true, stays_open: true) {
+    :done => {}
+    :failed(reason) => fail draft.error(reason)
+    :timed_out | :canceled | :malformed => fail draft.error(:other)
+  }
 }
