@@ -90,6 +90,10 @@ pub fn open(location: Location) -> (HikeFile, Hike) {
   {
     file = open_locked(location) else return (HikeFile { location }, Hike())
     hike = read_from(file) else fail location.trouble(:damaged)
+
+    // A run that was killed may have left its last save where a power cut could still undo it. The
+    // hike is sound even if this fails, as it may on a read-only disk.
+    io.sync_parent(file_details.resolve_link(location.path)) catch _ {}
     (size, checksum) = (file.size(), checksum_of(file))
     (HikeFile { location, held: Held { file, size, checksum }, saved_changes: hike.changes }, hike)
   } catch io.Error(e) {
@@ -104,14 +108,13 @@ fn open_locked(location: Location) -> io.File? {
   }
 
   // A read-only file can have only a shared lock, which still keeps out any run that could save it.
-  (file, shared) = (io.open_to_write(location.path, create: false), false) catch io.Error {
-    reason: :denied | :read_only,
-    ..,
-  } {
-    (reader, true)
+  writer: io.File? = io.open_to_write(location.path, create: false) catch e {
+    if e.reason is :denied | :read_only { none } else { fail e }
   }
 
-  file.lock(0s, shared: shared) catch io.Error { reason: :busy, .. } {
+  is_read_only = writer is none
+  file = take writer else reader
+  file.lock(0s, shared: is_read_only) catch io.Error { reason: :busy, .. } {
     fail location.trouble(:in_use)
   }
 

@@ -9,6 +9,7 @@ import extra/tui { Frame }
 import ./fraction { Digit }
 import ./hike { Hike }
 import ./hike_file { Trouble }
+import ./keeper { Keeper }
 import ./landscape
 import ./pace { Pace, last_pace }
 import ./place
@@ -78,24 +79,38 @@ fn print_journal(hike: Hike) -> u8 {
   0
 }
 
+// A command creates its file only once its command line can't be refused.
+fn set_out(edit kept: Keeper?) {
+  if edit kept is some(keeper) { keeper.file.create_if_missing() }
+}
+
 const postcard_columns = 80
 const postcard_rows = 16
 
-fn print_postcard(center: Pace) -> u8 {
+fn print_postcard(center: Pace, edit kept: Keeper?) -> u8 {
   // It shows 8 paces to each side, and a sight at the edge can go on for 3 more.
   claim before landscape.draw(_, ground, hiker) {
     hiker == center and ground.is_explored(center, 11)
   }
 
-  var trail = Trail(), frame = Frame((postcard_columns, postcard_rows))
-  trail.explore(center, landscape.reach(postcard_columns) + sights.overhang)
+  set_out(edit kept)
+  var trail = copy kept?.hike.trail else Trail(), frame = Frame((postcard_columns, postcard_rows))
+  trail.explore(center, landscape.reach(postcard_columns) + sights.overhang, stretch => {
+    if edit kept is some(keeper) { keeper.learn(stretch) }
+  })
+
   landscape.draw(edit frame, trail, center)
-  Console.print(frame.text())
+  io.write_stdout("{frame.text()}\n")
   0
 }
 
 // No pace is known whose height is in doubt, so tests pass in surveys of their own.
-fn print_digits(start: Pace, count: Count, next_stretch: fn(Pace, Size) -> Stretch) -> u8 {
+fn print_digits(
+  start: Pace,
+  count: Count,
+  edit kept: Keeper?,
+  next_stretch: fn(Pace, Size) -> Stretch,
+) -> u8 {
   // Whatever land the surveys describe, what's printed is that land from `start` onward.
   claim every land: List<Digit> {
     if succeeds and surveys_describe(land) {
@@ -103,13 +118,15 @@ fn print_digits(start: Pace, count: Count, next_stretch: fn(Pace, Size) -> Stret
     }
   }
 
-  // It fails only for a walk that would leave the trail, or for output that's lost.
+  // It fails only for a walk that would leave the trail, a file that can't be made, or lost output.
   claim (fails place.Refusal) == (start + count - 1 > last_pace)
-  claim if fails { fails place.Refusal or io.write_stdout failed _ }
+  claim if fails {
+    fails place.Refusal or set_out failed _ or io.write_stdout failed _
+  }
 
   // Lost output always stops it, before another survey.
   claim every io.write_stdout failed lost { fails io.Error(e) and e.reason == lost.reason }
-  claim before heights_from(_, _, _) { not io.write_stdout failed _ }
+  claim before heights_from(_, _, _, _) { not io.write_stdout failed _ }
 
   // Otherwise it's cut short only where a survey found no height, and then it exits with 1.
   claim if succeeds {
@@ -124,6 +141,7 @@ fn print_digits(start: Pace, count: Count, next_stretch: fn(Pace, Size) -> Stret
   claim if succeeds and result != 0 { last heights_from returned heights and heights.is_empty() }
 
   if count - 1 > last_pace - start { fail place.Refusal.past_end }
+  set_out(edit kept)
 
   end = start + count
   var at = start
@@ -135,7 +153,7 @@ fn print_digits(start: Pace, count: Count, next_stretch: fn(Pace, Size) -> Stret
       }
     }
 
-    heights = heights_from(at, end - at, next_stretch)
+    heights = heights_from(at, end - at, edit kept, next_stretch)
     if heights.is_empty() {
       return io.report(1, "pi-hike: rounding leaves the height at pace {at} in doubt")
     }
@@ -148,14 +166,22 @@ fn print_digits(start: Pace, count: Count, next_stretch: fn(Pace, Size) -> Stret
   0
 }
 
-fn heights_from(start: Pace, most: Size, next_stretch: fn(Pace, Size) -> Stretch) -> List<Digit> {
-  claim result == next_stretch(start, most).heights.first_items(most)
+fn heights_from(
+  start: Pace,
+  most: Size,
+  edit kept: Keeper?,
+  next_stretch: fn(Pace, Size) -> Stretch,
+) -> List<Digit> {
+  claim if (old kept) is none {
+    result == next_stretch(start, most).heights.first_items(most)
+  }
 
+  if edit kept is some(keeper) { return keeper.heights_from(start, most, next_stretch) }
   next_stretch(start, most).heights.first_items(most)
 }
 
 spec fn surveys_describe(land: [Digit]) -> Bool {
-  every heights_from(start, _, _) returned heights {
+  every heights_from(start, _, _, _) returned heights {
     every at, height in heights { land.get(start + at) == height }
   }
 }
@@ -166,30 +192,40 @@ spec fn spells(text: [u8], count: Int, land: [Digit], start: Int) -> Bool {
   }
 }
 
-fn run(command: Command?, file: Path?) -> u8 {
+fn run(command: Command?, file: Path?, edit kept: Keeper?) -> u8 {
   // Each command goes to the place that was typed.
-  claim before place.read(typed, here) {
-    if command is some(:look(asked) | :digits(asked, _)) { typed == asked and here == 0 }
+  claim before place.read(typed, from) {
+    if command is some(:look(asked) | :digits(asked, _)) {
+      typed == asked
+        and if file is none {
+          from == 0
+        } else {
+          any Keeper.open returned keeper { from == keeper.hike.pace }
+        }
+    }
   }
 
-  claim before print_postcard(center) { last place.read returned pace and pace == center }
-  claim before print_digits(start, count, _) {
+  claim before print_postcard(center, _) { last place.read returned pace and pace == center }
+  claim before print_digits(start, count, _, _) {
     last place.read returned pace
       and pace == start
       and command is some(:digits(_, asked))
       and count == asked.count
   }
 
+  is_kept = file is not none and command is some(:look(_) | :digits(_, _))
+  kept = if is_kept { Keeper.open(hike_file.locate(file)) } else { none }
+  here = kept?.hike.pace else 0
   match command {
     none => play()
-    some(:look(center)) => print_postcard(place.read(center))
+    some(:look(center)) => print_postcard(place.read(center, here), edit kept)
     some(:digits(start, digits)) =>
-      print_digits(place.read(start), digits.count, survey.stretch_for)
+      print_digits(place.read(start, here), digits.count, edit kept, survey.stretch_for)
     some(:journal) => print_journal(hike_file.read(hike_file.locate(file)))
   }
 }
 
-// Ends `digits` in the same ways that a failed `Console.print` ends `look`.
+// Ends a command in the same ways that a failed `Console.print` would, but lets it save first.
 fn report_lost_output(lost: io.Error) -> u8 {
   if lost.reason is not :closed { return io.report(101, "pi-hike: output was lost: {lost}") }
   Signals.exit_with_signal(:pipe)
@@ -218,11 +254,14 @@ fn main() -> u8 {
   }
 
   options = cli.read<Options>("pi-hike") catch e { return cli.report(e) }
-  run(options.command, options.hike?.path()) catch e {
+  var kept: Keeper? = none
+  code = run(options.command, options.hike?.path(), edit kept) catch e {
     match e {
       place.Refusal(refusal) => io.report(2, "pi-hike: {refusal.message}")
       Trouble(trouble) => io.report(3, "pi-hike: {trouble}")
       io.Error(lost) => report_lost_output(lost)
     }
   }
+
+  if edit kept is some(keeper) { keeper.finish(code) } else { code }
 }

@@ -1,6 +1,6 @@
 // These tests run the real main on a simulated machine.
 import server/scenarios {
-  CommandResult, main_host, read_file_bytes, run_command, start_command, write_file,
+  CommandResult, main_host, read_file_bytes, run_command, set_disk_fault, start_command, write_file,
 }
 import ./hike_format
 import ./known
@@ -77,6 +77,16 @@ fn short_of_doubt(start: Pace, _count: Size) -> Stretch {
   Stretch { start, heights: List.filled_by(size, at => Digit((start + at) % 16)) }
 }
 
+// Stands in for main.
+fn walk_with_doubt(start: Pace, count: Count, has_file: Bool) -> u8 {
+  {
+    var kept: Keeper? = if has_file { Keeper.open(hike_file.locate("my.hike")) } else { none }
+    print_digits(start, count, edit kept, short_of_doubt)
+  } catch _ {
+    2
+  }
+}
+
 test "digits stops at a height that's in doubt, says where, and exits with 1" with scenarios {
   complaint = "pi-hike: rounding leaves the height at pace 20 in doubt\n"
   (start, count, expected) = each(
@@ -85,19 +95,17 @@ test "digits stops at a height that's in doubt, says where, and exits with 1" wi
     (12, 8, CommandResult { stdout: "CDEF0123\n" }),
     (21, 4, CommandResult { stdout: "5678\n" }),
   )
-  scenarios.run(
-    () => print_digits(start, count, short_of_doubt) catch _ { 2 },
-    autostart: false,
-    () => { expect run_command("") == expected },
-  )
+  has_file = each(false, true)
+  scenarios.run(() => walk_with_doubt(start, count, has_file), autostart: false, () => {
+    expect run_command("") == expected
+  })
 }
 
 test "digits can end on the last pace" with scenarios {
-  scenarios.run(
-    () => print_digits(last_pace - 3, 4, short_of_doubt) catch _ { 2 },
-    autostart: false,
-    () => { expect run_command("") == CommandResult { stdout: "DEF0\n" } },
-  )
+  has_file = each(false, true)
+  scenarios.run(() => walk_with_doubt(last_pace - 3, 4, has_file), autostart: false, () => {
+    expect run_command("") == CommandResult { stdout: "DEF0\n" }
+  })
 }
 
 // The hiker found a mesa and then an elf, and stands in fog at pace 10,000,000.
@@ -156,7 +164,10 @@ test "a damaged file is refused, and left as it was" with scenarios {
   )
   with_tool(() => {
     write_file("notes.txt", damaged)
-    expect_trouble(run_command("journal --hike notes.txt"), "notes.txt", "damaged")
+    for command in ["journal", "look 0", "digits 0"] {
+      expect_trouble(run_command("{command} --hike notes.txt"), "notes.txt", "damaged")
+    }
+
     expect read_file_bytes("notes.txt") == damaged
   })
 }
@@ -165,7 +176,162 @@ test "a file that can't be read is refused" with scenarios {
   with_tool(() => {
     write_file("folder/my.hike", seasoned_hike())
     main_host().edit_disk(disk => { disk.denied = ["folder/my.hike"] })
-    file = each("folder", "folder/my.hike")
-    expect_trouble(run_command("journal --hike {file}"), file, "can't read")
+    (command, file) = (each("journal", "look 0", "digits 0"), each("folder", "folder/my.hike"))
+    expect_trouble(run_command("{command} --hike {file}"), file, "can't read")
+  })
+}
+
+// The fake disk also lists files that have been removed, under keys that begin with a NUL.
+fn file_names() -> List<Text> {
+  main_host().edit_disk(disk => disk.files.keys().filter(name => not name.starts_with("\0")))
+}
+
+fn saved_hike() -> Hike {
+  hike_format.decode(read_file_bytes("my.hike") else panic("it's missing"))
+    else panic("it's damaged")
+}
+
+test "without --hike, look and digits touch no file" with scenarios {
+  with_tool(() => {
+    expect run_command("HOME=/me {each("look 0", "digits 0")}").exit_code == 0
+    expect file_names() == [] and main_host().edit_disk(disk => disk.changes_tried == 0)
+  })
+}
+
+test "digits creates a hike, and adds to its ground" with scenarios {
+  with_tool(() => {
+    expect run_command("digits 1441 -n 3 --hike my.hike") == CommandResult { stdout: "E1F\n" }
+    expect saved_hike().trail.heights_from(1441, 3) == [0xE, 1, 0xF]
+    walk = run_command("digits +1,400 -n 120 --hike my.hike")
+    expect walk == CommandResult { stdout: "{known.machin_digits(1520)[1400..]}\n" }
+    expect saved_hike().trail.heights_from(1400, 120).size == 120
+    expect run_command("journal --hike my.hike").stdout == "pace 0\nsights 0/11\n"
+  })
+}
+
+type NearPace = Int where 0 <= it <= 200
+type ShortWalk = Int where 1 <= it <= 100
+type Visits = List<(NearPace, ShortWalk?)> where it.size <= 4
+
+test "a hike changes nothing that's printed, and no visit is surveyed twice" (visits: Visits)
+    with scenarios {
+  commands = visits.map(((pace, count)) => {
+    if count is some(n) { "digits {pace} -n {n}" } else { "look {pace}" }
+  })
+
+  with_tool(() => {
+    printed = commands.map(command => run_command(command))
+    expect commands.map(command => run_command("{command} --hike my.hike")) == printed
+    saved = read_file_bytes("my.hike")
+    expect commands.map(command => run_command("{command} --hike my.hike")) == printed
+    expect read_file_bytes("my.hike") == saved
+  })
+}
+
+test "a place with a sign counts from the saved pace, and known ground needs no survey"
+    with scenarios {
+  // A survey this far out would take an hour.
+  var hike = Hike()
+  hike.teleport(1_000_000_000_000)
+  hike.learn(Stretch { start: hike.pace - 12, heights: List.filled_by(25, at => Digit(at % 16)) })
+  with_tool(() => {
+    write_file("my.hike", hike_format.encode(hike))
+    expect run_command("look +0 --hike my.hike").stdout.contains("A    B   [C]   D    E")
+    expect run_command("digits -2 -n 4 --hike my.hike") == CommandResult { stdout: "ABCD\n" }
+    expect saved_hike() == hike
+  })
+}
+
+test "a command finds a sight only by lifting the fog underfoot, and never moves the hiker"
+    with scenarios {
+  var hike = Hike()
+  hike.teleport(748)
+  (command, found) = each(
+    ("look 750", "sights 1/11\nelf at pace 746"),
+    ("digits 746 -n 3", "sights 1/11\nelf at pace 746"),
+    ("digits 748", "sights 0/11"),
+    ("look 911", "sights 0/11"),
+  )
+  with_tool(() => {
+    write_file("my.hike", hike_format.encode(hike))
+    expect run_command("{command} --hike my.hike").exit_code == 0
+    expect run_command("journal --hike my.hike").stdout == "pace 748\n{found}\n"
+    expect saved_hike().departures == [0]
+  })
+}
+
+test "a refused command line creates nothing" with scenarios {
+  (arguments, words) = each(
+    ("digits -1", "trailhead"),
+    ("look nowhere", "isn't a place"),
+    ("digits 10t -n 2", "past the end"),
+    ("digits 0 -n 0", "--count"),
+  )
+  with_tool(() => {
+    refusal = run_command("{arguments} --hike new.hike")
+    expect refusal.exit_code == 2 and refusal.stdout == "" and refusal.stderr.contains(words)
+    expect file_names() == []
+  })
+}
+
+test "a command that can't create its file prints nothing" with scenarios {
+  with_tool(() => {
+    command = each("look 0", "digits 0")
+    expect_trouble(
+      run_command("{command} --hike nowhere/my.hike"),
+      "nowhere/my.hike",
+      "can't write",
+    )
+    set_disk_fault(:full)
+    expect_trouble(run_command("{command} --hike my.hike"), "my.hike", "full")
+    expect file_names() == []
+  })
+}
+
+test "a survey is saved even if its output is lost" with scenarios {
+  with_tool(() => {
+    command = start_command("{each("look 30", "digits 30")} --hike my.hike")
+    command.close_output()
+    expect command.wait_for_exit(1s) == 141 and command.stderr() == ""
+    expect saved_hike().trail.height(30) is not none
+  })
+}
+
+test "a command that can't save finishes its output, and exits with 3 in place of 0"
+    with scenarios {
+  arguments = each("look 30", "digits 30 -n 150")
+  with_tool(() => {
+    write_file("my.hike", seasoned_hike())
+    set_disk_fault(:full)
+    ended = run_command("{arguments} --hike my.hike")
+    expect ended.exit_code == 3 and ended.stdout == run_command(arguments).stdout
+    expect ended.stderr.contains("not saved") and ended.stderr.contains("my.hike")
+
+    unread = start_command("{arguments} --hike my.hike")
+    unread.close_output()
+    expect unread.wait_for_exit(1s) == 141 and unread.stderr().contains("not saved")
+    expect read_file_bytes("my.hike") == seasoned_hike()
+  })
+}
+
+test "a kill, a power cut or a failing disk leaves a hike as it was before or after"
+    with scenarios {
+  var hike = Hike()
+  hike.teleport(1)
+  hike.learn(Stretch { start: 0, heights: [3] })
+  with_tool(() => {
+    write_file("my.hike", hike_format.encode(hike))
+    scenarios.check_all_or_nothing("digits 0 -n 3 --hike my.hike")
+  })
+}
+
+test "two commands at once lose none of each other's ground" with scenarios {
+  with_tool(() => {
+    if each(false, true) { write_file("my.hike", seasoned_hike()) }
+    scenarios.check_concurrent(
+      "digits 0 -n 3 --hike my.hike",
+      "digits 100 -n 3 --hike my.hike",
+      busy: ["in use"],
+    )
   })
 }

@@ -25,6 +25,26 @@ pub fn Trail.height(self, pace: Int) -> Digit? {
   Digit.of(patch[pace.floor_mod(patch_paces)])
 }
 
+// The heights from `start` to the first fog, or the first `most` of them.
+pub fn Trail.heights_from(self, start: Pace, most: Size) -> List<Digit> {
+  claim every at, height in result { @height(start + at) == height }
+  claim result.size == most or (result.size < most and @height(start + result.size) is none)
+
+  var heights = List<Digit>()
+  while heights.size < most and @height(start + heights.size) is some(height) {
+    heights.push(height)
+  }
+
+  heights
+}
+
+// How many of the `count` paces from `start` a survey has to cover, to leave no fog among them.
+pub fn Trail.paces_to_clear(self, start: Pace, count: Size) -> Size {
+  var paces = count
+  while paces > 0 and @height(start + paces - 1) is not none { paces -= 1 }
+  paces
+}
+
 fn Trail.set_height(edit self, pace: Int, height: Digit) {
   claim every other: Int {
     @height(other) == if other == pace { height } else { (old self).height(other) }
@@ -107,8 +127,8 @@ fn Trail.survey_for(self, position: Int, lead: Size) -> Pace? {
   none
 }
 
-// Runs surveys until the fog within `reach` of `center` has cleared.
-pub fn Trail.explore(edit self, center: Pace, reach: u16) {
+// Runs surveys until the fog within `reach` of `center` has cleared, and reports each as it ends.
+pub fn Trail.explore(edit self, center: Pace, reach: u16, report: fn(Stretch)) {
   claim @remembers(old self) and @is_explored(center, reach)
 
   // If the surveys describe the same land as the trail did, the trail still does.
@@ -119,10 +139,16 @@ pub fn Trail.explore(edit self, center: Pace, reach: u16) {
   // In new country, one survey of just that ground is the quickest.
   if @height(center) is none {
     first = Pace(max(center - reach, 0))
-    @learn(survey.stretch_for(first, center + reach + 1 - first))
+    stretch = survey.stretch_for(first, center + reach + 1 - first)
+    @learn(stretch)
+    report(stretch)
   }
 
-  while @next_survey(center, reach) is some(start) { @learn(survey.stretch_from(start)) }
+  while @next_survey(center, reach) is some(start) {
+    stretch = survey.stretch_from(start)
+    @learn(stretch)
+    report(stretch)
+  }
 }
 
 // What the claims mean

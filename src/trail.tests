@@ -12,7 +12,7 @@ test "the ground is pi, in whatever order it's explored" (visits: Visits) {
   pi = known.machin_digits(400)
   var trail = Trail()
   for center in visits {
-    trail.explore(center, 30)
+    trail.explore(center, 30, _ => {})
     expect every pace in max(center - 30, 0)..=center + 30 { trail.height(pace) is not none }
   }
 
