@@ -33,8 +33,10 @@ test "a file that's cut short or added to is caught" {
 }
 
 test "a forged hike can't have a sight where there is none" {
-  var body = bytes.encode(sample())
-  at = body.find_bytes([0xB, 0xE, 0xE]) else panic("the bee is on its ground")
-  body[at] = 0xA
+  var hike = Hike()
+  hike.learn(survey.Stretch { start: 0, heights: [0xB, 0xE, 0xE, 0xE] })
+  var body = bytes.encode(hike)
+  at = body.find_bytes([0xEB, 0xEE]) else panic("each byte holds two heights")
+  body[at] = 0xEA
   expect decode(header_for(body) + body) is none
 }

@@ -1,41 +1,30 @@
 // The ground that has been surveyed so far, and where to survey next.
 import bytes { Bytes }
 import ./fraction { Digit }
+import ./heights { Heights }
 import ./pace { Pace, last_pace }
 import ./survey { Stretch }
 
 // A stretch is at least this long, even at the last pace, unless it meets a run of 0s or Fs.
 pub const usual_stretch = 48
 
-// The trail is divided into patches, with a byte for each pace, so that a long hike stays small.
-const patch_paces = 64
-const fog = 16
-
-type Patch = [u8; patch_paces]
-
-pub type Trail { patches: Map<Int, Patch> = Map(), surveyed_from: Set<Pace> = Set() }
+pub type Trail { heights: Heights = Heights(), surveyed_from: Set<Pace> = Set() }
 
 pub Trail is Bytes
 
 pub fn Trail.new() -> Trail { Trail {} }
 
 // Returns none for ground that's still in fog.
-pub fn Trail.height(self, pace: Int) -> Digit? {
-  patch = try @patches.get(pace.floor_div(patch_paces))
-  Digit.of(patch[pace.floor_mod(patch_paces)])
-}
+pub fn Trail.height(self, pace: Int) -> Digit? { @heights.get(pace) }
 
 // The heights from `start` to the first fog, or the first `most` of them.
 pub fn Trail.heights_from(self, start: Pace, most: Size) -> List<Digit> {
   claim every at, height in result { @height(start + at) == height }
   claim result.size == most or (result.size < most and @height(start + result.size) is none)
 
-  var heights = List<Digit>()
-  while heights.size < most and @height(start + heights.size) is some(height) {
-    heights.push(height)
-  }
-
-  heights
+  var known = List<Digit>()
+  while known.size < most and @height(start + known.size) is some(height) { known.push(height) }
+  known
 }
 
 // How many of the `count` paces from `start` a survey has to cover, to leave no fog among them.
@@ -43,17 +32,6 @@ pub fn Trail.paces_to_clear(self, start: Pace, count: Size) -> Size {
   var paces = count
   while paces > 0 and @height(start + paces - 1) is not none { paces -= 1 }
   paces
-}
-
-fn Trail.set_height(edit self, pace: Int, height: Digit) {
-  claim every other: Int {
-    @height(other) == if other == pace { height } else { (old self).height(other) }
-  }
-
-  claim identical(@surveyed_from, old @surveyed_from)
-
-  edit patch = @patches.get_or_insert(pace.floor_div(patch_paces), [fog; patch_paces])
-  patch[pace.floor_mod(patch_paces)] = u8(height)
 }
 
 pub fn Trail.learn(edit self, stretch: Stretch) {
@@ -76,8 +54,10 @@ pub fn Trail.learn(edit self, stretch: Stretch) {
   @surveyed_from.add(stretch.start)
   for at, height in stretch.heights {
     pace = stretch.start + at
-    if @height(pace) is some(known) and known != height { panic("surveys disagree at pace {pace}") }
-    @set_height(pace, height)
+    match @height(pace) {
+      none => @heights.add(pace, height)
+      some(known) => if known != height { panic("surveys disagree at pace {pace}") }
+    }
   }
 }
 

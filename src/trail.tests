@@ -21,7 +21,7 @@ test "the ground is pi, in whatever order it's explored" (visits: Visits) {
   }
 }
 
-test "a stretch is remembered wherever it falls among the patches, and nothing around it is" {
+test "a stretch is remembered wherever it falls, and nothing around it is" {
   (start, size) = (each(0, 1, 63, 64, last_pace - 1, last_pace), each(0, 1, 63, 64, 65, 200))
   var trail = Trail()
   trail.learn(Stretch { start, heights: List.filled_by(size, at => Digit(at % 16)) })
