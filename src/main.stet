@@ -8,7 +8,7 @@ import extra/term_ui as ui
 import extra/tui { Frame }
 import ./fraction { Digit }
 import ./hike { Hike }
-import ./hike_file { Trouble }
+import ./hike_file { Location, Trouble }
 import ./keeper { Keeper }
 import ./landscape
 import ./pace { Pace, last_pace }
@@ -43,9 +43,20 @@ DigitsOptions is cli.Cli { count as "-n --count" }
 // How long the game has to finish after a signal such as SIGTERM.
 const time_to_stop = 5s
 
-fn play() -> u8 {
+fn play(location: Location) -> u8 {
+  var (file, hike) = hike_file.open(location)
+
+  // With no terminal, the game is about to be refused.
+  if Terminal.is_terminal(:input) and Terminal.is_terminal(:output) { file.create_if_missing() }
+
+  var app = App(hike)
+  code = play_on_terminal(edit app)
+  Keeper { hike: take app.hike, file: take file }.finish(code)
+}
+
+fn play_on_terminal(edit app: App) -> u8 {
   (ending, received) = terminal.full_screen(time_to_stop, screen => with ScreenIo = screen.io() {
-    with Scout = Errand() { tasks.cancel_when(run_view, scout.run) }
+    with Scout = Errand() { tasks.cancel_when(() => run_view(edit app), scout.run) }
   }) catch e {
     return io.report(1, "pi-hike: can't use the terminal: {e}")
   }
@@ -59,8 +70,7 @@ fn play() -> u8 {
 }
 
 // `ui.run` would copy the whole hike twice for each key and frame.
-fn run_view() -> ui.Ending {
-  var app = App()
+fn run_view(edit app: App) -> ui.Ending {
   ui.run_without_undo(
     ui.Options { uses_mouse: false },
     (edit provider) => with ui.View = edit provider { view.show(edit app) },
@@ -217,7 +227,7 @@ fn run(command: Command?, file: Path?, edit kept: Keeper?) -> u8 {
   kept = if is_kept { Keeper.open(hike_file.locate(file)) } else { none }
   here = kept?.hike.pace else 0
   match command {
-    none => play()
+    none => play(hike_file.locate(file))
     some(:look(center)) => print_postcard(place.read(center, here), edit kept)
     some(:digits(start, digits)) =>
       print_digits(place.read(start, here), digits.count, edit kept, survey.stretch_for)

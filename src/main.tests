@@ -1,7 +1,9 @@
 // These tests run the real main on a simulated machine.
 import server/scenarios {
-  CommandResult, main_host, read_file_bytes, run_command, set_disk_fault, start_command, write_file,
+  CommandResult, HostProcess, becomes_true, main_host, read_file_bytes, run_command, set_disk_fault,
+  start_command, write_file,
 }
+import extra/tui
 import ./hike_format
 import ./known
 
@@ -66,8 +68,9 @@ test "a command ends quietly with 141 when its reader has gone" with scenarios {
 
 test "the game says so if there's no terminal" with scenarios {
   with_tool(() => {
-    refusal = run_command("")
+    refusal = run_command("HOME=/me")
     expect refusal.exit_code == 1 and refusal.stderr.contains("can't use the terminal")
+    expect file_names() == []
   })
 }
 
@@ -164,7 +167,7 @@ test "a damaged file is refused, and left as it was" with scenarios {
   )
   with_tool(() => {
     write_file("notes.txt", damaged)
-    for command in ["journal", "look 0", "digits 0"] {
+    for command in ["", "journal", "look 0", "digits 0"] {
       expect_trouble(run_command("{command} --hike notes.txt"), "notes.txt", "damaged")
     }
 
@@ -333,5 +336,117 @@ test "two commands at once lose none of each other's ground" with scenarios {
       "digits 100 -n 3 --hike my.hike",
       busy: ["in use"],
     )
+  })
+}
+
+fn screen_of(game: HostProcess) -> Text {
+  var pane = tui.Pane.new(80, 24, 0)
+  _ = pane.push(game.terminal_output().bytes)
+  pane.frame(0).text()
+}
+
+fn press(game: HostProcess, keys: Str, until: Str) {
+  game.type_text(keys)
+  expect becomes_true(5s, () => screen_of(game).contains(until))
+}
+
+fn start_game(arguments: Str = "--hike my.hike") -> HostProcess {
+  game = start_command(arguments, has_terminal: true)
+  press(game, "", until: "pace")
+  game
+}
+
+type Stop = quit | interrupt | terminate | hang_up
+
+// Types some last keys, stops the game straight after them, and returns how it should exit.
+fn stop(game: HostProcess, keys: Str, how: Stop) -> Int {
+  game.type_text(keys)
+  _ = tasks.sleep(20ms)
+  match how {
+    :quit => game.type_text("q")
+    :interrupt => game.type_text("\x03")
+    :terminate => game.signal(:term)
+    :hang_up => game.signal(:hup)
+  }
+
+  match how {
+    :quit => 0
+    :interrupt => 130
+    :terminate => 143
+    :hang_up => 129
+  }
+}
+
+test "however it's stopped, the game resumes its pace, journal, teleports and ground"
+    with scenarios {
+  with_tool(() => {
+    game = start_game()
+    press(game, "t64\r", until: "pace 64   height 9")
+    press(game, "t746\r", until: "found the elf!")
+    code = stop(game, "ll", each(Stop.all))
+    expect game.wait_for_exit(1s) == code
+    expect saved_hike().pace == 748 and saved_hike().trail.is_known_around([0, 64, 748])
+
+    again = start_game()
+    press(again, "j", until: "elf   E1F   at pace 746")
+    press(again, "jb", until: "pace 64   height 9")
+    press(again, "b", until: "pace 0   height 3")
+    press(again, "b", until: "no teleport to go back from")
+  })
+}
+
+fn Trail.is_known_around(self, paces: [Pace]) -> Bool {
+  paces.all(pace => @next_survey(pace, 12) is none)
+}
+
+test "the game makes the folders of its usual file, where journal finds it" with scenarios {
+  (variables, file) = each(
+    ("XDG_STATE_HOME=/new/state HOME=/me", "/new/state/pi-hike/hike"),
+    ("HOME=/me", "/me/.local/state/pi-hike/hike"),
+  )
+  with_tool(() => {
+    game = start_game(variables)
+    expect read_file_bytes(file) is not none
+    code = stop(game, "t64\r", :quit)
+    expect game.wait_for_exit(1s) == code
+    expect run_command("{variables} journal").stdout == "pace 64\nsights 0/11\n"
+  })
+}
+
+test "a game that can't have its file shows only why" with scenarios {
+  with_tool(() => {
+    write_file("notes.txt", "pace 0\n")
+    _ = start_game()
+    (file, words) =
+      each(("notes.txt", "damaged"), ("my.hike", "in use"), ("no/hike", "can't write"))
+    refused = start_command("--hike {file}", has_terminal: true)
+    expect refused.wait_for_exit(1s) == 3
+    shown = refused.terminal_output()
+    expect shown.starts_with("pi-hike: ") and shown.lines().size == 1 and not shown.has('\x1b')
+    expect shown.contains(file) and shown.contains(words)
+  })
+}
+
+test "a game keeps out look and digits but not journal, until it's killed" with scenarios {
+  with_tool(() => {
+    game = start_game()
+    command = "{each("look 0", "digits 0")} --hike my.hike"
+    expect_trouble(run_command(command), "my.hike", "in use")
+    expect run_command("journal --hike my.hike").stdout == "pace 0\nsights 0/11\n"
+    game.signal(:kill)
+    expect game.wait_for_exit(1s) == 137 and run_command(command).exit_code == 0
+  })
+}
+
+test "a game that ends with something unsaved says so, and exits with 3 in place of 0"
+    with scenarios {
+  with_tool(() => {
+    write_file("my.hike", hike_format.encode(Hike()))
+    game = start_game()
+    set_disk_fault(:full)
+    code = stop(game, "t64\r", each(Stop.all))
+    expect game.wait_for_exit(1s) == if code == 0 { 3 } else { code }
+    expect game.terminal_output().contains(`the hike is not saved: can't write "my.hike"`)
+    expect read_file_bytes("my.hike") == hike_format.encode(Hike())
   })
 }

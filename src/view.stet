@@ -25,7 +25,7 @@ const story = Style { color: :cyan }
 const warning = Style { color: :yellow }
 
 pub type App {
-  hike: Hike = Hike(),
+  pub hike: Hike,
   teleport: TeleportForm? = none,
   is_journal_open: Bool = false,
   rumors_skipped: Size = 0,
@@ -34,7 +34,7 @@ pub type App {
 
 type TeleportForm { typed: Text = "", problem: Text = "" }
 
-pub fn App.new() -> App { App {} }
+pub fn App.new(take hike: Hike) -> App { App { hike } }
 
 // This runs again after every key or timer, so it changes the state only inside a handler.
 pub fn show(edit app: App) {

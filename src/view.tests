@@ -5,7 +5,7 @@ import ./survey { Stretch }
 
 with Scout = Errand()
 
-type Player { app: App = App(), session: ui.Session = ui.Session.new((80, 24)) }
+type Player { app: App = App(Hike()), session: ui.Session = ui.Session.new((80, 24)) }
 
 // Returns the screen after these keys are typed.
 fn Player.press(edit self, keys: Str) -> Text {

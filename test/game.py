@@ -20,10 +20,11 @@ TOKEN = re.compile(r"\x1b\[([0-?]*)[ -/]*([@-~])|[^\x1b]")
 
 
 class Game:
-    def __init__(self):
+    def __init__(self, hike):
         self.terminal, inner = pty.openpty()
         termios.tcsetwinsize(inner, (ROWS, COLUMNS))
-        self.process = subprocess.Popen([PROGRAM], stdin=inner, stdout=inner, env=ENVIRONMENT)
+        command = [PROGRAM, "--hike", hike]
+        self.process = subprocess.Popen(command, stdin=inner, stdout=inner, env=ENVIRONMENT)
         os.close(inner)
         self.decoder, self.unread = codecs.getincrementaldecoder("utf-8")(), ""
         self.cells, self.row, self.column = {}, 0, 0

@@ -44,7 +44,7 @@ for arguments, runs, limit_kb in [
 ]:
     check(arguments, max(command_kb(arguments) for _ in range(runs)), limit_kb)
 
-with Game() as game:
+with Game("new.hike") as game:
     # The bee is at pace 13,983,815, and its emblem shows once the fog has lifted.
     game.press("t13983815\r", until="-=8>")
     check("a jump of 14 million in the game", peak_kb(game.process), 5500)
