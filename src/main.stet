@@ -6,9 +6,10 @@ import tasks
 import terminal
 import extra/term_ui as ui
 import extra/tui { Frame }
+import ./autosave { Autosave, Outbox }
 import ./fraction { Digit }
 import ./hike { Hike }
-import ./hike_file { Location, Trouble }
+import ./hike_file { HikeFile, Location, Trouble }
 import ./keeper { Keeper }
 import ./landscape
 import ./pace { Pace, last_pace }
@@ -50,13 +51,25 @@ fn play(location: Location) -> u8 {
   if Terminal.is_terminal(:input) and Terminal.is_terminal(:output) { file.create_if_missing() }
 
   var app = App(hike)
-  code = play_on_terminal(edit app)
+  code = play_on_terminal(edit app, edit file)
   Keeper { hike: take app.hike, file: take file }.finish(code)
 }
 
-fn play_on_terminal(edit app: App) -> u8 {
+fn play_on_terminal(edit app: App, edit file: HikeFile) -> u8 {
   (ending, received) = terminal.full_screen(time_to_stop, screen => with ScreenIo = screen.io() {
-    with Scout = Errand() { tasks.cancel_when(() => run_view(edit app), scout.run) }
+    with Scout = Errand(), Autosave = Outbox(file) {
+      tasks.cancel_when_with(
+        edit file,
+        () => {
+          ending = tasks.cancel_when(() => run_view(edit app), scout.run)
+
+          // Signals are still caught here, so none can cut this save short for good.
+          autosave.flush(app.hike)
+          ending
+        },
+        (edit lent) => autosave.run(edit lent),
+      )
+    }
   }) catch e {
     return io.report(1, "pi-hike: can't use the terminal: {e}")
   }
@@ -73,7 +86,10 @@ fn play_on_terminal(edit app: App) -> u8 {
 fn run_view(edit app: App) -> ui.Ending {
   ui.run_without_undo(
     ui.Options { uses_mouse: false },
-    (edit provider) => with ui.View = edit provider { view.show(edit app) },
+    (edit provider) => with ui.View = edit provider {
+      view.show(edit app, Autosave.is_failing())
+      autosave.watch(app.hike)
+    },
   )
 }
 

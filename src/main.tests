@@ -441,12 +441,94 @@ test "a game keeps out look and digits but not journal, until it's killed" with 
 test "a game that ends with something unsaved says so, and exits with 3 in place of 0"
     with scenarios {
   with_tool(() => {
-    write_file("my.hike", hike_format.encode(Hike()))
     game = start_game()
     set_disk_fault(:full)
+    last_good = read_file_bytes("my.hike")
     code = stop(game, "t64\r", each(Stop.all))
     expect game.wait_for_exit(1s) == if code == 0 { 3 } else { code }
     expect game.terminal_output().contains(`the hike is not saved: can't write "my.hike"`)
-    expect read_file_bytes("my.hike") == hike_format.encode(Hike())
+    expect read_file_bytes("my.hike") == last_good
+  })
+}
+
+test "a game that's killed or loses power lacks at most two seconds" with scenarios {
+  with_tool(() => {
+    if each(false, true) { set_disk_fault(:slow(300ms)) }
+    game = start_game()
+    press(game, "t64\r", until: "pace 64   height 9")
+
+    // Changes that keep coming mustn't put a save off.
+    for steps in 1..=30 {
+      game.type_text("l")
+      _ = tasks.sleep(100ms)
+      expect steps < 20 or saved_hike().pace >= 64 + steps - 19
+    }
+
+    _ = tasks.sleep(1900ms)
+    if each(false, true) { scenarios.power_loss() } else { game.signal(:kill) }
+    expect saved_hike().pace == 94 and saved_hike().departures == [0]
+    expect saved_hike().trail.is_known_around([0, 64, 94])
+  })
+}
+
+test "a game that can't save says so, goes on, and saves once it can" with scenarios {
+  with_tool(() => {
+    game = start_game()
+    set_disk_fault(each(:full, :error))
+    press(game, "t64\r", until: "\nNot saved")
+    press(game, "l", until: "pace 65")
+    expect saved_hike().pace == 0 and screen_of(game).contains("\nNot saved")
+
+    set_disk_fault(:ok)
+    _ = tasks.sleep(2s)
+    expect saved_hike().pace == 65 and not screen_of(game).contains("Not saved")
+    game.type_text("q")
+    expect game.wait_for_exit(1s) == 0 and not game.terminal_output().contains("pi-hike:")
+  })
+}
+
+test "a game doesn't write over a file that's damaged while it runs" with scenarios {
+  with_tool(() => {
+    game = start_game()
+    write_file("my.hike", "my notes")
+    press(game, "t64\r", until: "\nNot saved")
+    game.type_text("q")
+    expect game.wait_for_exit(1s) == 3 and game.terminal_output().contains("damaged")
+    expect read_file_bytes("my.hike") == "my notes".bytes
+  })
+}
+
+test "a resting hiker's file isn't written again" with scenarios {
+  with_tool(() => {
+    game = start_game()
+    _ = tasks.sleep(2s)
+    changes = main_host().edit_disk(disk => disk.changes_tried)
+    press(game, "hrt0\rj", until: "Journal")
+    _ = tasks.sleep(5s)
+    game.type_text("jq")
+    expect game.wait_for_exit(1s) == 0
+    expect main_host().edit_disk(disk => disk.changes_tried) == changes
+  })
+}
+
+test "whatever fails during a game, its file is the hike as it was at some moment" with scenarios {
+  // Each is a pace, and the teleports that led there.
+  moments: List<(Int, List<Int>)> = [(0, []), (9, [0]), (70, [0, 9]), (5, [0, 9])]
+  with_tool(() => {
+    expect run_command("digits 0 -n 120 --hike my.hike").exit_code == 0
+    simulate(() => {
+      game = start_command("--hike my.hike", has_terminal: true)
+      for keys in ["t9\r", "t70\r", "bt5\r", "q"] {
+        _ = tasks.sleep(300ms)
+        game.type_text(keys)
+      }
+
+      if game.wait_for_exit(10s) == 0 { expect saved_hike().pace == 5 }
+      game.signal(:kill)
+    })
+
+    hike = saved_hike()
+    expect moments.has((hike.pace, hike.departures.map(pace => Int(pace))))
+    expect fraction.spell(hike.trail.heights_from(0, 80)) == known.opening[..80]
   })
 }

@@ -19,6 +19,7 @@ const min_rows = 12
 
 const title = "Hiking Across π"
 const heading_gap = 3
+const not_saved = "Not saved"
 
 const bold = Style { bold: true }
 const story = Style { color: :cyan }
@@ -37,13 +38,13 @@ type TeleportForm { typed: Text = "", problem: Text = "" }
 pub fn App.new(take hike: Hike) -> App { App { hike } }
 
 // This runs again after every key or timer, so it changes the state only inside a handler.
-pub fn show(edit app: App) {
+pub fn show(edit app: App, is_save_failing: Bool = false) {
   ui.with_size((columns, rows) => {
     direct_scout(edit app.hike, landscape.reach(u16(columns)) + lookahead)
     heading(app.hike, columns)
     ui.text(app.story_line(), style: story)
     ui.canvas((edit frame) => landscape.draw(edit frame, app.hike.trail, app.hike.pace))
-    status_line(app)
+    status_line(app, is_save_failing)
     ui.key_help()
 
     // A dialog is centered, so with two rows to spare it leaves the heading in view.
@@ -119,8 +120,12 @@ fn App.story_line(self) -> Text {
   "Rumor: {left[@rumors_skipped % left.size].rumor}"
 }
 
-fn status_line(app: App) {
+fn status_line(app: App, is_save_failing: Bool) {
   ui.row(height: :fixed(1), gap: 2, () => {
+    if is_save_failing {
+      ui.label(not_saved, style: warning, width: :fixed(not_saved.size))
+    }
+
     if not app.notice.is_empty() { ui.label(app.notice, style: warning) }
     underfoot = sights.between(app.hike.pace, app.hike.pace, app.hike.trail)
     for sight in Set.of(underfoot.map(sighting => sighting.sight)) {

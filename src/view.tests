@@ -5,12 +5,18 @@ import ./survey { Stretch }
 
 with Scout = Errand()
 
-type Player { app: App = App(Hike()), session: ui.Session = ui.Session.new((80, 24)) }
+type Player {
+  app: App = App(Hike()),
+  session: ui.Session = ui.Session.new((80, 24)),
+  is_save_failing: Bool = false,
+}
 
 // Returns the screen after these keys are typed.
 fn Player.press(edit self, keys: Str) -> Text {
   @session.send_keys(keys)
-  @session.render((edit provider) => with ui.View = edit provider { show(edit @app) }).text()
+  @session
+    .render((edit provider) => with ui.View = edit provider { show(edit @app, @is_save_failing) })
+    .text()
 }
 
 // Returns the screen after the view has next checked on the scout.
@@ -231,4 +237,14 @@ test "the keys work in a terminal that's too small" {
 
   _ = player.press("q")
   expect player.session.has_quit()
+}
+
+test "while saves fail, the status line begins with that, however crowded it is" {
+  var player = Player((each(40, 41, 60, 80), 12))
+  player.learn(0, "BEE1F")
+  expect not player.press("t2\r").contains("Not saved")
+  player.is_save_failing = true
+  player.app.notice = "There's no teleport to go back from."
+  _ = player.tick()
+  expect player.tick().lines().any(line => line.starts_with("Not saved  "))
 }
