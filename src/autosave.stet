@@ -1,4 +1,5 @@
 // Saves the game's hike in a task beside the screen's, so that no key waits for the disk.
+import screen_io { ScreenIo }
 import tasks
 import extra/term_ui as ui
 import ./hike { Hike }
@@ -53,6 +54,15 @@ pub fn watch(hike: Hike) {
   if not Autosave.has(hike.changes) and ui.every("save", save_period) and Autosave.is_idle() {
     Autosave.offer(Version(hike))
   }
+
+  // A suspended game can't save, and may never be resumed.
+  ui.intercept_keys(event => {
+    if event is not :key(:char('z'), :ctrl) { return false }
+    flush(hike)
+    _ = ScreenIo.suspend()
+    ui.repaint()
+    true
+  })
 }
 
 // Saves the hike without waiting for the timer.

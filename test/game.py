@@ -1,5 +1,7 @@
 """Plays the built game, PROGRAM, on a terminal of its own. The other scripts import this."""
 import codecs
+import contextlib
+import fcntl
 import os
 import pty
 import re
@@ -20,23 +22,44 @@ TOKEN = re.compile(r"\x1b\[([0-?]*)[ -/]*([@-~])|[^\x1b]")
 
 
 class Game:
-    def __init__(self, hike):
+    def __init__(self, hike, in_shell=False):
+        """In a shell, the game is a job on its own controlling terminal, as a player's is."""
         self.terminal, inner = pty.openpty()
         termios.tcsetwinsize(inner, (ROWS, COLUMNS))
-        command = [PROGRAM, "--hike", hike]
-        self.process = subprocess.Popen(command, stdin=inner, stdout=inner, env=ENVIRONMENT)
+        command = ["bash", "--norc", "--noediting", "-i"] if in_shell else [PROGRAM, "--hike", hike]
+        self.process = subprocess.Popen(
+            command,
+            stdin=inner,
+            stdout=inner,
+            stderr=inner if in_shell else subprocess.PIPE,
+            env=ENVIRONMENT | {"HISTFILE": ""},
+            start_new_session=True,
+            preexec_fn=lambda: fcntl.ioctl(0, termios.TIOCSCTTY, 0),
+        )
         os.close(inner)
         self.decoder, self.unread = codecs.getincrementaldecoder("utf-8")(), ""
         self.cells, self.row, self.column = {}, 0, 0
-        self.press("", until="pace")
+        self.press(f'"$PROGRAM" --hike {hike}\n' if in_shell else "", until="pace")
 
     def __enter__(self):
         return self
 
     def __exit__(self, *_):
+        self.close_terminal()
         self.process.kill()
-        self.process.wait()
-        os.close(self.terminal)
+        self.process.communicate()
+
+    def close_terminal(self):
+        if self.terminal is not None:
+            os.close(self.terminal)
+        self.terminal = None
+
+    def wait_for_exit(self):
+        """Returns the exit code, and what's on standard error."""
+        with contextlib.suppress(OSError):
+            while self.terminal is not None and self.process.poll() is None:
+                self.watch(0.01)
+        return self.process.wait(PATIENCE), self.process.stderr.read().decode()
 
     def screen(self):
         rows = ([self.cells.get((y, x), " ") for x in range(COLUMNS)] for y in range(ROWS))
@@ -54,6 +77,11 @@ class Game:
         """Waits for the fog there to lift."""
         self.press(f"t{pace}\r", until=rf"pace {pace:,}   height \d")
 
+    def rest(self, seconds):
+        end = time.monotonic() + seconds
+        while time.monotonic() < end:
+            self.watch(0.01)
+
     def watch(self, seconds):
         """Draws the game's next output, if there's any in that time."""
         if not select.select([self.terminal], [], [], seconds)[0]:
@@ -66,7 +94,7 @@ class Game:
         self.unread = self.unread[at:]
 
     def draw(self, token):
-        """Knows just the sequences that the game uses to move and to erase."""
+        """Knows just the sequences that the game uses to move and to erase, and a shell's lines."""
         numbers, action = token.groups()
         if action == "H":
             row, _, column = numbers.partition(";")
@@ -75,6 +103,8 @@ class Game:
             self.cells.clear()
         elif action == "K":
             self.cells.update({(self.row, x): " " for x in range(self.column, COLUMNS)})
+        elif token[0] == "\n":
+            self.row, self.column = (self.row + 1) % ROWS, 0
         elif action is None:
             self.cells[self.row, self.column] = token[0]
             self.column += 1
