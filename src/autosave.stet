@@ -8,6 +8,9 @@ import ./hike_file { HikeFile, Version }
 // A change waits for this, and for any save that's under way, before its own save begins.
 const save_period = 250ms
 
+// A survey pauses no longer than this at a time, so that a stuck disk can't stop it.
+const usual_save = 100ms
+
 // How long a player who's leaving waits for the task.
 const patience = 2s
 
@@ -69,6 +72,11 @@ pub fn watch(hike: Hike) {
 pub fn flush(hike: Hike) {
   if not Autosave.has(hike.changes) { Autosave.offer(Version(hike)) }
   _ = progressed.wait_until(patience, () => Autosave.is_idle())
+}
+
+// A save has several waits, and on one core a far survey's slice would add 300 ms to each of them.
+pub fn make_way() {
+  _ = progressed.wait_until(usual_save, () => Autosave.is_idle())
 }
 
 // Works until its task is canceled.

@@ -61,7 +61,7 @@ fn play_on_terminal(edit app: App, edit file: HikeFile) -> u8 {
       tasks.cancel_when_with(
         edit file,
         () => {
-          ending = tasks.cancel_when(() => run_view(edit app), scout.run)
+          ending = tasks.cancel_when(() => run_view(edit app), () => scout.run(autosave.make_way))
 
           // Signals are still caught here, so none can cut this save short for good.
           autosave.flush(app.hike)

@@ -34,10 +34,11 @@ pub fn Errand.collect(edit self) -> Stretch? {
   @found.take()
 }
 
-// Works until its task is canceled, and lets the screen run between slices.
-pub fn run() {
+// Works until its task is canceled, and lets the screen run between slices, and then `give_way`.
+pub fn run(give_way: fn()) {
   while assigned.wait_until(() => Scout.has_work()) and not tasks.is_canceled() {
     Scout.work()
     _ = tasks.yield_now()
+    give_way()
   }
 }
