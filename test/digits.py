@@ -5,8 +5,8 @@ import subprocess
 import time
 
 
-def digits(pace, count, **env):
-    command = [os.environ["PROGRAM"], "digits", str(pace), "-n", str(count)]
+def digits(pace, count, *options, **env):
+    command = [os.environ["PROGRAM"], "digits", str(pace), "-n", str(count), *options]
     return subprocess.check_output(command, env=os.environ | env, text=True).strip()
 
 
@@ -52,3 +52,11 @@ for pace in (2**19, 2**27):
 assert digits("1,500k", 12) == "7FA0BBC82E68"
 assert digits("+999,999", 12) == "626C65E52CB4"
 assert digits("00.5k", 12) == "486AF7C72E99"
+
+# A hike gives the same heights, whether it has all, some or none of them.
+hike = ("--hike", "my.hike")
+assert digits(1441, 3, *hike) == "E1F"
+assert digits("+1,400", 120, *hike) == machin_digits(1520)[1400:]
+for _ in range(2):
+    assert digits("10m", 14, *hike) == "17AF5863EFED8D"
+    assert digits(0, 10_000, *hike) == machin_digits(10_000)

@@ -1,5 +1,5 @@
 #!/usr/bin/env python3
-"""Checks that `digits` and `look` end alike when their output can't be written."""
+"""Checks that `digits`, `look` and `journal` end alike when their output can't be written."""
 import os
 import resource
 import signal
@@ -28,7 +28,8 @@ def expect_complaint(ended):
     assert ended.returncode == 101 and b"standard output" in ended.stderr, ended
 
 
-for arguments in ("look 0", "digits 0", LONG_WALK):
+with_hike = [f"{command} --hike my.hike" for command in ("look 0", LONG_WALK, "journal")]
+for arguments in ("look 0", "digits 0", LONG_WALK, *with_hike):
     reader, writer = os.pipe()
     os.close(reader)
     ended = run(arguments, writer)

@@ -1,5 +1,5 @@
 #!/usr/bin/env python3
-"""Checks that a jump takes hardly any memory, however far it goes."""
+"""Checks that a jump takes hardly any memory, however far it goes and however long the hike."""
 import os
 import subprocess
 import sys
@@ -54,3 +54,30 @@ with Game("new.hike") as game:
     game.press("t10t\r", until="0%")
     game.press("j", until="Journal")
     check("setting out for the last pace", peak_kb(game.process), 15_000)
+
+
+def digits(pace, count, hike):
+    command = [PROGRAM, "digits", str(pace), "-n", str(count), "--hike", hike]
+    subprocess.run(command, stdout=subprocess.DEVNULL, check=True)
+
+
+digits(0, 100_000, "one.hike")
+for stretch in range(2000):
+    digits(stretch * 200, 50, "many.hike")
+
+for hike in ("one.hike", "many.hike"):
+    # Other scripts are running too, so the quickest of a few tries is the one that counts.
+    seconds = []
+    for _ in range(5):
+        began = time.monotonic()
+        with Game(hike) as game:
+            game.press("", until="pace 0   height 3")
+            seconds.append(time.monotonic() - began)
+    assert min(seconds) < 0.5, f"{hike} took {seconds} to open"
+
+    with Game(hike) as game:
+        game.teleport(10_000_000)
+        game.rest(2)
+        check(f"a jump of 10 million in {hike}, and its save", peak_kb(game.process), 5500)
+    for arguments in ("look 11m", "digits 12m"):
+        check(f"{arguments} in {hike}", command_kb(f"{arguments} --hike {hike}"), 5500)
