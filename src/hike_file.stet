@@ -73,6 +73,8 @@ fn read_from(file: io.File) -> Hike? {
 pub type Version { pub readonly changes: Size, contents: List<u8> }
 
 pub fn Version.new(hike: Hike) -> Version {
+  claim result.changes == hike.changes and hike_format.decode(result.contents) == hike
+
   Version { changes: hike.changes, contents: hike_format.encode(hike) }
 }
 
@@ -87,6 +89,8 @@ type Held { file: io.File, size: Size, checksum: u64 }
 
 // A missing file is a new hike, and isn't created yet.
 pub fn open(location: Location) -> (HikeFile, Hike) {
+  claim if succeeds { result.0.saved_changes == result.1.changes }
+
   {
     file = open_locked(location) else return (HikeFile { location }, Hike())
     hike = read_from(file) else fail location.trouble(:damaged)
@@ -139,6 +143,15 @@ pub fn HikeFile.create_if_missing(edit self) {
 
 // If this fails, the file has this version or the one that it had before.
 pub fn HikeFile.save(edit self, version: Version) {
+  claim @saved_changes == if succeeds { version.changes } else { old @saved_changes }
+  claim if succeeds { HikeFile.put returned _ }
+
+  // It replaces only a file that it has just found to be as this run left it.
+  claim before HikeFile.put(_, contents, _, _, over) {
+    contents == version.contents
+      and (over is :nothing or last HikeFile.check_unchanged returned true)
+  }
+
   {
     is_there = @check_unchanged()
     if not is_there and @location.folder_to_make is some(folder) { io.make_folders(folder) }
@@ -190,6 +203,10 @@ fn HikeFile.put(edit self, contents: [u8], folder: io.Folder, name: Str, over: s
 }
 
 fn publish(draft: io.File, contents: [u8]) {
+  // The name never leads to a file that's unlocked, or that a power cut could leave unfinished.
+  claim before io.File.sync(_) { io.File.add(_, contents) returned _ }
+  claim before Disk.publish(_, _, _) { io.File.lock returned _ and io.File.sync returned _ }
+
   draft.lock(0s)
   draft.add(contents)
   draft.sync()

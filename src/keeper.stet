@@ -6,30 +6,54 @@ import ./hike_file { HikeFile, Location, Version }
 import ./pace { Pace }
 import ./survey { Stretch }
 
-pub type Keeper { pub hike: Hike, pub file: HikeFile }
+pub type Keeper { pub readonly hike: Hike, file: HikeFile }
+  // A command never moves the hiker.
+  claim every method {
+    @hike.pace == old @hike.pace and @hike.departures == old @hike.departures
+  }
+
+pub fn Keeper.new(take hike: Hike, take file: HikeFile) -> Keeper { Keeper { hike, file } }
 
 pub fn Keeper.open(location: Location) -> Keeper {
+  claim if succeeds { result.is_saved() }
+
   (file, hike) = hike_file.open(location)
   Keeper { hike, file }
 }
 
-pub fn Keeper.save(edit self) {
-  if @hike.changes != @file.saved_changes { @file.save(Version(@hike)) }
+pub fn Keeper.create_if_missing(edit self) { @file.create_if_missing() }
+
+pub fn Keeper.is_saved(self) -> Bool { @hike.changes == @file.saved_changes }
+
+fn Keeper.save(edit self) {
+  claim identical(@hike, old @hike) and succeeds == @is_saved()
+  claim (HikeFile.save called) == not (old self).is_saved()
+  claim fails == (HikeFile.save failed _)
+
+  if not @is_saved() { @file.save(Version(@hike)) }
 }
 
 // If the save fails, it's tried again with the next stretch, and by `finish`.
 pub fn Keeper.learn(edit self, stretch: Stretch) {
+  claim every at, height in stretch.heights { @hike.trail.height(stretch.start + at) == height }
+  claim @is_saved() or HikeFile.save failed _
+
   @hike.learn(stretch)
   @save() catch _ {}
 }
 
-// The next heights of a walk that has `count` paces to go. It surveys only if `start` is in fog.
+// The next heights of a walk that has `count` paces to go.
 pub fn Keeper.heights_from(
   edit self,
   start: Pace,
   count: Size,
   next_stretch: fn(Pace, Size) -> Stretch,
 ) -> List<Digit> {
+  claim result == @hike.trail.heights_from(start, count)
+
+  // It surveys just when `start` is in fog.
+  claim (Keeper.learn called) == ((old @hike.trail).height(start) is none)
+
   if @hike.trail.height(start) is none {
     @learn(next_stretch(start, @hike.trail.paces_to_clear(start, count)))
   }
@@ -39,6 +63,11 @@ pub fn Keeper.heights_from(
 
 // Saves what's left, and returns the exit code of a run that would otherwise end with `code`.
 pub fn Keeper.finish(edit self, code: u8) -> u8 {
+  claim result == if code == 0 and not @is_saved() { 3 } else { code }
+  claim (io.report called) == not @is_saved()
+  claim if (old self).is_saved() { @is_saved() and HikeFile.save never called }
+  claim @is_saved() or HikeFile.save failed _
+
   @save() catch trouble {
     return io.report(if code == 0 { 3 } else { code }, "pi-hike: the hike is not saved: {trouble}")
   }

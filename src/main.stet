@@ -44,6 +44,9 @@ DigitsOptions is cli.Cli { count as "-n --count" }
 // How long the game has to finish after a signal such as SIGTERM.
 const time_to_stop = 5s
 
+// These three are the only ways to a file.
+claim never uses files except [hike_file.read, hike_file.open, HikeFile.save]
+
 fn play(location: Location) -> u8 {
   var (file, hike) = hike_file.open(location)
 
@@ -52,7 +55,7 @@ fn play(location: Location) -> u8 {
 
   var app = App(hike)
   code = play_on_terminal(edit app, edit file)
-  Keeper { hike: take app.hike, file: take file }.finish(code)
+  Keeper(take app.hike, take file).finish(code)
 }
 
 fn play_on_terminal(edit app: App, edit file: HikeFile) -> u8 {
@@ -94,6 +97,11 @@ fn run_view(edit app: App) -> ui.Ending {
 }
 
 fn print_journal(hike: Hike) -> u8 {
+  io.write_stdout(journal_of(hike))
+  0
+}
+
+fn journal_of(hike: Hike) -> Text {
   var lines = "pace {hike.pace.with_commas()}\nsights {hike.journal.size}/{Sight.all.size}\n"
   for sight in Sight.all {
     if hike.journal.get(sight) is some(start) {
@@ -101,13 +109,15 @@ fn print_journal(hike: Hike) -> u8 {
     }
   }
 
-  io.write_stdout(lines)
-  0
+  lines
 }
 
 // A command creates its file only once its command line can't be refused.
 fn set_out(edit kept: Keeper?) {
-  if edit kept is some(keeper) { keeper.file.create_if_missing() }
+  claim (kept is none) == ((old kept) is none)
+  claim if (old kept) is none { HikeFile.save never called }
+
+  if edit kept is some(keeper) { keeper.create_if_missing() }
 }
 
 const postcard_columns = 80
@@ -118,6 +128,10 @@ fn print_postcard(center: Pace, edit kept: Keeper?) -> u8 {
   claim before landscape.draw(_, ground, hiker) {
     hiker == center and ground.is_explored(center, 11)
   }
+
+  // With no hike, it saves nothing.
+  claim (kept is none) == ((old kept) is none)
+  claim if (old kept) is none { HikeFile.save never called }
 
   set_out(edit kept)
   var trail = copy kept?.hike.trail else Trail(), frame = Frame((postcard_columns, postcard_rows))
@@ -166,6 +180,10 @@ fn print_digits(
 
   claim if succeeds and result != 0 { last heights_from returned heights and heights.is_empty() }
 
+  // With no hike, it saves nothing.
+  claim (kept is none) == ((old kept) is none)
+  claim if (old kept) is none { HikeFile.save never called }
+
   if count - 1 > last_pace - start { fail place.Refusal.past_end }
   set_out(edit kept)
 
@@ -198,9 +216,14 @@ fn heights_from(
   edit kept: Keeper?,
   next_stretch: fn(Pace, Size) -> Stretch,
 ) -> List<Digit> {
-  claim if (old kept) is none {
-    result == next_stretch(start, most).heights.first_items(most)
-  }
+  claim result.size <= most
+  claim (kept is none) == ((old kept) is none)
+  claim result
+    == if kept is some(keeper) {
+      keeper.hike.trail.heights_from(start, most)
+    } else {
+      next_stretch(start, most).heights.first_items(most)
+    }
 
   if edit kept is some(keeper) { return keeper.heights_from(start, most, next_stretch) }
   next_stretch(start, most).heights.first_items(most)
@@ -239,6 +262,13 @@ fn run(command: Command?, file: Path?, edit kept: Keeper?) -> u8 {
       and count == asked.count
   }
 
+  // Without a file, `look` and `digits` touch none, and `journal` only ever reads.
+  claim if command is some(asked) and (file is none or asked is :journal) {
+    hike_file.open never called and HikeFile.save never called
+  }
+
+  claim if hike_file.read called { command is some(:journal) }
+
   is_kept = file is not none and command is some(:look(_) | :digits(_, _))
   kept = if is_kept { Keeper.open(hike_file.locate(file)) } else { none }
   here = kept?.hike.pace else 0
@@ -262,7 +292,17 @@ fn main() -> u8 {
   // If main failed it would exit with 1, which `digits` keeps for a height in doubt.
   claim succeeds
   claim if print_digits called and succeeds {
-    (result == 0) == (print_digits returned 0) and (result == 1) == (print_digits returned 1)
+    (result != 0 or print_digits returned 0) and (result == 1) == (print_digits returned 1)
+  }
+
+  claim after print_digits(_, _, _, _) returned 0 {
+    result == 0 or (result == 3 and Keeper.finish returned 3)
+  }
+
+  // A run that has opened a hike ends by saving what's left, or saying that it can't.
+  claim after hike_file.open(_) returned _ {
+    (last Keeper.finish returned code and code == result)
+      or (result == 3 and HikeFile.create_if_missing failed _)
   }
 
   // `digits` can't exit with 0 or 1 unless it has set out on its walk.
@@ -271,13 +311,18 @@ fn main() -> u8 {
     command: some(:digits(_, _)),
     ..,
   } {
-    result == 2 or print_digits called
+    result == 2
+      or (result == 3 and (hike_file.locate failed _ or Keeper.open failed _))
+      or print_digits called
   }
 
   // Lost output has exit codes of its own.
   claim every io.write_stdout failed lost {
     succeeds and result == if lost.reason is :closed { 141 } else { 101 }
   }
+
+  // A refused command line creates and changes nothing.
+  claim if succeeds and result == 2 { HikeFile.save never called }
 
   options = cli.read<Options>("pi-hike") catch e { return cli.report(e) }
   var kept: Keeper? = none
