@@ -29,7 +29,6 @@ pub fn Heights.get(self, pace: Int) -> Digit? {
     any run in @runs { run.covers(pace) }
   }
 
-  proof runs_are_apart(@runs)
   run = try @runs[..@runs_up_to(pace)].last()
   if pace - run.start >= run.size { return none }
   @digits.get(run.first_digit + (pace - run.start))
@@ -41,7 +40,6 @@ pub fn Heights.add(edit self, pace: Size, height: Digit) {
     @get(other) == if other == pace { height } else { (old self).get(other) }
   }
 
-  proof runs_are_apart(@runs)
   at = @runs_up_to(pace)
   if at > 0 and @runs[at - 1].leads_to(pace, @digits.size) {
     @runs[at - 1].size += 1
@@ -80,12 +78,3 @@ fn Digits.push(edit self, digit: Digit) {
 // What the claims mean
 
 spec fn Run.covers(self, pace: Int) -> Bool { @start <= pace < @start + @size }
-
-proof fn runs_are_apart(runs: [Run]) {
-  require every at in 1..runs.size { runs[at - 1].start + runs[at - 1].size <= runs[at].start }
-  claim every later in 0..runs.size, at in 0..later {
-    runs[at].start + runs[at].size <= runs[later].start
-  }
-
-  if runs.size > 1 { runs_are_apart(runs[..runs.size - 1]) }
-}
