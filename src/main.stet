@@ -22,8 +22,11 @@ import ./view { App }
 
 // Hike across the hexadecimal digits of pi. With no command, it starts the game.
 // A PLACE is a pace, such as 1,000,000, 2.5m, 2^20 or 10!
+// The game keeps your hike in pi-hike/hike, under XDG_STATE_HOME or ~/.local/state.
+// With --hike, look and digits use that hike's ground and add to it, and a PLACE
+// such as +500 counts from its pace. Without it, they touch no file.
 data Options {
-  hike: cli.File?,  // the file that a hike is kept in
+  hike: cli.File?,  // keep the hike in this file, or for journal, read it from there
   command: Command?,
 }
 

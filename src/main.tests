@@ -532,3 +532,12 @@ test "whatever fails during a game, its file is the hike as it was at some momen
     expect fraction.spell(hike.trail.heights_from(0, 80)) == known.opening[..80]
   })
 }
+
+test "the help explains --hike and journal" with scenarios {
+  with_tool(() => {
+    help = run_command("--help").stdout
+    expect help.contains("--hike FILE")
+      and help.contains("journal")
+      and help.contains("pi-hike/hike")
+  })
+}
