@@ -32,5 +32,5 @@
 - A hike's file is opened before a PLACE is read, since that may count from the saved pace. So a bad place in a damaged or busy hike exits with 3, and not 2.
 - If the file is damaged or becomes another hike during a run, it's left alone, and saves fail until it's removed or put back. If it's removed, the next save creates it again.
 - A read-only hike opens, and its saves fail.
-- A hike that's named by a symbolic link is saved where the link leads, and is in use under both names.
+- If `--hike` names a symbolic link, the hike is saved where that leads, and is in use under both names. The usual file can't be a link out of its folder, though the folder can be one.
 - The game saves before Ctrl-Z suspends it, and the hike stays in use meanwhile.

@@ -6,6 +6,9 @@ import ./hike_file { HikeFile, Location, Version }
 import ./pace { Pace }
 import ./survey { Stretch }
 
+// Known ground is read this many heights at a time, so that a long walk over it takes little memory.
+pub const batch_size = 4096
+
 pub type Keeper { pub readonly hike: Hike, file: HikeFile }
   // A command never moves the hiker.
   claim every method {
@@ -49,7 +52,7 @@ pub fn Keeper.heights_from(
   count: Size,
   next_stretch: fn(Pace, Size) -> Stretch,
 ) -> List<Digit> {
-  claim result == @hike.trail.heights_from(start, count)
+  claim result == @hike.trail.heights_from(start, min(count, batch_size))
 
   // It surveys just when `start` is in fog.
   claim (Keeper.learn called) == ((old @hike.trail).height(start) is none)
@@ -58,7 +61,7 @@ pub fn Keeper.heights_from(
     @learn(next_stretch(start, @hike.trail.paces_to_clear(start, count)))
   }
 
-  @hike.trail.heights_from(start, count)
+  @hike.trail.heights_from(start, min(count, batch_size))
 }
 
 // Saves what's left, and returns the exit code of a run that would otherwise end with `code`.

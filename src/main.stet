@@ -10,7 +10,7 @@ import ./autosave { Autosave, Outbox }
 import ./fraction { Digit }
 import ./hike { Hike }
 import ./hike_file { HikeFile, Location, Trouble }
-import ./keeper { Keeper }
+import ./keeper { Keeper, batch_size }
 import ./landscape
 import ./pace { Pace, last_pace }
 import ./place
@@ -223,7 +223,7 @@ fn heights_from(
   claim (kept is none) == ((old kept) is none)
   claim result
     == if kept is some(keeper) {
-      keeper.hike.trail.heights_from(start, most)
+      keeper.hike.trail.heights_from(start, min(most, batch_size))
     } else {
       next_stretch(start, most).heights.first_items(most)
     }

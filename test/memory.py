@@ -81,3 +81,10 @@ for hike in ("one.hike", "many.hike"):
         check(f"a jump of 10 million in {hike}, and its save", peak_kb(game.process), 5500)
     for arguments in ("look 11m", "digits 12m"):
         check(f"{arguments} in {hike}", command_kb(f"{arguments} --hike {hike}"), 5500)
+
+# This walk is held up by its reader, so that it can be measured though it needs no survey.
+command = [PROGRAM, "digits", "0", "-n", "100000", "--hike", "one.hike"]
+with subprocess.Popen(command, stdout=subprocess.PIPE, bufsize=0, env=ENVIRONMENT) as walk:
+    walk.stdout.read(1)
+    check("a long walk over known ground", peak_kb(walk), 4500)
+    assert len(walk.stdout.read()) == 100_000
