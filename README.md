@@ -27,6 +27,7 @@ A terminal hiking game in which each hexadecimal digit of pi is a mountain's hei
     tmp/pi-hike                      # play
     tmp/pi-hike look 1440            # print the picture above
     tmp/pi-hike digits 10m -n 14     # print 17AF5863EFED8D
+    tmp/pi-hike journal              # print your pace, and the sights you've found
 
 The game needs a terminal of at least 40 columns by 12 rows. A smaller one may cut things short, but the keys still work.
 
@@ -39,11 +40,47 @@ Here and there the heights spell something: an E1F, a 5EA, a CAFE. There are ele
 | `b` | Go back from the last teleport, even before its fog has lifted |
 | `r` | Hear another rumor |
 | `j` | Open the journal. In a short terminal, Page Up and Page Down scroll it |
-| `q` | Quit |
+| `q` | Save and quit |
 
 A comma only ever marks thousands, so `1,500k` is 1,500,000, and `0,500k` and `1234,567k` are refused. For a fraction, use a point: `1.5k`.
 
-`digits` exits with 0 only if it wrote every height, and with 1 only for a height in doubt. When the reader of its pipe has gone, as after `| head`, it ends quietly by SIGPIPE, which a shell reports as 141. When its output can't be written for another reason, such as a full disk, it says so and exits with 101. `look` ends in those two ways too.
+`digits` exits with 0 only if it wrote every height, and with 1 only for a height in doubt. When the reader of its pipe has gone, as after `| head`, it ends quietly by SIGPIPE, which a shell reports as 141. When its output can't be written for another reason, such as a full disk, it says so and exits with 101. `look` and `journal` end in those two ways too.
+
+## Keeping your hike
+
+The game keeps your hike in a file, and resumes it: your pace, your journal, the teleports that `b` undoes, and every height surveyed. An unfinished survey starts over. The file is `pi-hike/hike` under `XDG_STATE_HOME`, or else under `~/.local/state`. `--hike FILE` names another, whose folder must exist. A missing file starts a new hike.
+
+It saves within two seconds of any change, and on `q`, Ctrl-C, Ctrl-Z, SIGTERM or a closed terminal. A save replaces the file whole, so a kill or a power cut leaves the last one.
+
+    tmp/pi-hike --hike far.hike              # play another hike
+    tmp/pi-hike look 10b --hike far.hike     # survey there now, so that a teleport needn't wait
+    tmp/pi-hike look +0 --hike far.hike      # show where you stand
+    tmp/pi-hike journal --hike far.hike
+
+Without `--hike`, `look` and `digits` touch no file. With it they create a missing file, survey only where its ground doesn't reach, and save each survey as it finishes. A place with `+` or `-` counts from the saved pace. They never move the hiker, and find a sight only by lifting the fog from one underfoot.
+
+`journal` reads the game's usual file, or `--hike FILE`, and changes nothing:
+
+    pace 10,000,000
+    sights 2/11
+    elf at pace 1,441
+    mesa at pace 15,631
+
+### Trouble
+In these cases the program says why, names the file, leaves it as it was, and exits with 3.
+
+| It says | Because |
+|-|-|
+| damaged | The file isn't a hike, or is empty, cut short or altered |
+| in use | Another game, `look` or `digits` has it. `journal` works all the same |
+| can't read, or can't write | It can't be read or created |
+| missing | `journal` found no file |
+
+**To start afresh,** move or delete the file, as with `rm ~/.local/state/pi-hike/hike`, or name a new one with `--hike`.
+
+Damage is caught by a checksum, so **a deliberate forgery isn't caught.** A forged file can show wrong heights, and stops the program if a survey disagrees with it.
+
+If a later save fails, as on a full disk, the last good save stays. The game goes on and keeps trying, and its status line begins with `Not saved` until it succeeds. A command still finishes its output. A run that ends with something unsaved says so, and exits with 3 in place of 0.
 
 ## How it works
 
@@ -55,14 +92,17 @@ Each fraction that's added is rounded by at most one last bit, and the survey co
 
 | Load | Time on four cores with AVX-512 | Memory |
 |-|-|-|
-| A jump of 10 million paces | 0.015 s (0.04 s on one core) | 3 MB |
-| Twenty `look`s between 1 and 100 million | 1.1 s | 3 MB |
-| `digits 10m -n 2000` | 0.05 s | 3.5 MB |
-| A jump of 1 billion | 1 s | 3 MB |
-| 10 billion | 10 s | 3 MB |
-| 100 billion | 2 minutes | 4 MB |
+| A jump of 10 million paces | 0.015 s (0.04 s on one core) | 4 MB |
+| Twenty `look`s between 1 and 100 million | 1.1 s | 4 MB |
+| `digits 10m -n 2000` | 0.05 s | 4.5 MB |
+| A jump of 1 billion | 1 s | 4 MB |
+| 10 billion | 10 s | 4 MB |
+| 100 billion | 2 minutes | 5 MB |
+| Opening a hike of 100,000 heights in 2,000 stretches, and jumping 10 million in the game | 0.03 s | 5 MB |
 
-With only AVX2 it takes about 1.4 times as long. Beyond pace 2^37, about 137 billion, the primes outgrow the fastest loop, and a jump takes over twice as long for its distance. The last pace needs about 11 MB.
+With only AVX2 it takes about 1.4 times as long. Beyond pace 2^37, about 137 billion, the primes outgrow the fastest loop, and a jump takes over twice as long for its distance. The last pace needs about 12 MB.
+
+A hike takes half a byte for each height, and a little for each stretch. Each save rewrites all of it, so a walk of three million heights takes 29 s with `--hike`, and 18 s without.
 
 ## What's proved, and what isn't
 
@@ -81,14 +121,22 @@ The sum and its error bound:
 
 The hike:
 - Remembering a stretch puts each height at its own pace, and adds nothing else. Nothing changes or forgets a known height. The game chooses no new survey where the ground is all known, or from a start that's been surveyed. Each new one starts less than 48 paces before some nearby fog. The hiker's own pace comes first, and its survey isn't started over. The game wants none only when each nearby pace is known, or has had a survey of its own, and `look` explores until then too.
-- `look` and `digits` go to the pace that their PLACE is read as. `digits` prints the surveys' heights in order from there. It refuses a walk just when that would leave the trail. Unless its output can't be written, it stops short only where a survey found none, and then exits with 1. It exits with 0 only once it has written every height, and with 1 for nothing but doubt.
+- `look` and `digits` go to the pace that their PLACE is read as. `digits` prints the surveys' heights in order from there, or with `--hike` the hike's, and then surveys just where its next pace is in fog. It refuses a walk just when that would leave the trail. Unless its file can't be opened or its output can't be written, it stops short only where a survey found none, and then exits with 1. It exits with 0 only once it has written every height, and with 1 for nothing but doubt.
 - After a write fails, `digits` starts no further survey, and its exit code is 141 for a closed pipe and 101 for anything else. What it says then, and that the 141 comes by SIGPIPE, are only tested.
 - A digit under the ridge, and a block in a pace's own column, is drawn from the trail's height at that pace. Fog gets only `?` and `~`, and no pace that's in view is skipped. That no block is left out, and nothing is drawn over, is only tested, as are the slopes and the heading.
 - A step moves exactly one pace, and is refused just when that's fog or off the trail. A teleport lands on the pace that it's given, and records where it left from unless that's the same pace. Going back undoes just the latest one.
 - Each sight in the journal is where it says, and the hiker stood on it. None that's underfoot is missing, and no entry changes.
 - A place with `+` or `-` is that far from the hiker, and is refused just when the distance is, or it leaves the trail. A refusal never names the wrong end of the trail. A run of digits, a power and a factorial have their exact values, up to the last pace. Dividing the text at commas, points, suffixes and operators is only tested.
 
+The file:
+- A hike's bytes read back as that same hike. They don't read as any hike if one byte is altered, or if they're cut short or added to. That a file's bytes are all put to that test is only tested.
+- A save replaces only a file that has just passed the check for changes by other programs, and the new file is locked, written and synced before it gets the name. The check itself, and what the lock and the sync achieve, are only tested.
+- A refused command line saves nothing, and nor does `journal`. Without `--hike`, `look` and `digits` touch no file.
+- Learning a survey's ground for a command doesn't move the hiker or change the teleports, and is saved at once unless that save fails. That `look` passes on each of its surveys is only tested.
+- Every change to a hike raises the count that says whether it needs saving. A run that has a hike ends with that count saved, or else reports it and doesn't exit with 0.
+
 ### Checked at run time
+- A hike that's read from a file has its runs of heights in order, and each sight in its journal on its ground.
 - Where two remembered stretches overlap, they agree.
 - The edges of a plan's zones are in order, and no far prime is small enough to be its own cofactor. The proof that the jobs cover the series rests on those checks.
 - A lane's total takes no more additions than it's been tested to hold.
@@ -101,4 +149,6 @@ The hike:
 - What happens at a height that's in doubt, with made-up surveys, since no such pace is known.
 - That the heading shows the whole pace and height, and that the hiker is in view. Both are tested at each width from 40 to 80 columns, and after drawn keys and resizes up to 100 by 30.
 - That the fog does clear, the keys, and the time of a jump of ten million. The table's times were measured by hand.
-- Memory, on four cores: at most 4.5 MB for a `look`, 5.5 MB for a long walk or a jump in the game, and 15 MB on setting out for the last pace.
+- That the game saves within two seconds and however it's stopped, that a hike is in use for just as long as its run, and `journal`'s lines. Kills, power cuts and failing disks are simulated at each file operation of a command and of a short game. Signals, a closed terminal, kills and rival runs are tried on the real program.
+- Memory, on four cores: at most 4.5 MB for a `look`, 5.5 MB for a long walk or a jump in the game, 6.5 MB after 400 teleports, and 15 MB on setting out for the last pace.
+- That a hike of 100,000 heights, in one stretch or in 2,000, opens in under half a second, and that a jump of ten million in it keeps to 5.5 MB.
