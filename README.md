@@ -94,10 +94,10 @@ Each fraction that's added is rounded by at most one last bit, and the survey co
 |-|-|-|
 | A jump of 10 million paces | 0.015 s (0.04 s on one core) | 4 MB |
 | Twenty `look`s between 1 and 100 million | 1.1 s | 4 MB |
-| `digits 10m -n 2000` | 0.05 s | 4.5 MB |
+| `digits 10m -n 2000` | 0.05 s | 4 MB |
 | A jump of 1 billion | 1 s | 4 MB |
 | 10 billion | 10 s | 4 MB |
-| 100 billion | 2 minutes | 5 MB |
+| 100 billion | 2 minutes | 4.5 MB |
 | Opening a hike of 100,000 heights in 2,000 stretches, and jumping 10 million in the game | 0.03 s | 5 MB |
 
 With only AVX2 it takes about 1.4 times as long. Beyond pace 2^37, about 137 billion, the primes outgrow the fastest loop, and a jump takes over twice as long for its distance. The last pace needs about 12 MB.
