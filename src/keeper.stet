@@ -6,7 +6,8 @@ import ./hike_file { HikeFile, Location, Version }
 import ./pace { Pace }
 import ./survey { Stretch }
 
-// Known ground is read this many heights at a time, so that a long walk over it takes little memory.
+// Known ground is read this many heights at a time, so that a long walk over it takes little
+// memory.
 pub const batch_size = 4096
 
 pub type Keeper { pub readonly hike: Hike, file: HikeFile }
