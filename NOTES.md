@@ -1,7 +1,7 @@
 # Notes
 
 ## Open questions
-- Should `look` and `digits` catch Ctrl-C and SIGTERM, to say that something is unsaved? For now a signal ends them at once, as it always has. They save each survey as it finishes, so this only matters after a save has failed.
+- What should `digits --known` exit with when it prints a `?`? The ticket gives no code. Rule 8 forbids 0, and 1 is kept for a height in doubt, so for now it prints its whole line, says on standard error that there's fog, and exits with 4. `look --known` exits with 0, fog or not.
 
 ## Rules that must always hold
 1. The land is pi: the height at pace n is the nth hexadecimal digit after the point, and the opening stretch matches the known digits.
@@ -14,12 +14,14 @@
 8. `digits` exits with 0 only if it wrote every height that I asked for.
 9. A damaged file never shows me a wrong height, and is never written over.
 10. However the program stops, my hike opens again, as it really was at some moment.
+11. With `--known`, nothing is surveyed, and no file is created or changed.
+12. A peek with `--known` never gets in the way of a game or a command that's using the hike.
 
 ## Other rules that a player would notice
 - The trail ends at pace 10^13. A place beyond it is refused, though the land there is still drawn.
 - A step into fog is refused, and isn't saved up for when the fog lifts.
 - A survey is dropped, with its progress, when the hiker leaves its neighborhood.
-- A pace whose own survey leaves it in doubt stays in fog, and can be passed only by teleporting. `digits` stops there and exits with 1. That would take a run of about fifty 0s or Fs.
+- A pace whose own survey leaves it in doubt stays in fog, and can be passed only by teleporting. `digits` stops there and exits with 1, but with `--known` it's a `?` like any other fog. That would take a run of about fifty 0s or Fs.
 - Teleporting to where you stand isn't a teleport that `b` undoes.
 - A sight counts once all of its paces are out of the fog, and the journal keeps the first place where it was found.
 - A heading that doesn't fit, with three spaces between its parts, loses its title, and then its count of sights. Each is shown whole or not at all.
@@ -27,9 +29,11 @@
 - In a number with commas, the first group has one to three digits and doesn't begin with 0, and each later group has three. Any other comma means that it "isn't a place", even if it would also be off the trail or between two paces.
 - A place has to be a whole pace.
 - A refused command line exits with 2, no terminal with 1, and Ctrl-C in the game with 130.
+- `look` and `digits` don't catch Ctrl-C or SIGTERM. A signal ends them at once, even with something unsaved.
+- `--known` comes after `look` or `digits`, as `-n` comes after `digits`. Anywhere else it's an unknown option.
 - A hike doesn't keep which rumor is showing, or an open dialog.
 - A game with no terminal creates no file.
-- A hike's file is opened before a PLACE is read, since that may count from the saved pace. So a bad place in a damaged or busy hike exits with 3, and not 2.
+- A hike's file is opened before a PLACE is read, since that may count from the saved pace. So a bad place exits with 3, and not 2, if the file is refused too.
 - If the file is damaged or becomes another hike during a run, it's left alone, and saves fail until it's removed or put back. If it's removed, the next save creates it again.
 - A read-only hike opens, and its saves fail.
 - If `--hike` names a symbolic link, the hike is saved where that leads, and is in use under both names. The usual file can't be a link out of its folder, though the folder can be one.
