@@ -31,9 +31,13 @@ data Options {
 }
 
 type Command =
-  | look(place: Text)                   // draw the mountains around a place
+  | look(place: Text, LookOptions)      // draw the mountains around a place
   | digits(place: Text, DigitsOptions)  // print the heights from a place onward
   | journal                             // print the saved pace, and the sights found so far
+
+data LookOptions {
+  known: Bool,  // draw only the ground that the hike has, and fog elsewhere
+}
 
 data DigitsOptions {
   count: Count = 32,  // how many heights to print
@@ -42,6 +46,7 @@ data DigitsOptions {
 type Count = Int where it >= 1
 
 Options is cli.Cli { hike as "--hike FILE", command as "COMMAND" }
+LookOptions is cli.Cli
 DigitsOptions is cli.Cli { count as "-n --count" }
 
 // How long the game has to finish after a signal such as SIGTERM.
@@ -128,20 +133,26 @@ const postcard_rows = 16
 
 fn print_postcard(center: Pace, edit kept: Keeper?) -> u8 {
   // It shows 8 paces to each side, and a sight at the edge can go on for 3 more.
-  claim before landscape.draw(_, ground, hiker) {
-    hiker == center and ground.is_explored(center, 11)
-  }
+  claim before print_ground(hiker, ground) { hiker == center and ground.is_explored(center, 11) }
 
   // With no hike, it saves nothing.
   claim (kept is none) == ((old kept) is none)
   claim if (old kept) is none { HikeFile.save never called }
 
   set_out(edit kept)
-  var trail = copy kept?.hike.trail else Trail(), frame = Frame((postcard_columns, postcard_rows))
+  var trail = copy kept?.hike.trail else Trail()
   trail.explore(center, landscape.reach(postcard_columns) + sights.overhang, stretch => {
     if edit kept is some(keeper) { keeper.learn(stretch) }
   })
 
+  print_ground(center, trail)
+}
+
+// Any ground that the trail lacks is drawn as fog.
+fn print_ground(center: Pace, trail: Trail) -> u8 {
+  claim before landscape.draw(_, ground, hiker) { hiker == center and identical(ground, trail) }
+
+  var frame = Frame((postcard_columns, postcard_rows))
   landscape.draw(edit frame, trail, center)
   io.write_stdout("{frame.text()}\n")
   0
@@ -244,12 +255,17 @@ spec fn spells(text: [u8], count: Int, land: [Digit], start: Int) -> Bool {
   }
 }
 
+// A peek shows what a hike already has. It neither surveys nor holds the hike's file.
+fn Command.is_peek(self) -> Bool { self is :look(_, LookOptions { known: true }) }
+
 fn run(command: Command?, file: Path?, edit kept: Keeper?) -> u8 {
   // Each command goes to the place that was typed.
   claim before place.read(typed, from) {
-    if command is some(:look(asked) | :digits(asked, _)) {
+    if command is some(:look(asked, _) | :digits(asked, _)) {
       typed == asked
-        and if file is none {
+        and if command?.is_peek() == true {
+          any hike_file.read returned hike { from == hike.pace }
+        } else if file is none {
           from == 0
         } else {
           any Keeper.open returned keeper { from == keeper.hike.pace }
@@ -265,19 +281,26 @@ fn run(command: Command?, file: Path?, edit kept: Keeper?) -> u8 {
       and count == asked.count
   }
 
-  // Without a file, `look` and `digits` touch none, and `journal` only ever reads.
-  claim if command is some(asked) and (file is none or asked is :journal) {
+  // Without a file, `look` and `digits` keep no hike. `journal` and a peek only ever read.
+  claim if command is some(asked) and (file is none or asked is :journal or asked.is_peek()) {
     hike_file.open never called and HikeFile.save never called
   }
 
-  claim if hike_file.read called { command is some(:journal) }
+  claim if hike_file.read called {
+    command is some(asked) and (asked is :journal or asked.is_peek())
+  }
 
-  is_kept = file is not none and command is some(:look(_) | :digits(_, _))
+  is_kept =
+    file is not none and command is some(asked) and not (asked is :journal or asked.is_peek())
   kept = if is_kept { Keeper.open(hike_file.locate(file)) } else { none }
   here = kept?.hike.pace else 0
   match command {
     none => play(hike_file.locate(file))
-    some(:look(center)) => print_postcard(place.read(center, here), edit kept)
+    some(:look(center, look)) if look.known => {
+      hike = hike_file.read(hike_file.locate(file))
+      print_ground(place.read(center, hike.pace), hike.trail)
+    }
+    some(:look(center, _)) => print_postcard(place.read(center, here), edit kept)
     some(:digits(start, digits)) =>
       print_digits(place.read(start, here), digits.count, edit kept, survey.stretch_for)
     some(:journal) => print_journal(hike_file.read(hike_file.locate(file)))

@@ -167,7 +167,7 @@ test "a damaged file is refused, and left as it was" with scenarios {
   )
   with_tool(() => {
     write_file("notes.txt", damaged)
-    for command in ["", "journal", "look 0", "digits 0"] {
+    for command in ["", "journal", "look 0", "digits 0", "look 0 --known"] {
       expect_trouble(run_command("{command} --hike notes.txt"), "notes.txt", "damaged")
     }
 
@@ -530,6 +530,114 @@ test "whatever fails during a game, its file is the hike as it was at some momen
     hike = saved_hike()
     expect moments.has((hike.pace, hike.departures.map(pace => Int(pace))))
     expect fraction.spell(hike.trail.heights_from(0, 80)) == known.opening[..80]
+  })
+}
+
+const elf_postcard = """
+                                                *<:) elf
+
+                                               ▂         ██████▂
+                                              ▃█         ███████▄
+             ▁▂▄▅▆▄▂                ▂▆▂      ▄██▃       █████████▆               ▃
+       █████████████▆▄▂            ▅███▅    ▄████       ███████████▂            ▁█
+      ▃████████████████▄         ▂▇█████▇▂@▅█████▃     ▇████████████▂           ██
+      ██████████████████▆      ▃▆█████████▆███████     ██████████████▂         ▇██
+     ▆████████████████████▂  ▃▇███████████████████▃   ▅███████████████        ▅███
+     ██████████████████████▄▇██████████████████████   █████████████████     ▂▄████
+    ███████████████████████████████████████████████▃ ▄██████████████████ ▂▄███████
+   ▃████████████████████████████████████████████████ █████████████████████████████
+   █████████████████████████████████████████████████▄█████████████████████████████
+  ▆███████████████████████████████████████████████████████████████████████████████
+  0    B    B    C    A    5    8    C   [8]   E    1    F    F    A    3    5
+                 └1,435                   └1,440                   └1,445
+  """
+
+const fog_postcard = """
+
+
+
+  ~~   ~~~~   ~~~~   ~~~~   ~~~~   ~~~~   ~~~~   ~~~~   ~~~~   ~~~~   ~~~~   ~~~~
+
+  ~   ~~~~   ~~~~   ~~~~   ~~~~   ~~~~   ~~~~   ~~~~   ~~~~   ~~~~   ~~~~   ~~~~
+
+     ~~~~   ~~~~   ~~~~   ~~~~   ~~~~   ~~@~   ~~~~   ~~~~   ~~~~   ~~~~   ~~~~
+
+    ~~~~   ~~~~   ~~~~   ~~~~   ~~~~   ~~~~   ~~~~   ~~~~   ~~~~   ~~~~   ~~~~   ~
+
+   ~~~~   ~~~~   ~~~~   ~~~~   ~~~~   ~~~~   ~~~~   ~~~~   ~~~~   ~~~~   ~~~~   ~~
+
+  ~~~~   ~~~~   ~~~~   ~~~~   ~~~~   ~~~~   ~~~~   ~~~~   ~~~~   ~~~~   ~~~~   ~~~
+  ?    ?    ?    ?    ?    ?    ?    ?   [?]   ?    ?    ?    ?    ?    ?    ?
+                 └8,999,999,999,995       └9,000,000,000,000
+  """
+
+test "look --known draws the ground that a hike has, and fog however far away it is"
+    with scenarios {
+  with_tool(() => {
+    expect run_command("digits 1,410 -n 64 --hike my.hike").exit_code == 0
+    expect run_command("look 1440 --known --hike my.hike")
+      == CommandResult { stdout: "{elf_postcard}\n" }
+    expect run_command("look 9t --hike my.hike --known")
+      == CommandResult { stdout: "{fog_postcard}\n" }
+  })
+}
+
+test "look --known counts from the saved pace, and draws fog beside known ground" with scenarios {
+  with_tool(() => {
+    write_file("/me/.local/state/pi-hike/hike", seasoned_hike())
+    postcard = run_command("HOME=/me look -9,998,558 --known")
+    expect postcard.exit_code == 0 and postcard.stdout.contains("?    E   [1]   F    ?")
+    expect postcard.stdout.contains("*<:) elf") and postcard.stdout.contains("~~~~")
+  })
+}
+
+fn each_peek() -> Text { "look 0 --known" }
+
+test "a peek refuses a file just as journal does, and makes none" with scenarios {
+  (options, words) = each(
+    ("--hike new.hike", "missing"),
+    ("--hike notes.txt", "damaged"),
+    ("--hike secret.hike", "can't read"),
+    ("--hike /tmp", "can't read"),
+    ("", "missing"),
+  )
+  with_tool(() => {
+    write_file("notes.txt", "3243F6A8885A308D\n")
+    write_file("secret.hike", seasoned_hike())
+    main_host().edit_disk(disk => { disk.denied = ["secret.hike"] })
+    changes = changes_tried()
+    refusal = run_command("HOME=/me {each_peek()} {options}")
+    expect refusal.exit_code == 3 and refusal.stderr.contains(words)
+    expect refusal == run_command("HOME=/me journal {options}") and changes_tried() == changes
+  })
+}
+
+fn changes_tried() -> Int { main_host().edit_disk(disk => disk.changes_tried) }
+
+test "a peek refuses a command line just as the command does without --known" with scenarios {
+  arguments = each("look nowhere", "look 3.14", "look -10,000,001", "look +10t")
+  with_tool(() => {
+    write_file("my.hike", seasoned_hike())
+    refusal = run_command("{arguments} --known --hike my.hike")
+    expect refusal.exit_code == 2 and refusal == run_command("{arguments} --hike my.hike")
+  })
+}
+
+test "a peek ends quietly with 141 when its reader has gone" with scenarios {
+  with_tool(() => {
+    write_file("my.hike", seasoned_hike())
+    command = start_command("{each_peek()} --hike my.hike")
+    command.close_output()
+    expect command.wait_for_exit(1s) == 141 and command.stderr() == ""
+  })
+}
+
+test "the game and journal don't take --known" with scenarios {
+  with_tool(() => {
+    arguments = each("--known", "journal --known", "--known journal")
+    refused = start_command("{arguments} --hike my.hike", has_terminal: true)
+    expect refused.wait_for_exit(1s) == 2 and refused.terminal_output().contains("--known")
+    expect file_names() == []
   })
 }
 
