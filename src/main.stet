@@ -41,6 +41,7 @@ data LookOptions {
 
 data DigitsOptions {
   count: Count = 32,  // how many heights to print
+  known: Bool,        // print only the heights that the hike has, and ? for fog
 }
 
 type Count = Int where it >= 1
@@ -158,6 +159,12 @@ fn print_ground(center: Pace, trail: Trail) -> u8 {
   0
 }
 
+// The pace after a walk's last.
+fn end_of_walk(start: Pace, count: Count) -> Size {
+  if count - 1 > last_pace - start { fail place.Refusal.past_end }
+  start + count
+}
+
 // No pace is known whose height is in doubt, so tests pass in surveys of their own.
 fn print_digits(
   start: Pace,
@@ -198,10 +205,9 @@ fn print_digits(
   claim (kept is none) == ((old kept) is none)
   claim if (old kept) is none { HikeFile.save never called }
 
-  if count - 1 > last_pace - start { fail place.Refusal.past_end }
+  end = end_of_walk(start, count)
   set_out(edit kept)
 
-  end = start + count
   var at = start
   while at < end {
     invariant start <= at <= end and io.printed() is some(out) and out.size == at - start
@@ -255,8 +261,25 @@ spec fn spells(text: [u8], count: Int, land: [Digit], start: Int) -> Bool {
   }
 }
 
+// A `?` isn't a height, so a line that has one can't exit with 0.
+fn print_known_digits(start: Pace, count: Count, trail: Trail) -> u8 {
+  end = end_of_walk(start, count)
+  var at = start, has_fog = false
+  while at < end {
+    letters = trail.spell(at, min(end - at, batch_size))
+    io.write_stdout(letters)
+    has_fog = has_fog or letters.has('?')
+    at += letters.size
+  }
+
+  io.write_stdout("\n")
+  if has_fog { io.report(4, "pi-hike: the paces marked ? are still in fog") } else { 0 }
+}
+
 // A peek shows what a hike already has. It neither surveys nor holds the hike's file.
-fn Command.is_peek(self) -> Bool { self is :look(_, LookOptions { known: true }) }
+fn Command.is_peek(self) -> Bool {
+  self is :look(_, LookOptions { known: true }) | :digits(_, DigitsOptions { known: true, .. })
+}
 
 fn run(command: Command?, file: Path?, edit kept: Keeper?) -> u8 {
   // Each command goes to the place that was typed.
@@ -301,6 +324,10 @@ fn run(command: Command?, file: Path?, edit kept: Keeper?) -> u8 {
       print_ground(place.read(center, hike.pace), hike.trail)
     }
     some(:look(center, _)) => print_postcard(place.read(center, here), edit kept)
+    some(:digits(start, digits)) if digits.known => {
+      hike = hike_file.read(hike_file.locate(file))
+      print_known_digits(place.read(start, hike.pace), digits.count, hike.trail)
+    }
     some(:digits(start, digits)) =>
       print_digits(place.read(start, here), digits.count, edit kept, survey.stretch_for)
     some(:journal) => print_journal(hike_file.read(hike_file.locate(file)))
@@ -334,12 +361,23 @@ fn main() -> u8 {
   // `digits` can't exit with 0 or 1 unless it has set out on its walk.
   claim cli.read<Options> called
   claim after cli.read<Options>(_, _, _, _, _) returned Options {
-    command: some(:digits(_, _)),
+    command: some(:digits(_, DigitsOptions { known: false, .. })),
     ..,
   } {
     result == 2
       or (result == 3 and (hike_file.locate failed _ or Keeper.open failed _))
       or print_digits called
+  }
+
+  // With --known it ends as its walk does, unless it's refused or its output is lost.
+  claim after cli.read<Options>(_, _, _, _, _) returned Options {
+    command: some(:digits(_, DigitsOptions { known: true, .. })),
+    ..,
+  } {
+    (last print_known_digits returned code and code == result)
+      or result == 2
+      or (result == 3 and (hike_file.locate failed _ or hike_file.read failed _))
+      or io.write_stdout failed _
   }
 
   // Lost output has exit codes of its own.

@@ -167,7 +167,7 @@ test "a damaged file is refused, and left as it was" with scenarios {
   )
   with_tool(() => {
     write_file("notes.txt", damaged)
-    for command in ["", "journal", "look 0", "digits 0", "look 0 --known"] {
+    for command in ["", "journal", "look 0", "digits 0", "look 0 --known", "digits 0 --known"] {
       expect_trouble(run_command("{command} --hike notes.txt"), "notes.txt", "damaged")
     }
 
@@ -591,7 +591,70 @@ test "look --known counts from the saved pace, and draws fog beside known ground
   })
 }
 
-fn each_peek() -> Text { "look 0 --known" }
+const fog_warning = "pi-hike: the paces marked ? are still in fog\n"
+
+test "digits --known prints the heights that a hike has" with scenarios {
+  with_tool(() => {
+    expect run_command("digits 1,410 -n 64 --hike my.hike").stdout
+      == "C6732C68C4F5573695B27B0BBCA58C8E1FFA35DB8F011A010FA3D98FD2183B84\n"
+    expect run_command("digits +1,430 -n 40 --known --hike my.hike")
+      == CommandResult { stdout: "7B0BBCA58C8E1FFA35DB8F011A010FA3D98FD218\n" }
+  })
+}
+
+test "digits --known marks each pace in fog, goes on past it, and exits with 4" with scenarios {
+  (arguments, line) = each(
+    ("1440 -n 4", "?E1F"),
+    ("1441 -n 4", "E1F?"),
+    ("-9,998,560 -n 5", "?E1F?"),
+    ("+0", "?".repeat(32)),
+    ("10t -n 1", "?"),
+    // These take several batches. In the second, only the first batch has fog.
+    ("1441 -n 14193", "E1F{"?".repeat(14_187)}FFF"),
+    ("{15_631 - batch_size} -n {batch_size + 3}", "{"?".repeat(batch_size)}FFF"),
+  )
+  with_tool(() => {
+    write_file("/me/.local/state/pi-hike/hike", seasoned_hike())
+    expect run_command("HOME=/me digits {arguments} --known")
+      == CommandResult { exit_code: 4, stdout: "{line}\n", stderr: fog_warning }
+  })
+}
+
+type Patches = List<(NearPace, ShortWalk)> where it.size <= 4
+
+test "digits --known prints pi on each patch of known ground, and nowhere else" (
+  patches: Patches,
+  start: NearPace,
+  count: ShortWalk,
+) with scenarios {
+  pi = known.machin_digits(300)
+  var hike = Hike(), map = List.filled(300, u8('?'))
+  for (first, size) in patches {
+    letters = pi.bytes[first..first + size]
+    map[first..first + size].copy_from(letters)
+    heights = letters.map(letter => Digit(letter.to_digit(16) else panic("it's hex")))
+    hike.learn(Stretch { start: first, heights })
+  }
+
+  line = map[start..start + count].utf8_lossy()
+  with_tool(() => {
+    write_file("my.hike", hike_format.encode(hike))
+    peek = run_command("digits {start} -n {count} --known --hike my.hike")
+    expect peek.stdout == "{line}\n" and peek.exit_code == if line.has('?') { 4 } else { 0 }
+  })
+}
+
+test "digits --known goes past a height in doubt, as it does any fog" with scenarios {
+  var hike = Hike()
+  for start in [17, 20, 21] { hike.learn(short_of_doubt(start, 3)) }
+  with_tool(() => {
+    write_file("my.hike", hike_format.encode(hike))
+    expect run_command("digits 18 -n 5 --known --hike my.hike")
+      == CommandResult { exit_code: 4, stdout: "23?56\n", stderr: fog_warning }
+  })
+}
+
+fn each_peek() -> Text { each("look 0 --known", "digits 0 --known") }
 
 test "a peek refuses a file just as journal does, and makes none" with scenarios {
   (options, words) = each(
@@ -615,7 +678,17 @@ test "a peek refuses a file just as journal does, and makes none" with scenarios
 fn changes_tried() -> Int { main_host().edit_disk(disk => disk.changes_tried) }
 
 test "a peek refuses a command line just as the command does without --known" with scenarios {
-  arguments = each("look nowhere", "look 3.14", "look -10,000,001", "look +10t")
+  arguments = each(
+    "look nowhere",
+    "look 3.14",
+    "look -10,000,001",
+    "look +10t",
+    "digits 0,500k",
+    "digits -10,000,001",
+    "digits 10t -n 2",
+    "digits 0 -n 0",
+    "digits 1 -n {Int.max_value()}",
+  )
   with_tool(() => {
     write_file("my.hike", seasoned_hike())
     refusal = run_command("{arguments} --known --hike my.hike")

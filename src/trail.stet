@@ -27,6 +27,20 @@ pub fn Trail.heights_from(self, start: Pace, most: Size) -> List<Digit> {
   known
 }
 
+// A letter for the height at each of the `count` paces from `start`, or a ? where it's in fog.
+pub fn Trail.spell(self, start: Pace, count: Size) -> Text {
+  var letters = ""
+  for pace in start..start + count {
+    if @height(pace) is some(height) {
+      letters.add(fraction.spell([height]))
+    } else {
+      letters.push('?')
+    }
+  }
+
+  letters
+}
+
 // How many of the `count` paces from `start` a survey has to cover, to leave no fog among them.
 pub fn Trail.paces_to_clear(self, start: Pace, count: Size) -> Size {
   var paces = count

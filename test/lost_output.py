@@ -29,7 +29,8 @@ def expect_complaint(ended):
 
 
 with_hike = [f"{command} --hike my.hike" for command in ("look 0", LONG_WALK, "journal")]
-for arguments in ("look 0", "digits 0", LONG_WALK, *with_hike):
+peeks = [f"{command} --known --hike my.hike" for command in ("look 0", "digits 9t", LONG_WALK)]
+for arguments in ("look 0", "digits 0", LONG_WALK, *with_hike, *peeks):
     reader, writer = os.pipe()
     os.close(reader)
     ended = run(arguments, writer)
@@ -57,3 +58,5 @@ for room in (100, 199, 200):
     with open("heights", "w") as file:
         limit = lambda: resource.setrlimit(resource.RLIMIT_FSIZE, (room, room))
         expect_complaint(run("digits 0 -n 200", file, preexec_fn=limit))
+    with open("heights", "w") as file:
+        expect_complaint(run("digits 9t -n 200 --known --hike my.hike", file, preexec_fn=limit))
