@@ -705,6 +705,44 @@ test "a peek ends quietly with 141 when its reader has gone" with scenarios {
   })
 }
 
+test "a peek changes nothing on the disk" with scenarios {
+  with_tool(() => {
+    write_file("my.hike", seasoned_hike())
+    changes = changes_tried()
+    expect run_command("{each_peek()} --hike my.hike").stdout.contains("?")
+    expect changes_tried() == changes and read_file_bytes("my.hike") == seasoned_hike()
+  })
+}
+
+test "a peek shows a running game's last save, and the game goes on saving" with scenarios {
+  with_tool(() => {
+    game = start_game("HOME=/me")
+    press(game, "t64\r", until: "pace 64   height 9")
+    _ = tasks.sleep(2s)
+    expect run_command("HOME=/me look +0 --known") == run_command("look 64")
+
+    set_disk_fault(:full)
+    press(game, "l", until: "\nNot saved")
+    expect run_command("HOME=/me digits +0 -n 4 --known") == run_command("digits 64 -n 4")
+
+    set_disk_fault(:ok)
+    _ = tasks.sleep(2s)
+    expect run_command("HOME=/me digits +0 -n 4 --known") == run_command("digits 65 -n 4")
+    game.type_text("q")
+    expect game.wait_for_exit(1s) == 0
+  })
+}
+
+test "a peek and a command that saves never keep each other out" with scenarios {
+  peek = "{each_peek()} --hike my.hike"
+  walk = "digits 0 -n 3 --hike my.hike"
+  (paused, other) = each((peek, walk), (walk, peek))
+  with_tool(() => {
+    write_file("my.hike", seasoned_hike())
+    scenarios.check_concurrent(paused, other)
+  })
+}
+
 test "the game and journal don't take --known" with scenarios {
   with_tool(() => {
     arguments = each("--known", "journal --known", "--known journal")

@@ -89,3 +89,11 @@ with subprocess.Popen(command, stdout=subprocess.PIPE, bufsize=0, env=ENVIRONMEN
     walk.stdout.read(1)
     check("a long walk over known ground", peak_kb(walk), 4500)
     assert len(walk.stdout.read()) == 100_000
+
+# So is this peek, whose line is far longer than the memory that it may take.
+command = [PROGRAM, "digits", "0", "-n", "20000000", "--known", "--hike", "many.hike"]
+pipes = {"stdout": subprocess.PIPE, "stderr": subprocess.DEVNULL}
+with subprocess.Popen(command, env=ENVIRONMENT, **pipes) as peek:
+    peek.stdout.read(19_000_000)
+    check("a long peek", peak_kb(peek), 4500)
+    assert len(peek.stdout.read()) == 1_000_001
