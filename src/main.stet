@@ -16,7 +16,7 @@ import ./pace { Pace, last_pace }
 import ./place
 import ./scout { Errand, Scout }
 import ./sights { Sight }
-import ./survey { Stretch }
+import ./survey { Stretch, Survey }
 import ./trail { Trail }
 import ./view { App }
 
@@ -263,9 +263,33 @@ spec fn spells(text: [u8], count: Int, land: [Digit], start: Int) -> Bool {
 
 // A `?` isn't a height, so a line that has one can't exit with 0.
 fn print_known_digits(start: Pace, count: Count, trail: Trail) -> u8 {
+  // It prints one character for each pace: its height if the trail has it, and otherwise a `?`.
+  claim if succeeds {
+    io.printed() is some(out)
+      and out.size == count + 1
+      and trail.is_spelled_by(out, start, count)
+      and out[count] == '\n'
+  }
+
+  claim if succeeds {
+    result
+      == if every pace in start..start + count { trail.height(pace) is not none } { 0 } else { 4 }
+  }
+
+  // It fails only for a walk that would leave the trail, or for lost output, which always stops it.
+  claim (fails place.Refusal) == (start + count - 1 > last_pace)
+  claim if fails { fails place.Refusal or io.write_stdout failed _ }
+  claim every io.write_stdout failed lost { fails io.Error(e) and e.reason == lost.reason }
+
   end = end_of_walk(start, count)
   var at = start, has_fog = false
   while at < end {
+    invariant start <= at <= end
+      and io.printed() is some(out)
+      and out.size == at - start
+      and trail.is_spelled_by(out, start, at - start)
+    invariant has_fog == any pace in start..at { trail.height(pace) is none }
+
     letters = trail.spell(at, min(end - at, batch_size))
     io.write_stdout(letters)
     has_fog = has_fog or letters.has('?')
@@ -302,6 +326,22 @@ fn run(command: Command?, file: Path?, edit kept: Keeper?) -> u8 {
       and pace == start
       and command is some(:digits(_, asked))
       and count == asked.count
+  }
+
+  // A peek shows the ground of the hike that it read, at the place that was typed.
+  claim before print_ground(center, trail) {
+    last place.read returned pace
+      and pace == center
+      and every hike_file.read returned hike { identical(trail, hike.trail) }
+  }
+
+  claim before print_known_digits(start, count, trail) {
+    last place.read returned pace
+      and pace == start
+      and command is some(:digits(_, asked))
+      and count == asked.count
+      and last hike_file.read returned hike
+      and identical(trail, hike.trail)
   }
 
   // Without a file, `look` and `digits` keep no hike. `journal` and a peek only ever read.
@@ -378,6 +418,19 @@ fn main() -> u8 {
       or result == 2
       or (result == 3 and (hike_file.locate failed _ or hike_file.read failed _))
       or io.write_stdout failed _
+  }
+
+  // With --known, nothing is surveyed, saved or locked.
+  claim after cli.read<Options>(_, _, _, _, _) returned Options {
+    command: some(
+      :look(_, LookOptions { known: true }) | :digits(_, DigitsOptions { known: true, .. })
+    ),
+    ..,
+  } {
+    Survey.new never called
+      and hike_file.open never called
+      and HikeFile.save never called
+      and io.File.lock never called
   }
 
   // Lost output has exit codes of its own.

@@ -29,6 +29,8 @@ pub fn Trail.heights_from(self, start: Pace, most: Size) -> List<Digit> {
 
 // A letter for the height at each of the `count` paces from `start`, or a ? where it's in fog.
 pub fn Trail.spell(self, start: Pace, count: Size) -> Text {
+  claim result.size == count and @is_spelled_by(result, start, count)
+
   var letters = ""
   for pace in start..start + count {
     if @height(pace) is some(height) {
@@ -164,6 +166,13 @@ pub spec fn Trail.is_settled(self, position: Int) -> Bool {
 
 pub spec fn Trail.is_explored(self, center: Int, reach: Int) -> Bool {
   every position in center - reach..=center + reach { @is_settled(position) }
+}
+
+pub spec fn Trail.is_spelled_by(self, text: [u8], start: Int, count: Int) -> Bool {
+  every pace in start..start + count {
+    text.get(pace - start)
+      == if @height(pace) is some(height) { fraction.letter_for(height) } else { u8('?') }
+  }
 }
 
 pub spec fn is_aimed_at(start: Int, pace: Int) -> Bool { start <= pace < start + usual_stretch }
