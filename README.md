@@ -57,7 +57,7 @@ It saves within two seconds of any change, and on `q`, Ctrl-C, Ctrl-Z, SIGTERM o
     tmp/pi-hike look +0 --hike far.hike      # show where you stand
     tmp/pi-hike journal --hike far.hike
 
-Without `--hike`, `look` and `digits` touch no file. With it they create a missing file, survey only where its ground doesn't reach, and save each survey as it finishes. A place with `+` or `-` counts from the saved pace. They never move the hiker, and find a sight only by lifting the fog from one underfoot.
+Without `--hike` or `--known`, `look` and `digits` touch no file. With just `--hike` they create a missing file, survey only where its ground doesn't reach, and save each survey as it finishes. A place with `+` or `-` counts from the saved pace. They never move the hiker, and find a sight only by lifting the fog from one underfoot.
 
 `journal` reads the game's usual file, or `--hike FILE`, and changes nothing:
 
@@ -66,15 +66,23 @@ Without `--hike`, `look` and `digits` touch no file. With it they create a missi
     elf at pace 1,441
     mesa at pace 15,631
 
+### Peeking
+With `--known`, `look` and `digits` show only the ground that the hike already has, so they never wait for a survey. They read the hike as `journal` does: the game's usual file, or `--hike FILE`. That works while the hike is in use, shows its last save, and creates and changes nothing. A place with `+` or `-` counts from the saved pace.
+
+    tmp/pi-hike look +0 --known                           # a postcard of where you stand, in mid-game
+    tmp/pi-hike digits 10b -n 8 --known --hike far.hike   # ???????? unless it's been surveyed
+
+`look` draws fog as the game does, and exits with 0. `digits` prints one character for each pace, with a `?` for each that's in fog. A `?` isn't a height, so after a line that has one it says so on standard error, and **exits with 4.** A script can use that to ask whether a hike has some ground.
+
 ### Trouble
 In these cases the program says why, names the file, leaves it as it was, and exits with 3.
 
 | It says | Because |
 |-|-|
 | damaged | The file isn't a hike, or is empty, cut short or altered |
-| in use | Another game, `look` or `digits` has it. `journal` works all the same |
+| in use | Another game, `look` or `digits` has it. `journal` and `--known` work all the same |
 | can't read, or can't write | It can't be read or created |
-| missing | `journal` found no file |
+| missing | `journal` or `--known` found no file |
 
 **To start afresh,** move or delete the file, as with `rm ~/.local/state/pi-hike/hike`, or name a new one with `--hike`.
 
@@ -121,7 +129,8 @@ The sum and its error bound:
 
 The hike:
 - Remembering a stretch puts each height at its own pace, and adds nothing else. Nothing changes or forgets a known height. The game chooses no new survey where the ground is all known, or from a start that's been surveyed. Each new one starts less than 48 paces before some nearby fog. The hiker's own pace comes first, and its survey isn't started over. The game wants none only when each nearby pace is known, or has had a survey of its own, and `look` explores until then too.
-- `look` and `digits` go to the pace that their PLACE is read as. `digits` prints the surveys' heights in order from there, or with `--hike` the hike's, and then surveys just where its next pace is in fog. It refuses a walk just when that would leave the trail. Unless its file can't be opened or its output can't be written, it stops short only where a survey found none, and then exits with 1. It exits with 0 only once it has written every height, and with 1 for nothing but doubt.
+- `look` and `digits` go to the pace that their PLACE is read as. Without `--known`, `digits` prints the surveys' heights in order from there, or with `--hike` the hike's, and then surveys just where its next pace is in fog. It refuses a walk just when that would leave the trail. Unless its file can't be opened or its output can't be written, it stops short only where a survey found none, and then exits with 1. It exits with 0 only once it has written every height, and with 1 for nothing but doubt.
+- With `--known`, they go to that pace in the hike that they read, and count `+` and `-` from its saved pace. `look` draws from that hike's ground. `digits` refuses the same walks, and prints one character for each pace: the hike's height, or `?` just where it has none. If its line is all written, it exits with 0 for no fog and 4 for any. That they read the right file is only tested.
 - After a write fails, `digits` starts no further survey, and its exit code is 141 for a closed pipe and 101 for anything else. What it says then, and that the 141 comes by SIGPIPE, are only tested.
 - A digit under the ridge, and a block in a pace's own column, is drawn from the trail's height at that pace. Fog gets only `?` and `~`, and no pace that's in view is skipped. That no block is left out, and nothing is drawn over, is only tested, as are the slopes and the heading.
 - A step moves exactly one pace, and is refused just when that's fog or off the trail. A teleport lands on the pace that it's given, and records where it left from unless that's the same pace. Going back undoes just the latest one.
@@ -131,7 +140,8 @@ The hike:
 The file:
 - A hike's bytes read back as that same hike. They don't read as any hike if one byte is altered, or if they're cut short or added to. That a file's bytes are all put to that test is only tested.
 - A save replaces only a file that has just passed the check for changes by other programs, and the new file is locked, written and synced before it gets the name. The check itself, and what the lock and the sync achieve, are only tested.
-- A refused command line saves nothing, and nor does `journal`. Without `--hike`, `look` and `digits` touch no file.
+- A refused command line saves nothing, and nor does `journal`. Without `--hike` or `--known`, `look` and `digits` touch no file.
+- With `--known`, no survey is started, no hike is saved or locked, and files are only read.
 - Learning a survey's ground for a command doesn't move the hiker or change the teleports, and is saved at once unless that save fails. That `look` passes on each of its surveys is only tested.
 - Every change to a hike raises the count that says whether it needs saving. A run that has a hike ends with that count saved, or else reports it and doesn't exit with 0.
 
@@ -150,5 +160,6 @@ The file:
 - That the heading shows the whole pace and height, and that the hiker is in view. Both are tested at each width from 40 to 80 columns, and after drawn keys and resizes up to 100 by 30.
 - That the fog does clear, the keys, and the time of a jump of ten million. The table's times were measured by hand.
 - That the game saves within two seconds and however it's stopped, that a hike is in use for just as long as its run, and `journal`'s lines. Kills, power cuts and failing disks are simulated at each file operation of a command and of a short game. Signals, a closed terminal, kills and rival runs are tried on the real program.
-- Memory, on four cores: at most 4.5 MB for a `look`, 5.5 MB for a long walk or a jump in the game, 6.5 MB after 400 teleports, and 15 MB on setting out for the last pace.
+- That a peek and a run that's using the hike don't disturb each other. A peek and a `digits` that saves are each paused at every file operation while the other runs, and the real program is peeked at during a game and a long walk.
+- Memory, on four cores: at most 4.5 MB for a `look` or a peek at 20 million paces, 5.5 MB for a long walk or a jump in the game, 6.5 MB after 400 teleports, and 15 MB on setting out for the last pace.
 - That a hike of 100,000 heights, in one stretch or in 2,000, opens in under half a second, and that a jump of ten million in it keeps to 5.5 MB.

@@ -24,9 +24,12 @@ import ./view { App }
 // A PLACE is a pace, such as 1,000,000, 2.5m, 2^20 or 10!
 // The game keeps your hike in pi-hike/hike, under XDG_STATE_HOME or ~/.local/state.
 // With --hike, look and digits use that hike's ground and add to it, and a PLACE
-// such as +500 counts from its pace. Without it, they touch no file.
+// such as +500 counts from its pace. Without it or --known, they touch no file.
+// With --known, look and digits show only the ground that the game's hike, or the
+// --hike file, already has, even while it's in use. They survey and save nothing.
+// Then digits prints ? for a pace in fog, and exits with 4 if there was one.
 data Options {
-  hike: cli.File?,  // keep the hike in this file, or for journal, read it from there
+  hike: cli.File?,  // keep the hike in this file, which journal and --known only read
   command: Command?,
 }
 

@@ -760,3 +760,10 @@ test "the help explains --hike and journal" with scenarios {
       and help.contains("pi-hike/hike")
   })
 }
+
+test "the help explains --known, and lists it for look and digits" with scenarios {
+  with_tool(() => {
+    expect run_command("--help").stdout.contains("With --known, look and digits")
+    expect run_command("{each("look", "digits")} --help").stdout.contains("  --known  ")
+  })
+}
