@@ -413,11 +413,12 @@ fn main() -> u8 {
   }
 
   // With --known it ends as its walk does, unless it's refused or its output is lost.
+  claim after print_known_digits(_, _, _) returned code { result == code }
   claim after cli.read<Options>(_, _, _, _, _) returned Options {
     command: some(:digits(_, DigitsOptions { known: true, .. })),
     ..,
   } {
-    (last print_known_digits returned code and code == result)
+    print_known_digits returned _
       or result == 2
       or (result == 3 and (hike_file.locate failed _ or hike_file.read failed _))
       or io.write_stdout failed _
