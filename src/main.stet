@@ -291,7 +291,6 @@ fn print_known_digits(start: Pace, count: Count, trail: Trail) -> u8 {
       and io.printed() is some(out)
       and out.size == at - start
       and trail.is_spelled_by(out, start, at - start)
-    invariant has_fog == any pace in start..at { trail.height(pace) is none }
 
     letters = trail.spell(at, min(end - at, batch_size))
     io.write_stdout(letters)
