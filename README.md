@@ -114,36 +114,45 @@ A hike takes half a byte for each height, and a little for each stretch. Each sa
 
 ## What's proved, and what isn't
 
-The proofs are about calls that return. They stop at the vector lanes, whose floats the prover can't follow. So it's proved that a survey's jobs cover the series, and that its heights are read safely from their sums and bounds. That a job of shares finds the right sum, within its bound, is only tested.
+Three gaps apply to all of the proofs:
+- **That the heights are pi's is only partly proved.** Past pace 512, most of a survey's sum is worked out with floats, in vector lanes, which the prover can't follow. That this part is right, and within its error bound, is only tested.
+- **The game's rules are proved, but its controls aren't.** It's only tested that each key does what it should, and that the game runs the surveys that it chooses, and draws and saves the hike that you're playing.
+- **The proofs are about calls that return.** They don't rule out a crash or a long wait.
 
 ### Proved
 
-The sum and its error bound:
-- The plain sum is the Bailey-Borwein-Plouffe series, by exact modular powers and long division, and no number of extra bits or terms could move it by more than its bound. It does all of a survey up to pace 512, and the last terms of any other. That the series comes to pi is taken from the paper.
-- Each of those last terms is in exactly one job, and so is each round of each prime's or power's share, up to one period. A job of large primes asks the sieve for just its own candidates, if it has any. Picking out a job's small primes and powers is only tested, and so is that the shares add up to the earlier terms.
-- A job's bound has a last bit for each fraction that the lanes add. That they round by no more than that is only tested.
-- A survey adds each job's sum and bound once, however it's sliced and on any number of cores. It gives no heights until then, and reads them from that sum by that whole bound.
-- The digits that are read are those of every number within the bound, and reading stops only at a digit that's in doubt. The survey that `look` and `digits` start with is repeated at 256 bits, if it was narrower and found no height.
-- The whole-number powers, inverses and geometric sums that set up the lanes are right, and each class of primes has just the cofactors that the series gives it.
-- In a whole-number model of IEEE rounding, the lanes' multiply and their two quick squarings are exact up to the limits that the code declares. That the floats follow the model is only tested.
+The sum and its error bound. A survey is divided into *jobs*. Some add up the *plain sum*, one term at a time. Past pace 512 that's just the last terms, and the other jobs add up *shares*: a share is all that one prime, or one power of a prime, adds to the earlier terms.
+- The plain sum is the Bailey-Borwein-Plouffe series, and no number of extra bits or terms could move it by more than its bound. That the series comes to pi is taken from the paper.
+- Each term of the plain sum, and each part of each share, is given to exactly one job. A job of large primes sieves just its own numbers. It's only tested that a job picks out its small primes and powers, and that the shares add up to the earlier terms.
+- A job's bound allows one last bit for each fraction that the lanes add.
+- A survey adds each job's sum and bound exactly once, on any number of cores, and gives no heights until it has them all.
+- It gives just the digits that every number within that bound shares, and stops only at one that's in doubt. If `look` or `digits` tries a survey of under 256 bits and finds no height, it tries again with 256.
+- The whole-number powers, inverses and geometric sums that set up the lanes are right, and so is the list of which multiples of a prime are among the series' denominators.
+- In a whole-number model of how floats round, the lanes' multiplying and squaring are exact, up to the limits that the code declares. That real floats follow the model is only tested.
 
 The hike:
-- Remembering a stretch puts each height at its own pace, and adds nothing else. Nothing changes or forgets a known height. The game chooses no new survey where the ground is all known, or from a start that's been surveyed. Each new one starts less than 48 paces before some nearby fog. The hiker's own pace comes first, and its survey isn't started over. The game wants none only when each nearby pace is known, or has had a survey of its own, and `look` explores until then too.
-- `look` and `digits` go to the pace that their PLACE is read as. Without `--known`, `digits` prints the surveys' heights in order from there, or with `--hike` the hike's, and then surveys just where its next pace is in fog. It refuses a walk just when that would leave the trail. Unless its file can't be opened or its output can't be written, it stops short only where a survey found none, and then exits with 1. It exits with 0 only once it has written every height, and with 1 for nothing but doubt.
-- With `--known`, they go to that pace in the hike that they read, and count `+` and `-` from its saved pace. `look` draws from that hike's ground. `digits` refuses the same walks, and prints one character for each pace: the hike's height, or `?` just where it has none. If its line is all written, it exits with 0 for no fog and 4 for any. That they read the right file is only tested.
-- After a write fails, `digits` starts no further survey, and its exit code is 141 for a closed pipe and 101 for anything else. What it says then, and that the 141 comes by SIGPIPE, are only tested.
-- A digit under the ridge, and a block in a pace's own column, is drawn from the trail's height at that pace. Fog gets only `?` and `~`, and no pace that's in view is skipped. That no block is left out, and nothing is drawn over, is only tested, as are the slopes and the heading.
+- A survey's heights are remembered at their own paces, and nothing else is added. A known height is never changed or forgotten.
+- The game chooses a new survey only for nearby fog, and never one that it has already finished. Your own pace comes first, and it keeps that survey while you wait. It goes on choosing until each nearby pace is known, or has had a survey of its own. So does `look`, without `--known`.
 - A step moves exactly one pace, and is refused just when that's fog or off the trail. A teleport lands on the pace that it's given, and records where it left from unless that's the same pace. Going back undoes just the latest one.
-- Each sight in the journal is where it says, and the hiker stood on it. None that's underfoot is missing, and no entry changes.
-- A place with `+` or `-` is that far from the hiker, and is refused just when the distance is, or it leaves the trail. A refusal never names the wrong end of the trail. A run of digits, a power and a factorial have their exact values, up to the last pace. Dividing the text at commas, points, suffixes and operators is only tested.
+- Each sight in the journal is where it says, and you stood on it. None that's underfoot is missing, and no entry changes.
+- The digit under each pace, and each block of its mountain's middle column, comes from that pace's height. Fog is drawn only as `?` and `~`, and no pace in view is skipped. It's only tested that no block is left out or drawn over, and so are the slopes and the heading.
+- A place with `+` or `-` is that far from you, and is refused just when the distance is refused or leaves the trail. A refusal never names the wrong end of the trail. A run of digits, a power and a factorial have their exact values. What commas, points and suffixes mean is only tested, as is splitting a place into its parts.
+
+The commands:
+- `look` and `digits` go to the pace that their PLACE is read as. With a hike, `+` and `-` count from its saved pace. That `look` prints the picture that it draws is only tested.
+- `digits` refuses a walk just when it would leave the trail.
+- Without `--known`, `digits` prints heights in order from its pace, and exits with 0 only once it has written them all. Apart from trouble with its file or its output, it stops short only where it can't get the next height. It exits with 1 then, and only then.
+- With `--hike`, those are the hike's heights, and it starts a survey just when its next pace is in fog. That the survey begins at that pace is only tested. One survey may still go over known ground, on its way to more fog.
+- With `--known`, `look` draws from the hike's ground. `digits` prints one character for each pace: the hike's height, or `?` just where it has none. If its line is all written, it exits with 0 for no fog and 4 for any. That they read the right file is only tested.
+- After a write fails, `digits` starts no further survey, and exits with 141 for a closed pipe and 101 for anything else. What it says then, and that the 141 comes by SIGPIPE, are only tested.
 
 The file:
-- A hike's bytes read back as that same hike. They don't read as any hike if one byte is altered, or if they're cut short or added to. That a file's bytes are all put to that test is only tested.
-- A save replaces only a file that has just passed the check for changes by other programs, and the new file is locked, written and synced before it gets the name. The check itself, and what the lock and the sync achieve, are only tested.
+- A hike's bytes read back as that same hike. They don't read as any hike if one byte is altered, or if they're cut short or added to. It's only tested that a save puts the current hike's bytes in the file, and that opening it checks every byte.
+- Before a save replaces a file, it checks that no other program has changed it. The new file is locked, written and synced before it takes the old one's name. That the check, the lock and the sync do their jobs is only tested.
 - A refused command line saves nothing, and nor does `journal`. Without `--hike` or `--known`, `look` and `digits` touch no file.
 - With `--known`, no survey is started, no hike is saved or locked, and files are only read.
-- Learning a survey's ground for a command doesn't move the hiker or change the teleports, and is saved at once unless that save fails. That `look` passes on each of its surveys is only tested.
-- Every change to a hike raises the count that says whether it needs saving. A run that has a hike ends with that count saved, or else reports it and doesn't exit with 0.
+- When a command adds a survey to a hike, it tries to save at once, and it doesn't move you or change your teleports. That `look` adds each of its surveys is only tested.
+- Every change marks the hike as unsaved. A run that ends with it still unsaved says so, and doesn't exit with 0. **This doesn't cover a file that's removed or damaged after the last save:** if the hike hasn't changed since, the run doesn't notice, and exits with 0.
 
 ### Checked at run time
 - A hike that's read from a file has its runs of heights in order, and each sight in its journal on its ground.
