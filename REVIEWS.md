@@ -34,3 +34,30 @@ I found no wrong height, no panic and no hike that the program itself damaged. T
 - **The game:** pasted text, keys in dialogs, a held key, sizes from 1 by 1 to 500 by 150, Ctrl-Z in a dialog, saves with a dialog open, four signals during a far survey, and a terminal that stops taking output.
 - **Memory:** a jump of ten million took at most 5.1 MB in hikes of about 100,000 heights, in 3,400 and in 8,000 stretches.
 - **Not tried:** a read-only or unreadable hike, since I ran as root, a forged file, and a really full disk under the hike.
+
+## 2027-01-07, a second review, at 7629012
+The code is the same as in the review above, so its two bugs still stand, and this one looked elsewhere. I found no wrong height, no panic and no lost hike. There are two small bugs, both in the game.
+
+### Bugs
+**1. Ending a suspended game leaves the shell with no cursor, and with the game drawn over its screen.** In bash under tmux, start `pi-hike --hike a.hike`, press Ctrl-Z, and type `kill %1`.
+
+- **Right answer:** the game ends and leaves the terminal as it found it, as it does for SIGTERM in the foreground. README.md and NOTES.md offer both Ctrl-Z and SIGTERM.
+- **What it did:** it cleared the shell's own screen, drew the mountains there, hid the cursor and ended. The cursor was still hidden after the next command. That happened every time, in six tries. `kill -HUP %1` does it too, and so does leaving an inner shell that has the stopped game. The hike was saved.
+
+**2. In a large terminal, a jump of ten million takes more than rule 5's 5.5 MB.** Start a new hike in 240 columns by 60 rows, which is a full-screen window, teleport to `10m`, and read the process's VmHWM.
+
+- **Right answer:** at most 5.5 MB on four cores. Neither rule 5 nor README.md limits that to a size of terminal. It hurts nobody, so the owner may prefer to name a size in the rule.
+- **What it did:** it took 6.0 to 6.5 MB, of which 5.0 MB came before the jump. In 80 by 24 it took 4.5 MB, in 280 by 70 it took 6.8 MB, and in 380 by 100 it took 8.6 to 9.2 MB.
+
+### For the owner to decide
+- **May a little known ground make `look` slower than none?** After `digits 10b -n 1 --hike a.hike`, `look 10b --hike a.hike` takes 20 s, and with no hike it takes 9 s. It does keep to "survey only where its ground doesn't reach", on each side in turn. Whoever mends the first review's bug 1 should weigh this case too, since it pulls the other way.
+- **Should `look` wait for fog that can't change its picture?** After `look 10b --hike a.hike`, `look 9,999,999,999 --hike a.hike` takes another 9 s. With `--known` it prints the very same picture at once. The only fog is 12 paces away, and the picture depends on 11 to each side.
+
+### What I tried
+- **Heights:** 746 walks below pace 140 million against Chudnovsky's formula, in the usual build and in one with `--no-avx512`. 146 of them start where the plan changes its zones or its sieve, or gains a prime power. Each rumor points the right way.
+- **Far sums:** 4,475 jobs, one drawn from each zone of 120 plans between pace 2^30 and the last, at widths from 2 to 512 words. None panicked, and one end of each matched the tests' plain model to the last bit. That's still no whole survey there.
+- **Playing and resuming:** 22,000 random steps, teleports and `b`s, in 1,476 games that ended by `q`, Ctrl-C or SIGTERM, with `look`, `digits`, `--known` and `journal` between them. The heading, the digits on screen, the journal and the remembered ground all matched a separate model. Hikes pass both ways between this program and that of 617d2fc.
+- **Disks:** each of `q`, Ctrl-C, SIGTERM and a closed terminal, with syncs that take 0.6 to 3 s, and with failing writes, syncs, renames and locks, all injected by strace. The last move was saved, or else the game said that it wasn't. At the trail's end, a teleport was saved within 1.4 s on one core.
+- **Files:** read-only and unreadable hikes and folders, as root without its override of file modes. Twelve odd settings of `HOME` and `XDG_STATE_HOME`, a limit on file size, and closed standard streams.
+- **The terminal:** `bg`, `fg`, `&`, SIGTSTP and SIGSTOP, `nohup`, signals to a far `look`, and the dialogs and `Not saved` in 40 by 12.
+- **Not tried:** a forged file, and a disk that's really full.
