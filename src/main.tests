@@ -1,7 +1,7 @@
 // These tests run the real main on a simulated machine.
 import server/scenarios {
-  CommandResult, HostProcess, becomes_true, main_host, read_file_bytes, run_command, set_disk_fault,
-  start_command, write_file,
+  CommandResult, HostProcess, becomes_true, main_host, read_file_bytes, remove_file, run_command,
+  set_disk_fault, start_command, write_file,
 }
 import extra/tui
 import ./hike_format
@@ -495,6 +495,29 @@ test "a game doesn't write over a file that's damaged while it runs" with scenar
     game.type_text("q")
     expect game.wait_for_exit(1s) == 3 and game.terminal_output().contains("damaged")
     expect read_file_bytes("my.hike") == "my notes".bytes
+  })
+}
+
+test "quitting puts back a file that was removed after the last save" with scenarios {
+  with_tool(() => {
+    game = start_game()
+    press(game, "t64\r", until: "pace 64   height 9")
+    _ = tasks.sleep(2s)
+    saved = read_file_bytes("my.hike")
+    remove_file("my.hike")
+    game.type_text("q")
+    expect game.wait_for_exit(1s) == 0 and read_file_bytes("my.hike") == saved
+  })
+}
+
+test "quitting says so if the file was cut short after the last save" with scenarios {
+  with_tool(() => {
+    game = start_game()
+    _ = tasks.sleep(2s)
+    write_file("my.hike", "pi-hike\n")
+    game.type_text("q")
+    expect game.wait_for_exit(1s) == 3 and read_file_bytes("my.hike") == "pi-hike\n".bytes
+    expect game.terminal_output().contains("not saved: my.hike has been damaged")
   })
 }
 
