@@ -521,6 +521,76 @@ test "quitting says so if the file was cut short after the last save" with scena
   })
 }
 
+// What another program may do to a file that's in use.
+type Mishap = nothing | copied_back | removed | cut_short | altered | other_hike
+
+// Returns what it leaves in my.hike, unless the game may write there.
+fn befall(mishap: Mishap) -> List<u8>? {
+  sound = read_file_bytes("my.hike") else panic("it's missing")
+  left: List<u8>? = match mishap {
+    :nothing | :copied_back | :removed => none
+    :cut_short => copy sound[..sound.size - 1]
+    :altered => concat([sound[..30], [sound[30] ^ 1], sound[31..]])
+    :other_hike => seasoned_hike()
+  }
+
+  if mishap is :copied_back | :removed { remove_file("my.hike") }
+  if mishap is :copied_back { write_file("my.hike", sound) }
+  if left is some(contents) { write_file("my.hike", contents) }
+  left
+}
+
+// Leaves the hiker at pace 64, with everything saved.
+fn start_resting_game() -> HostProcess {
+  game = start_game()
+  press(game, "t64\r", until: "pace 64   height 9")
+  _ = tasks.sleep(2s)
+  game
+}
+
+fn expect_whole_hike(pace: Pace) {
+  hike = saved_hike()
+  expect hike.pace == pace and hike.departures == [0] and hike.trail.is_known_around([0, 64])
+}
+
+test "whatever befell its file, a game ends with its hike there, or says that it isn't"
+    with scenarios {
+  (keys, pace) = each(("", 64), ("l", 65))
+  with_tool(() => {
+    game = start_resting_game()
+    foreign = befall(each(Mishap.all))
+    code = stop(game, keys, each(Stop.all))
+    expect game.wait_for_exit(1s) == if code == 0 and foreign is not none { 3 } else { code }
+    expect game.terminal_output().contains("not saved: my.hike") == (foreign is not none)
+    if foreign is none {
+      expect_whole_hike(pace)
+    } else {
+      expect read_file_bytes("my.hike") == foreign
+    }
+  })
+}
+
+test "whatever befell its file, Ctrl-Z leaves the hike there, or the game goes on trying"
+    with scenarios {
+  (keys, pace) = each(("", 64), ("l", 65))
+  with_tool(() => {
+    game = start_resting_game()
+    foreign = befall(each(Mishap.all))
+    game.type_text("{keys}\x1a")
+    _ = tasks.sleep(20ms)
+    if foreign is not none {
+      game.signal(:cont)
+      press(game, "", until: "\nNot saved")
+      expect read_file_bytes("my.hike") == foreign
+      remove_file("my.hike")
+      _ = tasks.sleep(2s)
+      expect not screen_of(game).contains("Not saved")
+    }
+
+    expect_whole_hike(pace)
+  })
+}
+
 test "a resting hiker's file isn't written again" with scenarios {
   with_tool(() => {
     game = start_game()

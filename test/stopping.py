@@ -1,6 +1,7 @@
 #!/usr/bin/env python3
 """Stops the built program in each real way, and checks what's left of its hike."""
 import os
+import pathlib
 import random
 import resource
 import signal
@@ -93,6 +94,20 @@ for command in ("look 9000", "digits 9000"):
         ended = run(f"{command} --hike full.hike", stdout=read_only, preexec_fn=no_room)
     assert ended.returncode == 101 and "not saved" in ended.stderr, ended
 assert saved_pace("full.hike") == 700
+
+# A command checks its file as it ends too. This one needs no survey, and is held up by its reader.
+line = run("digits 0 -n 200000 --hike read.hike").stdout.encode()
+whole = pathlib.Path("read.hike").read_bytes()
+cut_short = lambda name: os.truncate(name, 9)
+for mishap, code, left in [(os.remove, 0, whole), (cut_short, 3, whole[:9])]:
+    command = [PROGRAM, "digits", "0", "-n", "200000", "--hike", "read.hike"]
+    pipes = {"stdout": subprocess.PIPE, "stderr": subprocess.PIPE}
+    with subprocess.Popen(command, bufsize=0, **pipes) as walk:
+        assert walk.stdout.read(1) == b"3"
+        mishap("read.hike")
+        rest, errors = walk.communicate(timeout=PATIENCE)
+    assert (walk.returncode, rest, b"not saved: read.hike" in errors) == (code, line[1:], code == 3)
+    assert pathlib.Path("read.hike").read_bytes() == left
 
 # A long walk saves all the time. Nothing can take its hike between two saves, and a kill at any
 # moment leaves it sound and free.
