@@ -16,6 +16,7 @@
 10. However the program stops, my hike opens again, as it really was at some moment.
 11. With `--known`, nothing is surveyed, and no file is created or changed.
 12. A peek with `--known` never gets in the way of a game or a command that's using the hike.
+13. If the game exits with 0, its file holds my hike as I left it.
 
 ## Other rules that a player would notice
 - The trail ends at pace 10^13. A place beyond it is refused, though the land there is still drawn.
@@ -35,6 +36,7 @@
 - A game with no terminal creates no file.
 - A hike's file is opened before a PLACE is read, since that may count from the saved pace. So a bad place exits with 3, and not 2, if the file is refused too.
 - If the file is damaged or becomes another hike during a run, it's left alone, and saves fail until it's removed or put back. If it's removed, the next save creates it again.
+- The game checks its file whenever it ends or Ctrl-Z suspends it, even if the hike hasn't changed. So do `look` and `digits` as they end, unless their command line was refused. A resting game doesn't check, and a sound file isn't written again.
 - A read-only hike opens, and its saves fail.
 - If `--hike` names a symbolic link, the hike is saved where that leads, and is in use under both names. The usual file can't be a link out of its folder, though the folder can be one.
 - The game saves before Ctrl-Z suspends it, and the hike stays in use meanwhile.

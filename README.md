@@ -52,6 +52,8 @@ The game keeps your hike in a file, and resumes it: your pace, your journal, the
 
 It saves within two seconds of any change, and on `q`, Ctrl-C, Ctrl-Z, SIGTERM or a closed terminal. A save replaces the file whole, so a kill or a power cut leaves the last one.
 
+Each of those ways of stopping checks the file, even if the hike hasn't changed, and so does the end of a `look` or `digits` that's using it. A missing file is created again, with the whole hike. One that's damaged, or has become another hike, is left alone, and that counts as a failed save.
+
     tmp/pi-hike --hike far.hike              # play another hike
     tmp/pi-hike look 10b --hike far.hike     # survey there now, so that a teleport needn't wait
     tmp/pi-hike look +0 --hike far.hike      # show where you stand
@@ -84,7 +86,7 @@ In these cases the program says why, names the file, leaves it as it was, and ex
 | can't read, or can't write | It can't be read or created |
 | missing | `journal` or `--known` found no file |
 
-**To start afresh,** move or delete the file, as with `rm ~/.local/state/pi-hike/hike`, or name a new one with `--hike`.
+**To start afresh,** quit first, since a running game puts its file back. Then move or delete the file, as with `rm ~/.local/state/pi-hike/hike`. Or name a new one with `--hike`.
 
 Damage is caught by a checksum, so **a deliberate forgery isn't caught.** A forged file can show wrong heights, and stops the program if a survey disagrees with it.
 
@@ -152,7 +154,8 @@ The file:
 - A refused command line saves nothing, and nor does `journal`. Without `--hike` or `--known`, `look` and `digits` touch no file.
 - With `--known`, no survey is started, no hike is saved or locked, and files are only read.
 - When a command adds a survey to a hike, it tries to save at once, and it doesn't move you or change your teleports. That `look` adds each of its surveys is only tested.
-- Every change marks the hike as unsaved. A run that ends with it still unsaved says so, and doesn't exit with 0. **This doesn't cover a file that's removed or damaged after the last save:** if the hike hasn't changed since, the run doesn't notice, and exits with 0.
+- Every change marks the hike as unsaved. A run that ends with it still unsaved says so, and doesn't exit with 0.
+- A run that holds a hike's file exits with 0 only if it ends by saving it, or by checking that no other program has removed or changed it. The check on Ctrl-Z is only tested.
 
 ### Checked at run time
 - A hike that's read from a file has its runs of heights in order, and each sight in its journal on its ground.
@@ -168,7 +171,7 @@ The file:
 - What happens at a height that's in doubt, with made-up surveys, since no such pace is known.
 - That the heading shows the whole pace and height, and that the hiker is in view. Both are tested at each width from 40 to 80 columns, and after drawn keys and resizes up to 100 by 30.
 - That the fog does clear, the keys, and the time of a jump of ten million. The table's times were measured by hand.
-- That the game saves within two seconds and however it's stopped, that a hike is in use for just as long as its run, and `journal`'s lines. Kills, power cuts and failing disks are simulated at each file operation of a command and of a short game. Signals, a closed terminal, kills and rival runs are tried on the real program.
+- That the game saves within two seconds and however it's stopped, that a hike is in use for just as long as its run, and `journal`'s lines. Each way of stopping the game, and Ctrl-Z, is tried with a file that's been removed, damaged or replaced. Kills, power cuts and failing disks are simulated at each file operation of a command and of a short game. Signals, a closed terminal, kills and rival runs are tried on the real program.
 - That a peek and a run that's using the hike don't disturb each other. A peek and a `digits` that saves are each paused at every file operation while the other runs, and the real program is peeked at during a game and a long walk.
 - Memory, on four cores: at most 4.5 MB for a `look` or a peek at 20 million paces, 5.5 MB for a long walk or a jump in the game, 6.5 MB after 400 teleports, and 15 MB on setting out for the last pace.
 - That a hike of 100,000 heights, in one stretch or in 2,000, opens in under half a second, and that a jump of ten million in it keeps to 5.5 MB.

@@ -46,8 +46,8 @@ pub fn Outbox.has_work(self) -> Bool { @waiting is not none }
 
 pub fn Outbox.is_idle(self) -> Bool { @waiting is none and not @is_saving }
 
-// Whether the file has the hike as it was after this many changes.
-pub fn Outbox.has(self, changes: Size) -> Bool { @saved_changes == changes }
+// Whether the file was last known to have the hike as it was after this many changes.
+pub fn Outbox.has(self, changes: Size) -> Bool { @saved_changes == changes and not @has_failed }
 
 pub fn Outbox.is_failing(self) -> Bool { @has_failed }
 
@@ -68,9 +68,9 @@ pub fn watch(hike: Hike) {
   })
 }
 
-// Saves the hike without waiting for the timer.
+// Saves the hike without waiting for the timer. Even if it hasn't changed, its file may have.
 pub fn flush(hike: Hike) {
-  if not Autosave.has(hike.changes) { Autosave.offer(Version(hike)) }
+  Autosave.offer(Version(hike))
   _ = progressed.wait_until(patience, () => Autosave.is_idle())
 }
 
@@ -83,7 +83,7 @@ pub fn make_way() {
 pub fn run(edit file: HikeFile) {
   while progressed.wait_until(() => Autosave.has_work()) and Autosave.next() is some(version) {
     has_failed = {
-      file.save(version)
+      if version.changes != file.saved_changes or file.is_lost() { file.save(version) }
       false
     } catch _ {
       true

@@ -141,6 +141,14 @@ pub fn HikeFile.create_if_missing(edit self) {
   if @held is none { @save(Version(Hike())) }
 }
 
+// Whether what this run last read or wrote has since been removed or changed, or can't be checked.
+pub fn HikeFile.is_lost(edit self) -> Bool {
+  claim result == ((old @held) is not none and not HikeFile.check_unchanged returned true)
+  claim @saved_changes == old @saved_changes
+
+  @held is not none and not (@check_unchanged() catch _ { false })
+}
+
 // If this fails, the file has this version or the one that it had before.
 pub fn HikeFile.save(edit self, version: Version) {
   claim @saved_changes == if succeeds { version.changes } else { old @saved_changes }

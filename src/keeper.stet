@@ -67,12 +67,21 @@ pub fn Keeper.heights_from(
 
 // Saves what's left, and returns the exit code of a run that would otherwise end with `code`.
 pub fn Keeper.finish(edit self, code: u8) -> u8 {
-  claim result == if code == 0 and not @is_saved() { 3 } else { code }
-  claim (io.report called) == not @is_saved()
-  claim if (old self).is_saved() { @is_saved() and HikeFile.save never called }
+  claim result == if code == 0 and HikeFile.save failed _ { 3 } else { code }
+  claim (io.report called) == (HikeFile.save failed _)
   claim @is_saved() or HikeFile.save failed _
+  claim (HikeFile.save called) == (not (old self).is_saved() or HikeFile.is_lost returned true)
 
-  @save() catch trouble {
+  // A run that exits with 0 has just saved its hike, or has just found it still in the file.
+  claim if result == 0 {
+    @is_saved() and (HikeFile.save returned _ or HikeFile.is_lost returned false)
+  }
+
+  // Only a refused command line, which mustn't create a file, skips that check.
+  claim (HikeFile.is_lost called) == ((old self).is_saved() and code != 2)
+
+  if @is_saved() and (code == 2 or not @file.is_lost()) { return code }
+  @file.save(Version(@hike)) catch trouble {
     return io.report(if code == 0 { 3 } else { code }, "pi-hike: the hike is not saved: {trouble}")
   }
 

@@ -56,8 +56,8 @@ DigitsOptions is cli.Cli { count as "-n --count" }
 // How long the game has to finish after a signal such as SIGTERM.
 const time_to_stop = 5s
 
-// These three are the only ways to a file.
-claim never uses files except [hike_file.read, hike_file.open, HikeFile.save]
+// These four are the only ways to a file.
+claim never uses files except [hike_file.read, hike_file.open, HikeFile.is_lost, HikeFile.save]
 
 fn play(location: Location) -> u8 {
   var (file, hike) = hike_file.open(location)
@@ -432,6 +432,7 @@ fn main() -> u8 {
   } {
     Survey.new never called
       and hike_file.open never called
+      and HikeFile.is_lost never called
       and HikeFile.save never called
       and io.File.lock never called
   }

@@ -517,7 +517,7 @@ test "quitting says so if the file was cut short after the last save" with scena
     write_file("my.hike", "pi-hike\n")
     game.type_text("q")
     expect game.wait_for_exit(1s) == 3 and read_file_bytes("my.hike") == "pi-hike\n".bytes
-    expect game.terminal_output().contains("not saved: my.hike has been damaged")
+    expect game.terminal_output().contains(`not saved: "my.hike" has been damaged`)
   })
 }
 
@@ -561,7 +561,7 @@ test "whatever befell its file, a game ends with its hike there, or says that it
     foreign = befall(each(Mishap.all))
     code = stop(game, keys, each(Stop.all))
     expect game.wait_for_exit(1s) == if code == 0 and foreign is not none { 3 } else { code }
-    expect game.terminal_output().contains("not saved: my.hike") == (foreign is not none)
+    expect game.terminal_output().contains(`not saved: "my.hike"`) == (foreign is not none)
     if foreign is none {
       expect_whole_hike(pace)
     } else {
@@ -588,6 +588,30 @@ test "whatever befell its file, Ctrl-Z leaves the hike there, or the game goes o
     }
 
     expect_whole_hike(pace)
+  })
+}
+
+test "a game that can't put back a removed file says so" with scenarios {
+  with_tool(() => {
+    game = start_resting_game()
+    remove_file("my.hike")
+    set_disk_fault(:full)
+    game.type_text("q")
+    expect game.wait_for_exit(1s) == 3
+    expect game.terminal_output().contains(`the hike is not saved: can't write "my.hike"`)
+  })
+}
+
+test "checking a sound file writes nothing, however the game is suspended and stopped"
+    with scenarios {
+  with_tool(() => {
+    game = start_resting_game()
+    changes = changes_tried()
+    game.type_text("\x1a")
+    _ = tasks.sleep(20ms)
+    game.signal(:cont)
+    code = stop(game, "", each(Stop.all))
+    expect game.wait_for_exit(1s) == code and changes_tried() == changes
   })
 }
 

@@ -106,7 +106,8 @@ for mishap, code, left in [(os.remove, 0, whole), (cut_short, 3, whole[:9])]:
         assert walk.stdout.read(1) == b"3"
         mishap("read.hike")
         rest, errors = walk.communicate(timeout=PATIENCE)
-    assert (walk.returncode, rest, b"not saved: read.hike" in errors) == (code, line[1:], code == 3)
+    assert (walk.returncode, rest) == (code, line[1:])
+    assert (b'not saved: "read.hike"' in errors) == (code == 3), errors
     assert pathlib.Path("read.hike").read_bytes() == left
 
 # A long walk saves all the time. Nothing can take its hike between two saves, and a kill at any
