@@ -1,6 +1,7 @@
 #!/usr/bin/env python3
 """Checks the built program's digits against other sources, and what a long jump costs."""
 import os
+import shutil
 import subprocess
 import time
 
@@ -60,3 +61,18 @@ assert digits("+1,400", 120, *hike) == machin_digits(1520)[1400:]
 for _ in range(2):
     assert digits("10m", 14, *hike) == "17AF5863EFED8D"
     assert digits(0, 10_000, *hike) == machin_digits(10_000)
+
+
+def work_for(*walks):
+    """Seconds of computing, on a copy of long.hike. A busy disk or machine adds little to those."""
+    shutil.copy("long.hike", "copy.hike")
+    began = os.times().children_user
+    for pace, count in walks:
+        digits(pace, count, "--hike", "copy.hike", STET_CORES="1")
+    return os.times().children_user - began
+
+
+# Known ground at the end of a walk doesn't slow the fog before it.
+digits(20_000, 1_000_000, "--hike", "long.hike")
+at_once, fog_first = work_for((0, 1_020_000)), work_for((0, 20_000), (0, 1_020_000))
+assert at_once < 2 * fog_first + 0.2, f"it took {at_once:.2f} s, against {fog_first:.2f} s"
