@@ -15,6 +15,9 @@ const slice_parts = 256
 // 256 bits, which give about a screenful of heights.
 const usual_width = 8
 
+// No survey gives more heights than this.
+pub const longest_stretch = max_width * word_bits / 4
+
 // The heights of consecutive paces, none of which is in doubt.
 pub data Stretch { start: Pace, heights: List<Digit> }
 

@@ -45,6 +45,9 @@ pub fn Trail.spell(self, start: Pace, count: Size) -> Text {
 
 // How many of the `count` paces from `start` a survey has to cover, to leave no fog among them.
 pub fn Trail.paces_to_clear(self, start: Pace, count: Size) -> Size {
+  // However long the walk, choosing a survey looks no farther than a survey can reach.
+  claim before Trail.height(_, pace) { start <= pace < start + survey.longest_stretch }
+
   var paces = count
   while paces > 0 and @height(start + paces - 1) is not none { paces -= 1 }
   paces
