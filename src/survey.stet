@@ -129,13 +129,23 @@ fn with_second_opinion(width: Width, survey: fn(Width) -> Stretch) -> Stretch {
   if stretch.heights.is_empty() and width < usual_width { survey(usual_width) } else { stretch }
 }
 
+fn width_for(start: Pace, count: Size) -> Width {
+  (4 * count + spare_bits(start)).ceil_div(word_bits).clamp(2, widest_for(start))
+}
+
+// The most paces that one survey of a walk sets out to cover.
+pub fn most_paces(start: Pace) -> Size {
+  claim 0 < result <= longest_stretch
+
+  (word_bits * widest_for(start) - spare_bits(start)) / 4
+}
+
 // A wider survey shares its modular powers among more heights, but its last terms take time by the
 // square of its width.
-fn width_for(start: Pace, count: Size) -> Width {
-  // Rounding takes about as many bits as the pace has, and 20 more make a shortfall rare.
-  enough = (4 * count + start.bit_width() + 20).ceil_div(word_bits)
-  min(enough, max(start.isqrt() / 8, usual_width)).clamp(2, max_width)
-}
+fn widest_for(start: Pace) -> Width { (start.isqrt() / 8).clamp(usual_width, max_width) }
+
+// Rounding takes about as many bits as the pace has, and 20 more make a shortfall rare.
+fn spare_bits(start: Pace) -> Size { start.bit_width() + 20 }
 
 // What the claims mean
 

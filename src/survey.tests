@@ -39,6 +39,10 @@ test "a walk's surveys are as wide as it needs, where that pays" {
   expect width_for(0, 2000) == usual_width and width_for(1_000_000_000, 1 << 40) == max_width
 }
 
+test "asking for the most paces that a survey covers makes it no narrower" (start: Pace) {
+  expect width_for(start, most_paces(start)) == width_for(start, 1 << 40)
+}
+
 test "a survey for a few heights has them all" {
   pi = known.machin_digits(800)
   for start in 490..700 by 7 {

@@ -43,12 +43,12 @@ pub fn Trail.spell(self, start: Pace, count: Size) -> Text {
   letters
 }
 
-// How many of the `count` paces from `start` a survey has to cover, to leave no fog among them.
+// How many of the `count` paces from `start` the next survey should cover.
 pub fn Trail.paces_to_clear(self, start: Pace, count: Size) -> Size {
   // However long the walk, choosing a survey looks no farther than a survey can reach.
   claim before Trail.height(_, pace) { start <= pace < start + survey.longest_stretch }
 
-  var paces = count
+  var paces = min(count, survey.most_paces(start))
   while paces > 0 and @height(start + paces - 1) is not none { paces -= 1 }
   paces
 }
