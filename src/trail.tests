@@ -21,6 +21,19 @@ test "the ground is pi, in whatever order it's explored" (visits: Visits) {
   }
 }
 
+// Explores 12 paces to each side, as `look` does.
+fn Trail.surveys_to_look(edit self, center: Pace) -> List<Stretch> {
+  var surveys = List<Stretch>()
+  @explore(center, 12, stretch => surveys.push(stretch))
+  surveys
+}
+
+test "a little known ground underfoot doesn't cost a second survey" {
+  var trail = Trail()
+  trail.learn(survey.stretch_for(1440, 1))
+  expect trail.surveys_to_look(1440).size == 1
+}
+
 test "a stretch is remembered wherever it falls, and nothing around it is" {
   (start, size) = (each(0, 1, 63, 64, last_pace - 1, last_pace), each(0, 1, 63, 64, 65, 200))
   var trail = Trail()

@@ -1,0 +1,33 @@
+import system { FakeDisk }
+import ./survey
+
+with Fs, Disk, FileInfo, FileControl = FakeDisk.new()
+
+// This far out, each survey takes seconds.
+const far = 10_000_000_000
+
+// Stands in for a survey.
+fn flat(start: Pace, count: Size) -> Stretch {
+  Stretch { start, heights: List.filled(min(count, survey.most_paces(start)), 7) }
+}
+
+// Walks `count` paces from `far`, and returns the start and the length of each survey.
+fn surveys_on_walk(hike: Hike, count: Size) -> List<(Int, Int)> {
+  var keeper = Keeper(hike, hike_file.open(hike_file.locate("my.hike")).0)
+  var surveys = List<(Int, Int)>(), at = far
+  while at < far + count {
+    at += keeper.heights_from(at, far + count - at, (start, paces) => {
+      stretch = flat(start, paces)
+      surveys.push((start, stretch.heights.size))
+      stretch
+    }).size
+  }
+
+  surveys
+}
+
+test "a walk surveys just the fog on each side of a long known stretch" {
+  var hike = Hike()
+  hike.learn(flat(far + 20, 3900))
+  expect surveys_on_walk(hike, 3960) == [(far, 20), (far + 3920, 40)]
+}
