@@ -8,6 +8,9 @@ import ./survey { Stretch }
 // A stretch is at least this long, even at the last pace, unless it meets a run of 0s or Fs.
 pub const usual_stretch = 48
 
+// A survey crosses at most this many known paces in a row. About 700 cost as much as a new survey.
+const longest_crossing = 500
+
 pub type Trail { heights: Heights = Heights(), surveyed_from: Set<Pace> = Set() }
 
 pub Trail is Bytes
@@ -47,6 +50,17 @@ pub fn Trail.spell(self, start: Pace, count: Size) -> Text {
 pub fn Trail.paces_to_clear(self, start: Pace, count: Size) -> Size {
   // However long the walk, choosing a survey looks no farther than a survey can reach.
   claim before Trail.height(_, pace) { start <= pace < start + survey.longest_stretch }
+
+  // It covers the first pace if that's in fog, ends in fog, and crosses no long known stretch.
+  claim result <= count and (result > 0 or count == 0 or @height(start) is not none)
+  claim result == 0 or @height(start + result - 1) is none
+  claim every from in start..start + result - longest_crossing {
+    not @is_known(from, from + longest_crossing + 1)
+  }
+
+  // It leaves fog for another survey only beyond a long known stretch, or beyond its own reach.
+  spec end = start + min(count, survey.most_paces(start))
+  claim @is_known(start + result, min(start + result + longest_crossing + 1, end))
 
   var paces = min(count, survey.most_paces(start))
   while paces > 0 and @height(start + paces - 1) is not none { paces -= 1 }
@@ -156,6 +170,10 @@ pub spec fn Trail.remembers(self, earlier: Trail) -> Bool {
   every pace: Int {
     if earlier.height(pace) is some(known) { @height(pace) == known }
   }
+}
+
+spec fn Trail.is_known(self, from: Int, end: Int) -> Bool {
+  every pace in from..end { @height(pace) is not none }
 }
 
 // A pace on the trail is in fog only if its own survey left it in doubt.

@@ -34,6 +34,29 @@ test "a little known ground underfoot doesn't cost a second survey" {
   expect trail.surveys_to_look(1440).size == 1
 }
 
+type PatchStart = Int where 40 <= it <= 115
+type PatchSize = Int where 1 <= it <= 25
+type Patches = List<(PatchStart, PatchSize)> where it.size <= 5
+
+fn patched(patches: [(PatchStart, PatchSize)]) -> Trail {
+  pi = known.machin_digits(140).bytes.map(letter => Digit(letter.to_digit(16) else panic("hex")))
+  var trail = Trail()
+  for (start, size) in patches {
+    trail.learn(Stretch { start, heights: pi[start..start + size] })
+  }
+
+  trail
+}
+
+test "whatever ground is known, a look takes one survey, or none if there's no fog" (
+  patches: Patches,
+) {
+  var trail = patched(patches)
+  has_fog = trail.heights_from(88, 25).size < 25
+  expect trail.surveys_to_look(100).size == if has_fog { 1 } else { 0 }
+  expect trail.heights_from(88, 25).size == 25
+}
+
 test "a stretch is remembered wherever it falls, and nothing around it is" {
   (start, size) = (each(0, 1, 63, 64, last_pace - 1, last_pace), each(0, 1, 63, 64, 65, 200))
   var trail = Trail()
