@@ -7,7 +7,7 @@
 1. The land is pi: the height at pace n is the nth hexadecimal digit after the point, and the opening stretch matches the known digits.
 2. A place has the same height however I reach it.
 3. I'm never shown a height that rounding leaves in doubt.
-4. Ground that I've seen in a hike is remembered after I quit, so I never wait for it twice.
+4. Ground that I've seen in a hike is remembered after I quit, so I never wait for it twice, except where a survey crosses a short stretch of it on the way to fog.
 5. A jump of ten million paces takes seconds at most, and hardly any memory, which is 5.5 MB on four cores, even in a hike of 100,000 heights.
 6. I arrive exactly where I asked to go, or I'm told why not and stay where I am.
 7. In 40 columns by 12 rows or more, I can always read my whole pace and height.
@@ -17,11 +17,13 @@
 11. With `--known`, nothing is surveyed, and no file is created or changed.
 12. A peek with `--known` never gets in the way of a game or a command that's using the hike.
 13. If the game exits with 0, its file holds my hike as I left it.
+14. I never wait for a long stretch of known ground to be surveyed again.
 
 ## Other rules that a player would notice
 - The trail ends at pace 10^13. A place beyond it is refused, though the land there is still drawn.
 - A step into fog is refused, and isn't saved up for when the fog lifts.
 - A survey is dropped, with its progress, when the hiker leaves its neighborhood.
+- From known ground with fog on just one side, `look` clears about 50 paces that way, as the game would.
 - A pace whose own survey leaves it in doubt stays in fog, and can be passed only by teleporting. `digits` stops there and exits with 1, but with `--known` it's a `?` like any other fog. That would take a run of about fifty 0s or Fs.
 - Teleporting to where you stand isn't a teleport that `b` undoes.
 - A sight counts once all of its paces are out of the fog, and the journal keeps the first place where it was found.

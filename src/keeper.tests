@@ -31,3 +31,17 @@ test "a walk surveys just the fog on each side of a long known stretch" {
   hike.learn(flat(far + 20, 3900))
   expect surveys_on_walk(hike, 3960) == [(far, 20), (far + 3920, 40)]
 }
+
+test "a survey crosses 500 known paces on its way to more fog, but not 501" {
+  (known, expected): (Size, List<(Int, Int)>) =
+    each((500, [(far, 1000)]), (501, [(far, 20), (far + 521, 479)]))
+  var hike = Hike()
+  hike.learn(flat(far + 20, known))
+  expect surveys_on_walk(hike, 1000) == expected
+}
+
+test "a survey doesn't go into known ground unless it can reach the fog beyond" {
+  var hike = Hike()
+  hike.learn(flat(far + 3900, 400))
+  expect surveys_on_walk(hike, 4400) == [(far, 3900), (far + 4300, 100)]
+}

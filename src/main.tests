@@ -212,6 +212,38 @@ test "digits creates a hike, and adds to its ground" with scenarios {
   })
 }
 
+test "digits prints the same heights across a short known stretch" with scenarios {
+  line = "C58DE0EEB7B1A0C52DEC1EA4E0CD6A3141B944A31960CC626771AD9355EE4E46630A63"
+    + "6701DDD4F399CCEF291CB5B0527C197FCDFED63669B5908D1FD91439783EEF9FF2985F"
+  with_tool(() => {
+    expect run_command("digits 150,020 -n 60 --hike a.hike")
+      == CommandResult { stdout: "{line[20..80]}\n" }
+    for flag in ["", "--known"] {
+      expect run_command("digits 150k -n 140 {flag} --hike a.hike")
+        == CommandResult { stdout: "{line}\n" }
+    }
+
+    expect run_command("digits 9t -n 8 --known --hike a.hike")
+      == CommandResult { exit_code: 4, stdout: "????????\n", stderr: fog_warning }
+  })
+}
+
+test "digits prints the same heights up to a long known stretch, and on it" with scenarios {
+  pi = known.machin_digits(1700)
+  with_tool(() => {
+    expect run_command("digits 200 -n 1500 --hike b.hike")
+      == CommandResult { stdout: "{pi[200..]}\n" }
+    expect run_command("digits 0 -n 1700 --hike b.hike") == CommandResult { stdout: "{pi}\n" }
+  })
+}
+
+test "look draws the same picture around a little known ground" with scenarios {
+  with_tool(() => {
+    expect run_command("digits 1,440 -n 1 --hike c.hike") == CommandResult { stdout: "8\n" }
+    expect run_command("look 1440 --hike c.hike") == CommandResult { stdout: "{elf_postcard}\n" }
+  })
+}
+
 type NearPace = Int where 0 <= it <= 200
 type ShortWalk = Int where 1 <= it <= 100
 type Visits = List<(NearPace, ShortWalk?)> where it.size <= 4

@@ -62,8 +62,12 @@ pub fn Trail.paces_to_clear(self, start: Pace, count: Size) -> Size {
   spec end = start + min(count, survey.most_paces(start))
   claim @is_known(start + result, min(start + result + longest_crossing + 1, end))
 
-  var paces = min(count, survey.most_paces(start))
-  while paces > 0 and @height(start + paces - 1) is not none { paces -= 1 }
+  var paces = 0
+  for at in 0..min(count, survey.most_paces(start)) {
+    if at - paces > longest_crossing { break }
+    if @height(start + at) is none { paces = at + 1 }
+  }
+
   paces
 }
 
@@ -149,10 +153,8 @@ pub fn Trail.explore(edit self, center: Pace, reach: u16, report: fn(Stretch)) {
     if (old self).describes(land) and surveys_describe(land) { @describes(land) }
   }
 
-  // In new country, one survey of just that ground is the quickest.
-  if @height(center) is none {
-    first = Pace(max(center - reach, 0))
-    stretch = survey.stretch_for(first, center + reach + 1 - first)
+  if @opening_survey(center, reach) is some((first, paces)) {
+    stretch = survey.stretch_for(first, paces)
     @learn(stretch)
     report(stretch)
   }
@@ -162,6 +164,22 @@ pub fn Trail.explore(edit self, center: Pace, reach: u16, report: fn(Stretch)) {
     @learn(stretch)
     report(stretch)
   }
+}
+
+// The start and the length of one survey for all the fog within `reach` of `center`, as a walk
+// would choose it. Returns none if there's no such fog, or it's better left to `next_survey`.
+fn Trail.opening_survey(self, center: Pace, reach: u16) -> (Pace, Size)? {
+  var at = max(center - reach, 0)
+  while at <= center + reach and @survey_for(at, lead: 0) is none { at += 1 }
+  if at > center + reach { return none }
+  paces = @paces_to_clear(Pace(at), center + reach + 1 - at)
+
+  // From the edge of known ground, a survey that also clears the way ahead takes little longer.
+  if @height(center) is not none and @next_survey(center, reach) is some(start) {
+    if start <= at and at + paces <= start + usual_stretch { return none }
+  }
+
+  (Pace(at), paces)
 }
 
 // What the claims mean

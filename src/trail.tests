@@ -57,6 +57,17 @@ test "whatever ground is known, a look takes one survey, or none if there's no f
   expect trail.heights_from(88, 25).size == 25
 }
 
+test "a look takes one survey where an earlier, shorter one began just where the game's would" {
+  var trail = patched([(52, 5), (100, 20)])
+  expect trail.surveys_to_look(100).size == 1
+}
+
+test "a look from the edge of known ground clears the way ahead too" {
+  (patch, ahead) = each(((80, 25), 125), ((95, 25), 75))
+  var trail = patched([patch])
+  expect trail.surveys_to_look(100).size == 1 and trail.surveys_to_look(ahead).is_empty()
+}
+
 test "a stretch is remembered wherever it falls, and nothing around it is" {
   (start, size) = (each(0, 1, 63, 64, last_pace - 1, last_pace), each(0, 1, 63, 64, 65, 200))
   var trail = Trail()
