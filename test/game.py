@@ -39,6 +39,7 @@ class Game:
         os.close(inner)
         self.decoder, self.unread = codecs.getincrementaldecoder("utf-8")(), ""
         self.cells, self.row, self.column = {}, 0, 0
+        self.output = b""
         self.press(f'"$PROGRAM" --hike {hike}\n' if in_shell else "", until="pace")
 
     def __enter__(self):
@@ -86,7 +87,9 @@ class Game:
         """Draws the game's next output, if there's any in that time."""
         if not select.select([self.terminal], [], [], seconds)[0]:
             return
-        self.unread += self.decoder.decode(os.read(self.terminal, 1 << 16))
+        output = os.read(self.terminal, 1 << 16)
+        self.output += output
+        self.unread += self.decoder.decode(output)
         at = 0
         while token := TOKEN.match(self.unread, at):
             self.draw(token)
