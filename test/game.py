@@ -26,6 +26,7 @@ class Game:
         """In a shell, the game is a job on its own controlling terminal, as a player's is."""
         self.terminal, inner = pty.openpty()
         termios.tcsetwinsize(inner, (ROWS, COLUMNS))
+        self.first_settings = termios.tcgetattr(inner)
         command = ["bash", "--norc", "--noediting", "-i"] if in_shell else [PROGRAM, "--hike", hike]
         self.process = subprocess.Popen(
             command,
