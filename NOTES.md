@@ -18,6 +18,7 @@
 12. A peek with `--known` never gets in the way of a game or a command that's using the hike.
 13. If the game exits with 0, its file holds my hike as I left it.
 14. I never wait for a long stretch of known ground to be surveyed again.
+15. Ending the game, suspended or not, by any signal that it catches leaves my terminal as it found it.
 
 ## Other rules that a player would notice
 - The trail ends at pace 10^13. A place beyond it is refused, though the land there is still drawn.

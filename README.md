@@ -175,6 +175,7 @@ The file:
 - That the heading shows the whole pace and height, and that the hiker is in view. Both are tested at each width from 40 to 80 columns, and after drawn keys and resizes up to 100 by 30.
 - That the fog does clear, the keys, and the time of a jump of ten million. The table's times were measured by hand.
 - That the game saves within two seconds and however it's stopped, that a hike is in use for just as long as its run, and `journal`'s lines. Each way of stopping the game, and Ctrl-Z, is tried with a file that's been removed, damaged or replaced. Kills, power cuts and failing disks are simulated at each file operation of a command and of a short game. Signals, a closed terminal, kills and rival runs are tried on the real program.
+- That SIGTERM, SIGHUP, SIGINT and SIGQUIT save the hike and leave the shell's screen, cursor and settings alone, whether the game is running or suspended. That's tried on the real program, in bash.
 - That a peek and a run that's using the hike don't disturb each other. A peek and a `digits` that saves are each paused at every file operation while the other runs, and the real program is peeked at during a game and a long walk.
 - Memory, on four cores: at most 4.5 MB for a `look` or a peek at 20 million paces, 5.5 MB for a long walk or a jump in the game, 6.5 MB after 400 teleports, and 15 MB on setting out for the last pace.
 - That a hike of 100,000 heights, in one stretch or in 2,000, opens in under half a second, and that a jump of ten million in it keeps to 5.5 MB.

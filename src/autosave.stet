@@ -1,5 +1,4 @@
 // Saves the game's hike in a task beside the screen's, so that no key waits for the disk.
-import screen_io { ScreenIo }
 import tasks
 import extra/term_ui as ui
 import ./hike { Hike }
@@ -58,13 +57,11 @@ pub fn watch(hike: Hike) {
     Autosave.offer(Version(hike))
   }
 
-  // A suspended game can't save, and may never be resumed.
+  // A suspended game can't save, and may never be resumed. The key goes on to term_ui, which
+  // suspends the game, and draws again only if it gets the terminal back.
   ui.intercept_keys(event => {
-    if event is not :key(:char('z'), :ctrl) { return false }
-    flush(hike)
-    _ = ScreenIo.suspend()
-    ui.repaint()
-    true
+    if event is :key(:char('z'), :ctrl) { flush(hike) }
+    false
   })
 }
 
