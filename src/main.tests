@@ -136,6 +136,7 @@ test "journal prints the pace, and the sights in the game's order" with scenario
     ("/state/pi-hike/hike", "XDG_STATE_HOME=/state HOME=/me journal"),
     ("/me/.local/state/pi-hike/hike", "HOME=/me journal"),
     ("/me/.local/state/pi-hike/hike", "XDG_STATE_HOME= HOME=/me journal"),
+    ("/me/.local/state/pi-hike/hike", "XDG_STATE_HOME=state HOME=/me journal"),
   )
   with_tool(() => {
     write_file(file, seasoned_hike())
