@@ -446,6 +446,22 @@ test "the game makes the folders of its usual file, where journal finds it" with
   })
 }
 
+test "whatever XDG_STATE_HOME is, the usual hike doesn't depend on the working folder"
+    with scenarios {
+  value = each("/state", "/state/", "", "state", "a/b", ".", "./state", "../state", "~", "~/state")
+  folder = if value is "/state" | "/state/" { "/state" } else { "/me/.local/state" }
+  variables = "XDG_STATE_HOME={value} HOME=/me"
+  with_tool(() => {
+    game = start_game(variables)
+    press(game, "t64\r", until: "pace 64   height 9")
+    game.type_text("q")
+    expect game.wait_for_exit(1s) == 0 and file_names() == ["{folder}/pi-hike/hike"]
+    expect run_command("{variables} journal").stdout == "pace 64\nsights 0/11\n"
+    expect run_command("{variables} digits +0 -n 1 --known") == CommandResult { stdout: "9\n" }
+    expect run_command("{variables} look +0 --known") == run_command("look 64")
+  })
+}
+
 test "a game that can't have its file shows only why" with scenarios {
   with_tool(() => {
     write_file("notes.txt", "pace 0\n")
