@@ -36,6 +36,7 @@
 - `look` and `digits` don't catch Ctrl-C or SIGTERM. A signal ends them at once, even with something unsaved.
 - `--known` comes after `look` or `digits`, as `-n` comes after `digits`. Anywhere else it's an unknown option.
 - A hike doesn't keep which rumor is showing, or an open dialog.
+- `HOME` is used as it's given, even if it isn't an absolute path. A hike that was kept under a relative `XDG_STATE_HOME` isn't moved, and opens with `--hike`.
 - A game with no terminal creates no file.
 - A hike's file is opened before a PLACE is read, since that may count from the saved pace. So a bad place exits with 3, and not 2, if the file is refused too.
 - If the file is damaged or becomes another hike during a run, it's left alone, and saves fail until it's removed or put back. If it's removed, the next save creates it again.

@@ -48,7 +48,7 @@ A comma only ever marks thousands, so `1,500k` is 1,500,000, and `0,500k` and `1
 
 ## Keeping your hike
 
-The game keeps your hike in a file, and resumes it: your pace, your journal, the teleports that `b` undoes, and every height surveyed. An unfinished survey starts over. The file is `pi-hike/hike` under `XDG_STATE_HOME`, or else under `~/.local/state`. `--hike FILE` names another, whose folder must exist. A missing file starts a new hike.
+The game keeps your hike in a file, and resumes it: your pace, your journal, the teleports that `b` undoes, and every height surveyed. An unfinished survey starts over. The file is `pi-hike/hike` under `XDG_STATE_HOME` if that's an absolute path, or else under `~/.local/state`. `--hike FILE` names another, whose folder must exist. A missing file starts a new hike.
 
 It saves within two seconds of any change, and on `q`, Ctrl-C, Ctrl-Z, SIGTERM or a closed terminal. A save replaces the file whole, so a kill or a power cut leaves the last one.
 

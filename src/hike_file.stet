@@ -26,7 +26,7 @@ pub Trouble is Shown {
       :missing => "{@file} is missing"
       :in_use => "{@file} is in use by another game or command"
       :changed => "{@file} has been damaged or replaced since it was opened"
-      :no_home => "can't find {@file}, since neither XDG_STATE_HOME nor HOME names a folder"
+      :no_home => "can't find {@file}, since there's no HOME and no absolute XDG_STATE_HOME"
       :unreadable(reason) => "can't read {io.Error { path: @file, reason }}"
       :unwritable(reason) => "can't write {io.Error { path: @file, reason }}"
     }
@@ -45,8 +45,13 @@ pub fn locate(named: Path?) -> Location {
   Location { path: "{folder}/hike", folder_to_make: folder }
 }
 
+// The XDG rules ask that a path that isn't absolute be ignored.
 fn usual_folder() -> Path? {
-  settings.path("XDG_STATE_HOME/pi-hike") else settings.path("HOME/.local/state/pi-hike")
+  if settings.text("XDG_STATE_HOME") is some(state) and state.starts_with("/") {
+    settings.path("XDG_STATE_HOME/pi-hike")
+  } else {
+    settings.path("HOME/.local/state/pi-hike")
+  }
 }
 
 fn Location.trouble(self, cause: Cause) -> Trouble { Trouble { file: @path.display(), cause } }

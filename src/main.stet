@@ -22,7 +22,8 @@ import ./view { App }
 
 // Hike across the hexadecimal digits of pi. With no command, it starts the game.
 // A PLACE is a pace, such as 1,000,000, 2.5m, 2^20 or 10!
-// The game keeps your hike in pi-hike/hike, under XDG_STATE_HOME or ~/.local/state.
+// The game keeps your hike in pi-hike/hike, under XDG_STATE_HOME if that's an
+// absolute path, or else under ~/.local/state.
 // With --hike, look and digits use that hike's ground and add to it, and a PLACE
 // such as +500 counts from its pace. Without it or --known, they touch no file.
 // With --known, look and digits show only the ground that the game's hike, or the

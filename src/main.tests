@@ -150,6 +150,7 @@ test "journal says so if there's no file, and makes none" with scenarios {
     expect_trouble(run_command("journal --hike new.hike"), "new.hike", "missing")
     expect_trouble(run_command("HOME=/me journal"), "/me/.local/state/pi-hike/hike", "missing")
     expect_trouble(run_command("HOME= journal"), "pi-hike/hike", "HOME")
+    expect_trouble(run_command("XDG_STATE_HOME=state HOME= journal"), "pi-hike/hike", "absolute")
     expect main_host().edit_disk(disk => disk.files.is_empty() and not disk.is_folder("/me"))
   })
 }

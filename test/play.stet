@@ -44,8 +44,11 @@ fn main() {
     rows: 24,
     columns: 80,
     input_permit: exec.any_input(),
-    // This keeps it away from the user's own hike.
-    settings: [exec.EnvVar { name: "XDG_STATE_HOME", value: "state" }],
+    // These keep it away from the user's own hike.
+    settings: [
+      exec.EnvVar { name: "XDG_STATE_HOME", value: "" },
+      exec.EnvVar { name: "HOME", value: "home" },
+    ],
   }
 
   :started(game) = exec.start(program, options) else panic("it didn't start")
