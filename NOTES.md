@@ -1,14 +1,14 @@
 # Notes
 
 ## Open questions
-- What should `digits --known` exit with when it prints a `?`? The ticket gives no code. Rule 8 forbids 0, and 1 is kept for a height in doubt, so for now it prints its whole line, says on standard error that there's fog, and exits with 4. `look --known` exits with 0, fog or not.
+None.
 
 ## Rules that must always hold
 1. The land is pi: the height at pace n is the nth hexadecimal digit after the point, and the opening stretch matches the known digits.
 2. A place has the same height however I reach it.
 3. I'm never shown a height that rounding leaves in doubt.
 4. Ground that I've seen in a hike is remembered after I quit, so I never wait for it twice, except where a survey crosses a short stretch of it on the way to fog.
-5. A jump of ten million paces takes seconds at most, and hardly any memory, which is 5.5 MB on four cores, even in a hike of 100,000 heights.
+5. A jump of ten million paces takes seconds at most, and hardly any memory, which is 5.5 MB on four cores in a terminal of 80 by 24, even in a hike of 100,000 heights.
 6. I arrive exactly where I asked to go, or I'm told why not and stay where I am.
 7. In 40 columns by 12 rows or more, I can always read my whole pace and height.
 8. `digits` exits with 0 only if it wrote every height that I asked for.
@@ -43,4 +43,5 @@
 - The game checks its file whenever it ends or Ctrl-Z suspends it, even if the hike hasn't changed. So do `look` and `digits` as they end, unless their command line was refused. A resting game doesn't check, and a sound file isn't written again.
 - A read-only hike opens, and its saves fail.
 - If `--hike` names a symbolic link, the hike is saved where that leads, and is in use under both names. The usual file can't be a link out of its folder, though the folder can be one.
+- A hard link to a hike becomes a separate hike at the next save.
 - The game saves before Ctrl-Z suspends it, and the hike stays in use meanwhile.

@@ -114,6 +114,8 @@ Each fraction that's added is rounded by at most one last bit, and the survey co
 
 With only AVX2 it takes about 1.4 times as long. Beyond pace 2^37, about 137 billion, the primes outgrow the fastest loop, and a jump takes over twice as long for its distance. The last pace needs about 12 MB.
 
+The game's memory is for a terminal of 80 by 24, where a jump of ten million keeps to 5.5 MB. A larger terminal takes more: about 6.5 MB in 240 by 60.
+
 A hike takes half a byte for each height, and a little for each stretch. Each save rewrites all of it, so a walk of three million heights takes 29 s with `--hike`, and 18 s without.
 
 ## What's proved, and what isn't
@@ -177,5 +179,5 @@ The file:
 - That the game saves within two seconds and however it's stopped, that a hike is in use for just as long as its run, and `journal`'s lines. Each way of stopping the game, and Ctrl-Z, is tried with a file that's been removed, damaged or replaced. Kills, power cuts and failing disks are simulated at each file operation of a command and of a short game. Signals, a closed terminal, kills and rival runs are tried on the real program.
 - That SIGTERM, SIGHUP, SIGINT and SIGQUIT save the hike and leave the shell's screen, cursor and settings alone, whether the game is running or suspended. That's tried on the real program, in bash.
 - That a peek and a run that's using the hike don't disturb each other. A peek and a `digits` that saves are each paused at every file operation while the other runs, and the real program is peeked at during a game and a long walk.
-- Memory, on four cores: at most 4.5 MB for a `look` or a peek at 20 million paces, 5.5 MB for a long walk or a jump in the game, 6.5 MB after 400 teleports, and 15 MB on setting out for the last pace.
+- Memory, on four cores and in a terminal of 80 by 24: at most 4.5 MB for a `look` or a peek at 20 million paces, 5.5 MB for a long walk or a jump in the game, 6.5 MB after 400 teleports, and 15 MB on setting out for the last pace.
 - That a hike of 100,000 heights, in one stretch or in 2,000, opens in under half a second, and that a jump of ten million in it keeps to 5.5 MB.
