@@ -149,7 +149,7 @@ The commands:
 - `digits` refuses a walk just when it would leave the trail.
 - Without `--known`, `digits` prints heights in order from its pace, and exits with 0 only once it has written them all. Apart from trouble with its file or its output, it stops short only where it can't get the next height. It exits with 1 then, and only then.
 - With `--hike`, those are the hike's heights, and it starts a survey just when its next pace is in fog. That the survey begins at that pace is only tested.
-- The paces that are chosen for a survey of a walk end in fog, and cross at most 500 known paces in a row. They stop short of other fog only at a longer known stretch, or where one survey can reach no farther. Choosing them looks at most 4,096 paces ahead. It's only tested that the commands run the survey that's chosen, and that `look` needs just one.
+- The paces that are chosen for a survey of a walk end in fog, and cross at most 500 known paces in a row. They stop short of other fog only at a longer known stretch, or where one survey can reach no farther. Choosing them looks at most 4,096 paces ahead. How far a survey can reach is only tested. So is that the commands run the survey that's chosen, and that `look` needs just one.
 - With `--known`, `look` draws from the hike's ground. `digits` prints one character for each pace: the hike's height, or `?` just where it has none. If its line is all written, it exits with 0 for no fog and 4 for any. That they read the right file is only tested.
 - After a write fails, `digits` starts no further survey, and exits with 141 for a closed pipe and 101 for anything else. What it says then, and that the 141 comes by SIGPIPE, are only tested.
 
