@@ -34,6 +34,15 @@ test "a place on the command line can be written in any of the game's ways" with
   })
 }
 
+test "digits takes a factorial, a hexadecimal number and a power, and --count for -n"
+    with scenarios {
+  (arguments, line) =
+    each(("10! -n 8", "1C9F7EAB"), ("0xCAFE --count 8", "F331D4F9"), ("2^17 -n 8", "1587F627"))
+  with_tool(() => {
+    expect run_command("digits {arguments}") == CommandResult { stdout: "{line}\n" }
+  })
+}
+
 test "a command refuses a comma that can't mark thousands" with scenarios {
   with_tool(() => {
     refusal = run_command(
@@ -55,6 +64,31 @@ test "look draws the mountains around a place" with scenarios {
     postcard = run_command("look 3")
     expect postcard.exit_code == 0 and postcard.stdout.contains("@█")
     expect postcard.stdout.contains("3    2    4   [3]   F    6    A    8    8    8    5\n")
+  })
+}
+
+const trailhead_postcard = """
+
+
+                                                              █
+                                                             ▂█▆
+                                                             ███▃
+                                                            ▄████       ▂
+                                                            █████▇    ▁▆██▆▂
+                                                           ▄██████▄  ▃███████▆▆▆▆▆
+                                                           ████████▂▆█████████████
+                                                          ▆███████████████████████
+                                          @       ▂▄▆▅▄▂▁ ████████████████████████
+                                        ███▇▆▄▃▂▄▆████████████████████████████████
+                                        ██████████████████████████████████████████
+                                        ██████████████████████████████████████████
+                                         [3]   2    4    3    F    6    A    8
+                                          └0                       └5
+  """
+
+test "look draws nothing behind the trailhead" with scenarios {
+  with_tool(() => {
+    expect run_command("look 0") == CommandResult { stdout: "{trailhead_postcard}\n" }
   })
 }
 
@@ -174,6 +208,13 @@ test "a damaged file is refused, and left as it was" with scenarios {
     }
 
     expect read_file_bytes("notes.txt") == damaged
+  })
+}
+
+test "a damaged file is refused before a bad place is" with scenarios {
+  with_tool(() => {
+    write_file("notes.txt", "my notes\n")
+    expect_trouble(run_command("digits -1 --hike notes.txt"), "notes.txt", "damaged")
   })
 }
 
@@ -915,6 +956,7 @@ test "the game and journal don't take --known" with scenarios {
     arguments = each("--known", "journal --known", "--known journal")
     refused = start_command("{arguments} --hike my.hike", has_terminal: true)
     expect refused.wait_for_exit(1s) == 2 and refused.terminal_output().contains("--known")
+    expect run_command("{arguments} --hike my.hike").stdout == ""
     expect file_names() == []
   })
 }
