@@ -3,6 +3,7 @@ import io
 import ./fraction { Digit }
 import ./hike { Hike }
 import ./hike_file { HikeFile, Location, Version }
+import ./outcome { Outcome }
 import ./pace { Pace }
 import ./survey { Stretch }
 
@@ -65,25 +66,27 @@ pub fn Keeper.heights_from(
   @hike.trail.heights_from(start, min(count, batch_size))
 }
 
-// Saves what's left, and returns the exit code of a run that would otherwise end with `code`.
-pub fn Keeper.finish(edit self, code: u8) -> u8 {
-  claim result == if code == 0 and HikeFile.save failed _ { 3 } else { code }
+// Saves what's left, and returns how a run ends that would otherwise end with `outcome`.
+pub fn Keeper.finish(edit self, outcome: Outcome) -> Outcome {
+  claim result
+    == if outcome is :success and HikeFile.save failed _ { :file_trouble } else { outcome }
   claim (io.report called) == (HikeFile.save failed _)
   claim @is_saved() or HikeFile.save failed _
   claim (HikeFile.save called) == (not (old self).is_saved() or HikeFile.is_lost returned true)
 
   // A run that exits with 0 has just saved its hike, or has just found it still in the file.
-  claim if result == 0 {
+  claim if result is :success {
     @is_saved() and (HikeFile.save returned _ or HikeFile.is_lost returned false)
   }
 
   // Only a refused command line, which mustn't create a file, skips that check.
-  claim (HikeFile.is_lost called) == ((old self).is_saved() and code != 2)
+  claim (HikeFile.is_lost called) == ((old self).is_saved() and outcome is not :refused)
 
-  if @is_saved() and (code == 2 or not @file.is_lost()) { return code }
+  if @is_saved() and (outcome is :refused or not @file.is_lost()) { return outcome }
   @file.save(Version(@hike)) catch trouble {
-    return io.report(if code == 0 { 3 } else { code }, "pi-hike: the hike is not saved: {trouble}")
+    unsaved: Outcome = if outcome is :success { :file_trouble } else { outcome }
+    return unsaved.report("the hike is not saved: {trouble}")
   }
 
-  code
+  outcome
 }

@@ -12,6 +12,7 @@ import ./hike { Hike }
 import ./hike_file { HikeFile, Location, Trouble }
 import ./keeper { Keeper, batch_size }
 import ./landscape
+import ./outcome { Outcome }
 import ./pace { Pace, last_pace }
 import ./place
 import ./scout { Errand, Scout }
@@ -60,18 +61,18 @@ const time_to_stop = 5s
 // These four are the only ways to a file.
 claim never uses files except [hike_file.read, hike_file.open, HikeFile.is_lost, HikeFile.save]
 
-fn play(location: Location) -> u8 {
+fn play(location: Location) -> Outcome {
   var (file, hike) = hike_file.open(location)
 
   // With no terminal, the game is about to be refused.
   if Terminal.is_terminal(:input) and Terminal.is_terminal(:output) { file.create_if_missing() }
 
   var app = App(hike)
-  code = play_on_terminal(edit app, edit file)
-  Keeper(take app.hike, take file).finish(code)
+  outcome = play_on_terminal(edit app, edit file)
+  Keeper(take app.hike, take file).finish(outcome)
 }
 
-fn play_on_terminal(edit app: App, edit file: HikeFile) -> u8 {
+fn play_on_terminal(edit app: App, edit file: HikeFile) -> Outcome {
   (ending, received) = terminal.full_screen(time_to_stop, screen => with ScreenIo = screen.io() {
     with Scout = Errand(), Autosave = Outbox(file) {
       tasks.cancel_when_with(
@@ -87,14 +88,14 @@ fn play_on_terminal(edit app: App, edit file: HikeFile) -> u8 {
       )
     }
   }) catch e {
-    return io.report(1, "pi-hike: can't use the terminal: {e}")
+    return Outcome.no_terminal.report("can't use the terminal: {e}")
   }
 
   // If a signal stopped the game, it exits by that signal once main has returned.
   if received is some(signal) { Signals.exit_with_signal(signal) }
   match ending {
-    :quit => 0
-    :interrupted => 130  // as a shell reports Ctrl-C
+    :quit => :success
+    :interrupted => :interrupted
   }
 }
 
@@ -109,9 +110,9 @@ fn run_view(edit app: App) -> ui.Ending {
   )
 }
 
-fn print_journal(hike: Hike) -> u8 {
+fn print_journal(hike: Hike) -> Outcome {
   io.write_stdout(journal_of(hike))
-  0
+  :success
 }
 
 fn journal_of(hike: Hike) -> Text {
@@ -136,7 +137,7 @@ fn set_out(edit kept: Keeper?) {
 const postcard_columns = 80
 const postcard_rows = 16
 
-fn print_postcard(center: Pace, edit kept: Keeper?) -> u8 {
+fn print_postcard(center: Pace, edit kept: Keeper?) -> Outcome {
   // It shows 8 paces to each side, and a sight at the edge can go on for 3 more.
   claim before print_ground(hiker, ground) { hiker == center and ground.is_explored(center, 11) }
 
@@ -154,13 +155,13 @@ fn print_postcard(center: Pace, edit kept: Keeper?) -> u8 {
 }
 
 // Any ground that the trail lacks is drawn as fog.
-fn print_ground(center: Pace, trail: Trail) -> u8 {
+fn print_ground(center: Pace, trail: Trail) -> Outcome {
   claim before landscape.draw(_, ground, hiker) { hiker == center and identical(ground, trail) }
 
   var frame = Frame((postcard_columns, postcard_rows))
   landscape.draw(edit frame, trail, center)
   io.write_stdout("{frame.text()}\n")
-  0
+  :success
 }
 
 // The pace after a walk's last.
@@ -175,7 +176,7 @@ fn print_digits(
   count: Count,
   edit kept: Keeper?,
   next_stretch: fn(Pace, Size) -> Stretch,
-) -> u8 {
+) -> Outcome {
   // Whatever land the surveys describe, what's printed is that land from `start` onward.
   claim every land: List<Digit> {
     if succeeds and surveys_describe(land) {
@@ -193,17 +194,19 @@ fn print_digits(
   claim every io.write_stdout failed lost { fails io.Error(e) and e.reason == lost.reason }
   claim before heights_from(_, _, _, _) { not io.write_stdout failed _ }
 
-  // Otherwise it's cut short only where a survey found no height, and then it exits with 1.
+  // Otherwise it's cut short only where a survey found no height.
   claim if succeeds {
     io.printed() is some(out)
-      and if result == 0 {
+      and if result is :success {
         out.size == count + 1 and out[count] == '\n'
       } else {
-        result == 1 and out.size < count
+        result is :in_doubt and out.size < count
       }
   }
 
-  claim if succeeds and result != 0 { last heights_from returned heights and heights.is_empty() }
+  claim if succeeds and result is not :success {
+    last heights_from returned heights and heights.is_empty()
+  }
 
   // With no hike, it saves nothing.
   claim (kept is none) == ((old kept) is none)
@@ -223,7 +226,7 @@ fn print_digits(
 
     heights = heights_from(at, end - at, edit kept, next_stretch)
     if heights.is_empty() {
-      return io.report(1, "pi-hike: rounding leaves the height at pace {at} in doubt")
+      return Outcome.in_doubt.report("rounding leaves the height at pace {at} in doubt")
     }
 
     io.write_stdout(fraction.spell(heights))
@@ -231,7 +234,7 @@ fn print_digits(
   }
 
   io.write_stdout("\n")
-  0
+  :success
 }
 
 fn heights_from(
@@ -266,7 +269,7 @@ spec fn spells(text: [u8], count: Int, land: [Digit], start: Int) -> Bool {
 }
 
 // A `?` isn't a height, so a line that has one can't exit with 0.
-fn print_known_digits(start: Pace, count: Count, trail: Trail) -> u8 {
+fn print_known_digits(start: Pace, count: Count, trail: Trail) -> Outcome {
   // It prints one character for each pace: its height if the trail has it, and otherwise a `?`.
   claim if succeeds {
     io.printed() is some(out)
@@ -277,7 +280,11 @@ fn print_known_digits(start: Pace, count: Count, trail: Trail) -> u8 {
 
   claim if succeeds {
     result
-      == if every pace in start..start + count { trail.height(pace) is not none } { 0 } else { 4 }
+      == if every pace in start..start + count { trail.height(pace) is not none } {
+        :success
+      } else {
+        :in_fog
+      }
   }
 
   // It fails only for a walk that would leave the trail, or for lost output, which always stops it.
@@ -300,7 +307,7 @@ fn print_known_digits(start: Pace, count: Count, trail: Trail) -> u8 {
   }
 
   io.write_stdout("\n")
-  if has_fog { io.report(4, "pi-hike: the paces marked ? are still in fog") } else { 0 }
+  if has_fog { Outcome.in_fog.report("the paces marked ? are still in fog") } else { :success }
 }
 
 // A peek shows what a hike already has. It neither surveys nor holds the hike's file.
@@ -308,7 +315,7 @@ fn Command.is_peek(self) -> Bool {
   self is :look(_, LookOptions { known: true }) | :digits(_, DigitsOptions { known: true, .. })
 }
 
-fn run(command: Command?, file: Path?, edit kept: Keeper?) -> u8 {
+fn run(command: Command?, file: Path?, edit kept: Keeper?) -> Outcome {
   // Each command goes to the place that was typed.
   claim before place.read(typed, from) {
     if command is some(:look(asked, _) | :digits(asked, _)) {
@@ -378,26 +385,27 @@ fn run(command: Command?, file: Path?, edit kept: Keeper?) -> u8 {
 }
 
 // Ends a command in the same ways that a failed `Console.print` would, but lets it save first.
-fn report_lost_output(lost: io.Error) -> u8 {
-  if lost.reason is not :closed { return io.report(101, "pi-hike: output was lost: {lost}") }
+fn report_lost_output(lost: io.Error) -> Outcome {
+  if lost.reason is not :closed { return Outcome.lost_output.report("output was lost: {lost}") }
   Signals.exit_with_signal(:pipe)
-  141  // as a shell reports SIGPIPE
+  :closed_pipe
 }
 
 fn main() -> u8 {
   // If main failed it would exit with 1, which `digits` keeps for a height in doubt.
   claim succeeds
   claim if print_digits called and succeeds {
-    (result != 0 or print_digits returned 0) and (result == 1) == (print_digits returned 1)
+    (result != 0 or print_digits returned :success)
+      and (result == 1) == (print_digits returned :in_doubt)
   }
 
-  claim after print_digits(_, _, _, _) returned 0 {
-    result == 0 or (result == 3 and Keeper.finish returned 3)
+  claim after print_digits(_, _, _, _) returned :success {
+    result == 0 or (result == 3 and Keeper.finish returned :file_trouble)
   }
 
   // A run that has opened a hike ends by saving what's left, or saying that it can't.
   claim after hike_file.open(_) returned _ {
-    (last Keeper.finish returned code and code == result)
+    (last Keeper.finish returned outcome and outcome.exit_code == result)
       or (result == 3 and HikeFile.create_if_missing failed _)
   }
 
@@ -413,7 +421,10 @@ fn main() -> u8 {
   }
 
   // With --known it ends as its walk does, unless it's refused or its output is lost.
-  claim after print_known_digits(_, _, _) returned code { result == code }
+  claim after print_known_digits(_, _, _) returned outcome {
+    result == if outcome is :success { 0 } else { 4 }
+  }
+
   claim after cli.read<Options>(_, _, _, _, _) returned Options {
     command: some(:digits(_, DigitsOptions { known: true, .. })),
     ..,
@@ -448,13 +459,13 @@ fn main() -> u8 {
 
   options = cli.read<Options>("pi-hike") catch e { return cli.report(e) }
   var kept: Keeper? = none
-  code = run(options.command, options.hike?.path(), edit kept) catch e {
+  outcome = run(options.command, options.hike?.path(), edit kept) catch e {
     match e {
-      place.Refusal(refusal) => io.report(2, "pi-hike: {refusal.message}")
-      Trouble(trouble) => io.report(3, "pi-hike: {trouble}")
+      place.Refusal(refusal) => Outcome.refused.report("{refusal.message}")
+      Trouble(trouble) => Outcome.file_trouble.report("{trouble}")
       io.Error(lost) => report_lost_output(lost)
     }
   }
 
-  if edit kept is some(keeper) { keeper.finish(code) } else { code }
+  (if edit kept is some(keeper) { keeper.finish(outcome) } else { outcome }).exit_code
 }

@@ -118,7 +118,7 @@ fn short_of_doubt(start: Pace, _count: Size) -> Stretch {
 fn walk_with_doubt(start: Pace, count: Count, has_file: Bool) -> u8 {
   {
     var kept: Keeper? = if has_file { Keeper.open(hike_file.locate("my.hike")) } else { none }
-    print_digits(start, count, edit kept, short_of_doubt)
+    print_digits(start, count, edit kept, short_of_doubt).exit_code
   } catch _ {
     2
   }
