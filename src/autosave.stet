@@ -80,7 +80,7 @@ pub fn make_way() {
 pub fn run(edit file: HikeFile) {
   while progressed.wait_until(() => Autosave.has_work()) and Autosave.next() is some(version) {
     has_failed = {
-      if version.changes != file.saved_changes or file.is_lost() { file.save(version) }
+      if file.needs_saving(version.changes) { file.save(version) }
       false
     } catch _ {
       true

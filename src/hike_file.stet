@@ -7,6 +7,7 @@ import settings
 import system { Disk, FsError }
 import ./hike { Hike }
 import ./hike_format
+import ./outcome { Outcome }
 
 pub data Trouble { file: Text, cause: Cause }
 
@@ -146,12 +147,49 @@ pub fn HikeFile.create_if_missing(edit self) {
   if @held is none { @save(Version(Hike())) }
 }
 
-// Whether what this run last read or wrote has since been removed or changed, or can't be checked.
-pub fn HikeFile.is_lost(edit self) -> Bool {
-  claim result == ((old @held) is not none and not HikeFile.check_unchanged returned true)
+// Whether a hike that has had this many changes should be saved. It should if it has changed since
+// the last save, or if that save can't be found as it was left.
+pub fn HikeFile.needs_saving(edit self, changes: Size) -> Bool {
+  spec can_be_lost = changes == (old @saved_changes) and (old @held) is not none
+  claim (HikeFile.inspect called) == can_be_lost
+  claim result
+    == if can_be_lost { not HikeFile.inspect returned :intact } else { changes != @saved_changes }
   claim @saved_changes == old @saved_changes
 
-  @held is not none and not (@check_unchanged() catch _ { false })
+  if changes != @saved_changes { return true }
+
+  // A new hike has no save to lose until its file is created.
+  if @held is none { return false }
+  condition = @inspect() catch _ { return true }
+  condition is not :intact
+}
+
+// A run's last try at saving. Returns how the run ends, if it would otherwise end with `outcome`.
+pub fn HikeFile.finish(edit self, hike: Hike, outcome: Outcome) -> Outcome {
+  claim result
+    == if outcome is :success and HikeFile.save failed _ { :file_trouble } else { outcome }
+  claim (io.report called) == (HikeFile.save failed _)
+  claim @saved_changes == hike.changes or HikeFile.save failed _
+
+  // It always asks, and saves just when that's needed.
+  claim HikeFile.needs_saving called
+  claim before HikeFile.needs_saving(_, changes) { changes == hike.changes }
+  claim (HikeFile.save called) == (HikeFile.needs_saving returned true)
+
+  // A run that succeeds has just saved its hike, or has just found it still in the file.
+  claim if result is :success {
+    @saved_changes == hike.changes
+      and (HikeFile.save returned _ or HikeFile.needs_saving returned false)
+  }
+
+  if @needs_saving(hike.changes) {
+    @save(Version(hike)) catch trouble {
+      unsaved: Outcome = if outcome is :success { :file_trouble } else { outcome }
+      return unsaved.report("the hike is not saved: {trouble}")
+    }
+  }
+
+  outcome
 }
 
 // If this fails, the file has this version or the one that it had before.
@@ -161,15 +199,20 @@ pub fn HikeFile.save(edit self, version: Version) {
 
   // It replaces only a file that it has just found to be as this run left it.
   claim before HikeFile.put(_, contents, _, _, over) {
-    contents == version.contents
-      and (over is :nothing or last HikeFile.check_unchanged returned true)
+    contents == version.contents and (over is :nothing or last HikeFile.inspect returned :intact)
   }
 
   {
-    is_there = @check_unchanged()
-    if not is_there and @location.folder_to_make is some(folder) { io.make_folders(folder) }
+    over: system.Overwrite = match @inspect() {
+      :intact => :writable
+      :missing => :nothing
+      :changed => fail @location.trouble(:changed)
+      :taken => fail @location.trouble(:in_use)
+    }
+
+    if over is :nothing and @location.folder_to_make is some(folder) { io.make_folders(folder) }
     file_details.with_parent(file_details.resolve_link(@location.path), (folder, name) => {
-      @put(version.contents, folder, name, if is_there { :writable } else { :nothing })
+      @put(version.contents, folder, name, over)
     })
   } catch io.Error(e) {
     fail @location.trouble(
@@ -180,19 +223,28 @@ pub fn HikeFile.save(edit self, version: Version) {
   @saved_changes = version.changes
 }
 
-// A lock doesn't stop other programs from changing the file, and what they leave there mustn't be
-// written over. Returns false if there's no file.
-fn HikeFile.check_unchanged(edit self) -> Bool {
-  if io.stat(@location.path) is none { return false }
-  edit held = @held else fail @location.trouble(:in_use)
+// How the file compares with what this run last read or wrote. A lock doesn't stop other programs
+// from changing it, and what they leave there mustn't be written over.
+type Condition =
+  | intact
+  | missing
+  | changed
+  | taken  // This run found no file, and another has made one since.
+
+// Fails only if it can't look. If it finds a copy of its own file, it holds that from then on.
+fn HikeFile.inspect(edit self) -> Condition {
+  if io.stat(@location.path) is none { return :missing }
+  edit held = @held else return :taken
   is_held = @location.leads_to(held.file)
-  found = if is_held { io.open(@location.path) } else { open_locked(@location) else return false }
-  if found.size() != held.size or checksum_of(found) != held.checksum {
-    fail @location.trouble(:changed)
+  found = if is_held {
+    io.open(@location.path)
+  } else {
+    open_locked(@location) else return :missing
   }
 
+  if found.size() != held.size or checksum_of(found) != held.checksum { return :changed }
   if not is_held { held.file = found }
-  true
+  :intact
 }
 
 // This is `io.save`, but it locks the new file before that gets the name, and keeps it open. So

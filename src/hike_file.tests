@@ -96,6 +96,16 @@ test "a file that's damaged or replaced during a run isn't written over" {
   expect open(mine()) fails Trouble { cause: :in_use, .. }
 }
 
+test "a hike needs saving once it has changed, or its file has" {
+  var file = open(mine()).0
+  expect not file.needs_saving(0) and file.needs_saving(1)
+  file.save(Version(hike_at(1)))
+  expect not file.needs_saving(1) and file.needs_saving(2)
+
+  if each(true, false) { io.remove("my.hike") } else { io.save("my.hike", "my notes") }
+  expect file.needs_saving(1)
+}
+
 test "a read-only hike opens, and isn't changed" {
   _ = saved_at(1)
   file_details.chmod("my.hike", 0o444)

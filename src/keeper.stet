@@ -1,5 +1,4 @@
 // A hike, with the file that it's kept in, for the length of one run.
-import io
 import ./fraction { Digit }
 import ./hike { Hike }
 import ./hike_file { HikeFile, Location, Version }
@@ -30,21 +29,14 @@ pub fn Keeper.create_if_missing(edit self) { @file.create_if_missing() }
 
 pub fn Keeper.is_saved(self) -> Bool { @hike.changes == @file.saved_changes }
 
-fn Keeper.save(edit self) {
-  claim identical(@hike, old @hike) and succeeds == @is_saved()
-  claim (HikeFile.save called) == not (old self).is_saved()
-  claim fails == (HikeFile.save failed _)
-
-  if not @is_saved() { @file.save(Version(@hike)) }
-}
-
-// If the save fails, it's tried again with the next stretch, and by `finish`.
+// A survey always changes the hike. If its save fails, that's tried again with the next stretch,
+// and by `finish`.
 pub fn Keeper.learn(edit self, stretch: Stretch) {
   claim every at, height in stretch.heights { @hike.trail.height(stretch.start + at) == height }
   claim @is_saved() or HikeFile.save failed _
 
   @hike.learn(stretch)
-  @save() catch _ {}
+  @file.save(Version(@hike)) catch _ {}
 }
 
 // The next heights of a walk that has `count` paces to go.
@@ -66,27 +58,7 @@ pub fn Keeper.heights_from(
   @hike.trail.heights_from(start, min(count, batch_size))
 }
 
-// Saves what's left, and returns how a run ends that would otherwise end with `outcome`.
+// A refused command line mustn't create a file, so it skips the last save.
 pub fn Keeper.finish(edit self, outcome: Outcome) -> Outcome {
-  claim result
-    == if outcome is :success and HikeFile.save failed _ { :file_trouble } else { outcome }
-  claim (io.report called) == (HikeFile.save failed _)
-  claim @is_saved() or HikeFile.save failed _
-  claim (HikeFile.save called) == (not (old self).is_saved() or HikeFile.is_lost returned true)
-
-  // A run that exits with 0 has just saved its hike, or has just found it still in the file.
-  claim if result is :success {
-    @is_saved() and (HikeFile.save returned _ or HikeFile.is_lost returned false)
-  }
-
-  // Only a refused command line, which mustn't create a file, skips that check.
-  claim (HikeFile.is_lost called) == ((old self).is_saved() and outcome is not :refused)
-
-  if @is_saved() and (outcome is :refused or not @file.is_lost()) { return outcome }
-  @file.save(Version(@hike)) catch trouble {
-    unsaved: Outcome = if outcome is :success { :file_trouble } else { outcome }
-    return unsaved.report("the hike is not saved: {trouble}")
-  }
-
-  outcome
+  if outcome is :refused { outcome } else { @file.finish(@hike, outcome) }
 }

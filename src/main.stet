@@ -59,7 +59,7 @@ DigitsOptions is cli.Cli { count as "-n --count" }
 const time_to_stop = 5s
 
 // These four are the only ways to a file.
-claim never uses files except [hike_file.read, hike_file.open, HikeFile.is_lost, HikeFile.save]
+claim never uses files except [hike_file.read, hike_file.open, HikeFile.needs_saving, HikeFile.save]
 
 fn play(location: Location) -> Outcome {
   var (file, hike) = hike_file.open(location)
@@ -69,7 +69,10 @@ fn play(location: Location) -> Outcome {
 
   var app = App(hike)
   outcome = play_on_terminal(edit app, edit file)
-  Keeper(take app.hike, take file).finish(outcome)
+
+  // The flush on the way out gives up on a slow disk, and can't say that it failed. Now that the
+  // shell's screen is back, this waits for the disk, and tells the player of any trouble.
+  file.finish(app.hike, outcome)
 }
 
 fn play_on_terminal(edit app: App, edit file: HikeFile) -> Outcome {
@@ -400,12 +403,13 @@ fn main() -> u8 {
   }
 
   claim after print_digits(_, _, _, _) returned :success {
-    result == 0 or (result == 3 and Keeper.finish returned :file_trouble)
+    result == 0 or (result == 3 and HikeFile.finish returned :file_trouble)
   }
 
   // A run that has opened a hike ends by saving what's left, or saying that it can't.
   claim after hike_file.open(_) returned _ {
-    (last Keeper.finish returned outcome and outcome.exit_code == result)
+    (last HikeFile.finish returned outcome and outcome.exit_code == result)
+      or (result == 2 and Hike.learn never called)
       or (result == 3 and HikeFile.create_if_missing failed _)
   }
 
@@ -444,7 +448,7 @@ fn main() -> u8 {
   } {
     Survey.new never called
       and hike_file.open never called
-      and HikeFile.is_lost never called
+      and HikeFile.needs_saving never called
       and HikeFile.save never called
       and io.File.lock never called
   }
