@@ -3,7 +3,7 @@ import ./known
 const reach: u16 = 12
 
 fn Hike.wait_for_surveys(edit self) {
-  while @wanted_survey(none, reach) is some(start) { @learn(survey.stretch_from(start)) }
+  while @wanted_survey(none, reach) is some(start) { @learn(survey.run(start)) }
 }
 
 test "a hiker can't step into fog, or behind the trailhead" {

@@ -6,7 +6,7 @@ fn sample() -> Hike {
   var hike = Hike()
   for pace in [1441, 911, 10_000_000_000_000] { hike.teleport(pace) }
   expect hike.go_back()
-  hike.learn(survey.stretch_from(900))
+  hike.learn(survey.run(900))
   hike
 }
 

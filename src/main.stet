@@ -382,7 +382,7 @@ fn run(command: Command?, file: Path?, edit kept: Keeper?) -> Outcome {
       print_known_digits(place.read(start, hike.pace), digits.count, hike.trail)
     }
     some(:digits(start, digits)) =>
-      print_digits(place.read(start, here), digits.count, edit kept, survey.stretch_for)
+      print_digits(place.read(start, here), digits.count, edit kept, survey.run_to_cover)
     some(:journal) => print_journal(hike_file.read(hike_file.locate(file)))
   }
 }

@@ -7,7 +7,7 @@ test "the scout hands over only the survey that was asked for last" with Scout =
   expect Scout.collect() is none
   Scout.work()
   Scout.assign(200)
-  expect Scout.collect() == survey.stretch_from(200)
+  expect Scout.collect() == survey.run(200)
   expect Scout.collect() is none and not Scout.has_work()
 }
 

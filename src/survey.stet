@@ -99,8 +99,8 @@ fn sum_jobs(plan: Plan, first: Size, end: Size) -> Estimate {
   sum
 }
 
-// Runs a survey to its end, in one slice.
-pub fn stretch_from(start: Pace, width: Width = usual_width) -> Stretch {
+// Runs a survey of this width to its end, in one slice.
+pub fn run(start: Pace, width: Width = usual_width) -> Stretch {
   claim result.start == start
   claim before Survey.advance(running, _) { running.plan.width == width }
   claim last Survey.advance returned found and found == result
@@ -109,17 +109,15 @@ pub fn stretch_from(start: Pace, width: Width = usual_width) -> Stretch {
   survey.advance(survey.job_count) else panic("that was every job")
 }
 
-// Runs the next survey of a walk that has `count` paces to go.
-pub fn stretch_for(start: Pace, count: Size) -> Stretch {
+// Runs a survey that's just wide enough for `count` paces, or for `most_paces` if that's fewer.
+pub fn run_to_cover(start: Pace, count: Size) -> Stretch {
   claim result.start == start
-  claim last stretch_from(from, _) returned stretch and from == start and result == stretch
+  claim last run(from, _) returned stretch and from == start and result == stretch
 
   // A height isn't left in doubt just because few were asked for.
-  claim if result.heights.is_empty() {
-    last stretch_from(_, width) returned _ and 32 * width >= 256
-  }
+  claim if result.heights.is_empty() { last run(_, width) returned _ and 32 * width >= 256 }
 
-  with_second_opinion(width_for(start, count), width => stretch_from(start, width))
+  with_second_opinion(width_for(start, count), width => run(start, width))
 }
 
 // If a narrow survey leaves even its first height in doubt, one of the usual width has the last

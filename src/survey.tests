@@ -7,7 +7,7 @@ type SliceSize = Int where 1 <= it <= 200
 test "every stretch near the trailhead is a long piece of pi" {
   pi = known.machin_digits(300)
   for start in 0..200 {
-    heights = stretch_from(start).heights
+    heights = run(start).heights
     expect heights.size >= 56 and pi[start..].starts_with(fraction.spell(heights))
   }
 }
@@ -19,17 +19,17 @@ test "how a survey is sliced makes no difference" (start: NearPace, max_jobs: Sl
     found = survey.advance(max_jobs)
   }
 
-  expect found == stretch_from(start) and survey.percent_done() == 100
+  expect found == run(start) and survey.percent_done() == 100
 }
 
 test "no term is lost or repeated where jobs meet" {
   pace = 40_021
   plain = bbp.estimate(pace, usual_width, 0, bbp.term_count(pace, usual_width))
-  expect stretch_from(pace).heights[..56] == plain.value.certain_digits(plain.tolerance)[..56]
+  expect run(pace).heights[..56] == plain.value.certain_digits(plain.tolerance)[..56]
 }
 
 test "a wide survey gives a long stretch" {
-  heights = stretch_from(300, 40).heights
+  heights = run(300, 40).heights
   expect heights.size >= 312
     and known.machin_digits(620)[300..].starts_with(fraction.spell(heights))
 }
@@ -46,7 +46,7 @@ test "asking for the most paces that a survey covers makes it no narrower" (star
 test "a survey for a few heights has them all" {
   pi = known.machin_digits(800)
   for start in 490..700 by 7 {
-    heights = stretch_for(start, 1 + start % 30).heights
+    heights = run_to_cover(start, 1 + start % 30).heights
     expect heights.size > start % 30 and pi[start..].starts_with(fraction.spell(heights))
   }
 }
@@ -73,7 +73,7 @@ test "a narrow survey that's in doubt is tried again at the usual width, and no 
 test "the narrowest survey's last heights are pi's too, where the shares do most of the rounding" {
   pi = known.machin_digits(3100)
   for start in 3000..3060 {
-    heights = stretch_from(start, 2).heights
+    heights = run(start, 2).heights
     expect heights.size >= 8 and pi[start..].starts_with(fraction.spell(heights))
   }
 }

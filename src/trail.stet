@@ -154,13 +154,13 @@ pub fn Trail.explore(edit self, center: Pace, reach: u16, report: fn(Stretch)) {
   }
 
   if @opening_survey(center, reach) is some((first, paces)) {
-    stretch = survey.stretch_for(first, paces)
+    stretch = survey.run_to_cover(first, paces)
     @learn(stretch)
     report(stretch)
   }
 
   while @next_survey(center, reach) is some(start) {
-    stretch = survey.stretch_from(start)
+    stretch = survey.run(start)
     @learn(stretch)
     report(stretch)
   }
@@ -223,8 +223,8 @@ spec fn Trail.describes(self, land: [Digit]) -> Bool {
 }
 
 spec fn surveys_describe(land: [Digit]) -> Bool {
-  (every survey.stretch_for returned stretch { is_part_of(stretch, land) })
-    and every survey.stretch_from returned stretch { is_part_of(stretch, land) }
+  (every survey.run_to_cover returned stretch { is_part_of(stretch, land) })
+    and every survey.run returned stretch { is_part_of(stretch, land) }
 }
 
 spec fn is_part_of(stretch: Stretch, land: [Digit]) -> Bool {

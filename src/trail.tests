@@ -30,7 +30,7 @@ fn Trail.surveys_to_look(edit self, center: Pace) -> List<Stretch> {
 
 test "a little known ground underfoot doesn't cost a second survey" {
   var trail = Trail()
-  trail.learn(survey.stretch_for(1440, 1))
+  trail.learn(survey.run_to_cover(1440, 1))
   expect trail.surveys_to_look(1440).size == 1
 }
 

@@ -38,7 +38,7 @@ fn plain_heights(pace: Pace) -> Text {
 fn main() {
   asked = Env.args().map(argument => Pace(argument.to_int() else panic("that isn't a pace")))
   for pace in if asked.is_empty() { usual_paces } else { asked } {
-    found = fraction.spell(survey.stretch_from(pace, width).heights[..count])
+    found = fraction.spell(survey.run(pace, width).heights[..count])
     if found != plain_heights(pace) { panic("the survey found {found} at pace {pace}") }
   }
 }
