@@ -1,9 +1,10 @@
 // The game's state and rules. This module knows nothing about the screen or about tasks.
 import bytes { Bytes }
+import ./next_survey { is_aimed_at, usual_stretch }
 import ./pace { Pace, last_pace }
 import ./sights { Sight, Sighting }
 import ./survey { Stretch }
-import ./trail { Trail, is_aimed_at, usual_stretch }
+import ./trail { Trail }
 
 pub table Direction | paces: Int {
   west              | -1
@@ -111,14 +112,14 @@ pub fn Hike.wanted_survey(self, running: Pace?, reach: u16) -> Pace? {
   claim if result is none { @trail.is_explored(@pace, reach) }
 
   // A new survey is never a repeat, and is aimed at fog that's in reach.
-  claim result == running or result == @trail.next_survey(@pace, reach)
+  claim result == running or result == next_survey.for_game(@trail, @pace, reach)
 
   // A hiker in fog waits for no ground but their own, and its survey isn't started over.
   claim @trail.is_settled(@pace) or (result is some(start) and is_aimed_at(start, @pace))
   claim if running is some(start) and is_aimed_at(start, @pace) { result == running }
 
   if running is some(start) and @is_worth_finishing(start, reach) { return start }
-  @trail.next_survey(@pace, reach)
+  next_survey.for_game(@trail, @pace, reach)
 }
 
 // A far survey takes a long time, so a few steps back and forth mustn't start it all over.

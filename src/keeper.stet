@@ -2,6 +2,7 @@
 import ./fraction { Digit }
 import ./hike { Hike }
 import ./hike_file { HikeFile, Location, Version }
+import ./next_survey
 import ./outcome { Outcome }
 import ./pace { Pace }
 import ./survey { Stretch }
@@ -52,7 +53,7 @@ pub fn Keeper.heights_from(
   claim (Keeper.learn called) == ((old @hike.trail).height(start) is none)
 
   if @hike.trail.height(start) is none {
-    @learn(next_stretch(start, @hike.trail.paces_to_clear(start, count)))
+    @learn(next_stretch(start, next_survey.for_digits(@hike.trail, start, count)))
   }
 
   @hike.trail.heights_from(start, min(count, batch_size))

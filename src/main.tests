@@ -6,6 +6,7 @@ import server/scenarios {
 import extra/tui
 import ./hike_format
 import ./known
+import ./next_survey
 
 fn with_tool(scene: fn()) { scenarios.run(main, autostart: false, scene) }
 
@@ -471,7 +472,7 @@ test "however it's stopped, the game resumes its pace, journal, teleports and gr
 }
 
 fn Trail.is_known_around(self, paces: [Pace]) -> Bool {
-  paces.all(pace => @next_survey(pace, 12) is none)
+  paces.all(pace => next_survey.for_game(self, pace, 12) is none)
 }
 
 test "the game makes the folders of its usual file, where journal finds it" with scenarios {

@@ -1,15 +1,10 @@
-// The ground that has been surveyed so far, and where to survey next.
+// The ground that has been surveyed so far.
 import bytes { Bytes }
 import ./fraction { Digit }
 import ./heights { Heights }
+import ./next_survey
 import ./pace { Pace, last_pace }
 import ./survey { Stretch }
-
-// A stretch is at least this long, even at the last pace, unless it meets a run of 0s or Fs.
-pub const usual_stretch = 48
-
-// A survey crosses at most this many known paces in a row. About 700 cost as much as a new survey.
-const longest_crossing = 500
 
 pub type Trail { heights: Heights = Heights(), surveyed_from: Set<Pace> = Set() }
 
@@ -19,6 +14,9 @@ pub fn Trail.new() -> Trail { Trail {} }
 
 // Returns none for ground that's still in fog.
 pub fn Trail.height(self, pace: Int) -> Digit? { @heights.get(pace) }
+
+// If that pace is still in fog, it's in doubt, and another survey from there would be no use.
+pub fn Trail.was_surveyed_from(self, start: Pace) -> Bool { @surveyed_from.has(start) }
 
 // The heights from `start` to the first fog, or the first `most` of them.
 pub fn Trail.heights_from(self, start: Pace, most: Size) -> List<Digit> {
@@ -44,31 +42,6 @@ pub fn Trail.spell(self, start: Pace, count: Size) -> Text {
   }
 
   letters
-}
-
-// How many of the `count` paces from `start` the next survey should cover.
-pub fn Trail.paces_to_clear(self, start: Pace, count: Size) -> Size {
-  // However long the walk, choosing a survey looks no farther than a survey can reach.
-  claim before Trail.height(_, pace) { start <= pace < start + survey.longest_stretch }
-
-  // It covers the first pace if that's in fog, ends in fog, and crosses no long known stretch.
-  claim result <= count and (result > 0 or count == 0 or @height(start) is not none)
-  claim result == 0 or @height(start + result - 1) is none
-  claim every from in start..start + result - longest_crossing {
-    not @is_known(from, from + longest_crossing + 1)
-  }
-
-  // It leaves fog for another survey only beyond a long known stretch, or beyond its own reach.
-  spec end = start + min(count, survey.most_paces(start))
-  claim @is_known(start + result, min(start + result + longest_crossing + 1, end))
-
-  var paces = 0
-  for at in 0..min(count, survey.most_paces(start)) {
-    if at - paces > longest_crossing { break }
-    if @height(start + at) is none { paces = at + 1 }
-  }
-
-  paces
 }
 
 pub fn Trail.learn(edit self, stretch: Stretch) {
@@ -98,52 +71,6 @@ pub fn Trail.learn(edit self, stretch: Stretch) {
   }
 }
 
-// Where to start a survey that clears the nearest fog within `reach` of `center`. Returns none once
-// there's no fog there that a survey could clear.
-pub fn Trail.next_survey(self, center: Pace, reach: u16) -> Pace? {
-  // No survey is repeated, and none is needed where the ground is known.
-  claim if result is some(start) { not @surveyed_from.has(start) }
-  claim if every pace in center - reach..=center + reach { @height(pace) is not none } {
-    result is none
-  }
-
-  claim if result is none { @is_explored(center, reach) }
-
-  // It's aimed at some of that fog, and at the center's first.
-  claim if result is some(start) {
-    any pace in center - reach..=center + reach {
-      @height(pace) is none and is_aimed_at(start, pace)
-    }
-  }
-
-  claim @is_settled(center) or (result is some(start) and is_aimed_at(start, center))
-
-  // A stretch is placed so that little of it is likely to be known already.
-  if @survey_for(center, lead: usual_stretch / 2) is some(start) { return start }
-  for distance in 1..=Int(reach) {
-    if @survey_for(center + distance, lead: 0) is some(start) { return start }
-    if @survey_for(center - distance, lead: usual_stretch - 1) is some(start) { return start }
-  }
-
-  none
-}
-
-// Starts `lead` paces early. If that stretch fell short, starts at the pace itself, and if even
-// that left it in doubt, it stays in fog.
-fn Trail.survey_for(self, position: Int, lead: Size) -> Pace? {
-  proved require lead < usual_stretch
-  claim if result is none { @is_settled(position) }
-  claim if result is some(start) { @height(position) is none and is_aimed_at(start, position) }
-
-  pace = try Pace.of(position)
-  if @height(pace) is not none { return none }
-
-  early = Pace(max(pace - lead, 0))
-  if not @surveyed_from.has(early) { return early }
-  if not @surveyed_from.has(pace) { return pace }
-  none
-}
-
 // Runs surveys until the fog within `reach` of `center` has cleared, and reports each as it ends.
 pub fn Trail.explore(edit self, center: Pace, reach: u16, report: fn(Stretch)) {
   claim @remembers(old self) and @is_explored(center, reach)
@@ -153,33 +80,11 @@ pub fn Trail.explore(edit self, center: Pace, reach: u16, report: fn(Stretch)) {
     if (old self).describes(land) and surveys_describe(land) { @describes(land) }
   }
 
-  if @opening_survey(center, reach) is some((first, paces)) {
-    stretch = survey.run_to_cover(first, paces)
+  while next_survey.for_look(self, center, reach) is some(choice) {
+    stretch = choice.run()
     @learn(stretch)
     report(stretch)
   }
-
-  while @next_survey(center, reach) is some(start) {
-    stretch = survey.run(start)
-    @learn(stretch)
-    report(stretch)
-  }
-}
-
-// The start and the length of one survey for all the fog within `reach` of `center`, as a walk
-// would choose it. Returns none if there's no such fog, or it's better left to `next_survey`.
-fn Trail.opening_survey(self, center: Pace, reach: u16) -> (Pace, Size)? {
-  var at = max(center - reach, 0)
-  while at <= center + reach and @survey_for(at, lead: 0) is none { at += 1 }
-  if at > center + reach { return none }
-  paces = @paces_to_clear(Pace(at), center + reach + 1 - at)
-
-  // From the edge of known ground, a survey that also clears the way ahead takes little longer.
-  if @height(center) is not none and @next_survey(center, reach) is some(start) {
-    if start <= at and at + paces <= start + usual_stretch { return none }
-  }
-
-  (Pace(at), paces)
 }
 
 // What the claims mean
@@ -190,7 +95,7 @@ pub spec fn Trail.remembers(self, earlier: Trail) -> Bool {
   }
 }
 
-spec fn Trail.is_known(self, from: Int, end: Int) -> Bool {
+pub spec fn Trail.is_known(self, from: Int, end: Int) -> Bool {
   every pace in from..end { @height(pace) is not none }
 }
 
@@ -213,8 +118,6 @@ pub spec fn Trail.is_spelled_by(self, text: [u8], start: Int, count: Int) -> Boo
       == if @height(pace) is some(height) { fraction.letter_for(height) } else { u8('?') }
   }
 }
-
-pub spec fn is_aimed_at(start: Int, pace: Int) -> Bool { start <= pace < start + usual_stretch }
 
 spec fn Trail.describes(self, land: [Digit]) -> Bool {
   every pace: Int {

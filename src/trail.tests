@@ -3,7 +3,7 @@ import tasks
 import ./known
 import ./pace { last_pace }
 
-fn flat(start: Pace, size: Size) -> Stretch { Stretch { start, heights: List.filled(size, 7) } }
+pub fn flat(start: Pace, size: Size) -> Stretch { Stretch { start, heights: List.filled(size, 7) } }
 
 type NearPace = Int where 0 <= it <= 300
 type Visits = List<NearPace> where it.size <= 6
@@ -75,33 +75,6 @@ test "a stretch is remembered wherever it falls, and nothing around it is" {
   for at in -130..size + 130 {
     expect trail.height(start + at) == if 0 <= at < size { Digit(at % 16) } else { none }
   }
-}
-
-test "a survey is centered on a new place, and then extends the ground each way" {
-  var trail = Trail()
-  expect trail.next_survey(1000, 16) == 976
-  trail.learn(flat(976, 50))
-  expect trail.next_survey(1000, 16) is none
-  expect trail.next_survey(1010, 16) == 1026
-  expect trail.next_survey(991, 16) == 928
-}
-
-test "nothing is surveyed beyond either end of the trail" {
-  var trail = Trail()
-  expect trail.next_survey(3, 16) == 0
-  trail.learn(flat(0, 20))
-  trail.learn(flat(last_pace - 24, 25))
-  expect trail.next_survey(3, 16) is none and trail.next_survey(last_pace, 16) is none
-}
-
-test "a pace that stays in doubt is left in fog, and isn't surveyed forever" {
-  var trail = Trail()
-  trail.learn(flat(976, 24))
-  expect trail.next_survey(1000, 1) == 1000
-  trail.learn(flat(1000, 0))
-  expect trail.next_survey(1000, 1) == 1001
-  trail.learn(flat(1001, 50))
-  expect trail.next_survey(1000, 1) is none and trail.height(1000) is none
 }
 
 test "surveys that disagree are a fault, and neither is taken on trust" {
