@@ -1,11 +1,13 @@
-// A hike, with the file that it's kept in, for the length of one run.
+// A hike, with the file that it's kept in, for the length of one `look` or `digits`.
 import ./fraction { Digit }
+import ./ground { Ground }
 import ./hike { Hike }
 import ./hike_file { HikeFile, Location, Version }
 import ./next_survey
 import ./outcome { Outcome }
 import ./pace { Pace }
 import ./survey { Stretch }
+import ./trail { Trail }
 
 // Known ground is read this many heights at a time, so that a long walk over it takes little
 // memory.
@@ -16,8 +18,6 @@ pub type Keeper { pub readonly hike: Hike, file: HikeFile }
   claim every method {
     @hike.pace == old @hike.pace and @hike.departures == old @hike.departures
   }
-
-pub fn Keeper.new(take hike: Hike, take file: HikeFile) -> Keeper { Keeper { hike, file } }
 
 pub fn Keeper.open(location: Location) -> Keeper {
   claim if succeeds { result.is_saved() }
@@ -30,36 +30,36 @@ pub fn Keeper.create_if_missing(edit self) { @file.create_if_missing() }
 
 pub fn Keeper.is_saved(self) -> Bool { @hike.changes == @file.saved_changes }
 
-// A survey always changes the hike. If its save fails, that's tried again with the next stretch,
-// and by `finish`.
-pub fn Keeper.learn(edit self, stretch: Stretch) {
-  claim every at, height in stretch.heights { @hike.trail.height(stretch.start + at) == height }
-  claim @is_saved() or HikeFile.save failed _
+pub Keeper is Ground {
+  fn surveyed(self) -> read Trail { @hike.trail }
 
-  @hike.learn(stretch)
-  @file.save(Version(@hike)) catch _ {}
-}
+  // A survey always changes the hike. If its save fails, that's tried again with the next stretch,
+  // and by `finish`.
+  fn learn(edit self, stretch: Stretch) {
+    claim every at, height in stretch.heights { @hike.trail.height(stretch.start + at) == height }
+    claim @is_saved() or HikeFile.save failed _
 
-// The next heights of a walk that has `count` paces to go.
-pub fn Keeper.heights_from(
-  edit self,
-  start: Pace,
-  count: Size,
-  next_stretch: fn(Pace, Size) -> Stretch,
-) -> List<Digit> {
-  claim result == @hike.trail.heights_from(start, min(count, batch_size))
-
-  // It surveys just when `start` is in fog.
-  claim (Keeper.learn called) == ((old @hike.trail).height(start) is none)
-
-  if @hike.trail.height(start) is none {
-    @learn(next_stretch(start, next_survey.for_digits(@hike.trail, start, count)))
+    @hike.learn(stretch)
+    @file.save(Version(@hike)) catch _ {}
   }
 
-  @hike.trail.heights_from(start, min(count, batch_size))
+  fn heights_from(
+    edit self,
+    start: Pace,
+    count: Size,
+    run_survey: fn(Pace, Size) -> Stretch,
+  ) -> List<Digit> {
+    claim result == @hike.trail.heights_from(start, min(count, batch_size))
+
+    // It surveys just when `start` is in fog.
+    claim (Keeper.learn called) == ((old @hike.trail).height(start) is none)
+
+    if @hike.trail.height(start) is none {
+      @learn(run_survey(start, next_survey.for_digits(@hike.trail, start, count)))
+    }
+
+    @hike.trail.heights_from(start, min(count, batch_size))
+  }
 }
 
-// A refused command line mustn't create a file, so it skips the last save.
-pub fn Keeper.finish(edit self, outcome: Outcome) -> Outcome {
-  if outcome is :refused { outcome } else { @file.finish(@hike, outcome) }
-}
+pub fn Keeper.finish(edit self, outcome: Outcome) -> Outcome { @file.finish(@hike, outcome) }

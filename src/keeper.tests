@@ -13,7 +13,7 @@ fn flat(start: Pace, count: Size) -> Stretch {
 
 // Walks `count` paces from `far`, and returns the start and the length of each survey.
 fn surveys_on_walk(hike: Hike, count: Size) -> List<(Int, Int)> {
-  var keeper = Keeper(hike, hike_file.open(hike_file.locate("my.hike")).0)
+  var keeper = Keeper { hike, file: hike_file.open(hike_file.locate("my.hike")).0 }
   var surveys = List<(Int, Int)>(), at = far
   while at < far + count {
     at += keeper.heights_from(at, far + count - at, (start, paces) => {

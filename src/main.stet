@@ -8,6 +8,7 @@ import extra/term_ui as ui
 import extra/tui { Frame }
 import ./autosave { Autosave, Outbox }
 import ./fraction { Digit }
+import ./ground { Ground, Scratch }
 import ./hike { Hike }
 import ./hike_file { HikeFile, Location, Trouble }
 import ./keeper { Keeper, batch_size }
@@ -54,6 +55,38 @@ type Count = Int where it >= 1
 Options is cli.Cli { hike as "--hike FILE", command as "COMMAND" }
 LookOptions is cli.Cli
 DigitsOptions is cli.Cli { count as "-n --count" }
+
+// What a command line asks for, by what that does with the hike.
+type Task = play | read(Reading) | survey(Query)
+
+// These neither survey nor hold the hike's file.
+type Reading = journal | peek(Query)
+
+type Query = look(place: Text) | digits(place: Text, count: Count)
+
+fn Options.task(self) -> Task {
+  match @command {
+    none => :play
+    some(:journal) => :read(:journal)
+    some(:look(place, look)) => task_for(:look(place), look.known)
+    some(:digits(place, digits)) => task_for(:digits(place, digits.count), digits.known)
+  }
+}
+
+fn task_for(take query: Query, is_peek: Bool) -> Task {
+  if is_peek { :read(:peek(query)) } else { :survey(query) }
+}
+
+// A query that can no longer be refused.
+type Target = postcard(center: Pace) | walk(Walk)
+
+// A place with a sign counts from `here`.
+fn Query.resolve(self, here: Pace) -> Target {
+  match self {
+    :look(center) => :postcard(place.read(center, here))
+    :digits(start, count) => :walk(Walk(place.read(start, here), count))
+  }
+}
 
 // How long the game has to finish after a signal such as SIGTERM.
 const time_to_stop = 5s
@@ -129,37 +162,20 @@ fn journal_of(hike: Hike) -> Text {
   lines
 }
 
-// A command creates its file only once its command line can't be refused.
-fn set_out(edit kept: Keeper?) {
-  claim (kept is none) == ((old kept) is none)
-  claim if (old kept) is none { HikeFile.save never called }
-
-  if edit kept is some(keeper) { keeper.create_if_missing() }
-}
-
 const postcard_columns = 80
 const postcard_rows = 16
 
-fn print_postcard(center: Pace, edit kept: Keeper?) -> Outcome {
+fn print_postcard(center: Pace, edit source: any Ground) -> Outcome {
   // It shows 8 paces to each side, and a sight at the edge can go on for 3 more.
-  claim before print_ground(hiker, ground) { hiker == center and ground.is_explored(center, 11) }
+  claim before print_ground(hiker, trail) { hiker == center and trail.is_explored(center, 11) }
 
-  // With no hike, it saves nothing.
-  claim (kept is none) == ((old kept) is none)
-  claim if (old kept) is none { HikeFile.save never called }
-
-  set_out(edit kept)
-  var trail = copy kept?.hike.trail else Trail()
-  trail.explore(center, landscape.reach(postcard_columns) + sights.overhang, stretch => {
-    if edit kept is some(keeper) { keeper.learn(stretch) }
-  })
-
-  print_ground(center, trail)
+  ground.explore(edit source, center, landscape.reach(postcard_columns) + sights.overhang)
+  print_ground(center, source.surveyed())
 }
 
 // Any ground that the trail lacks is drawn as fog.
 fn print_ground(center: Pace, trail: Trail) -> Outcome {
-  claim before landscape.draw(_, ground, hiker) { hiker == center and identical(ground, trail) }
+  claim before landscape.draw(_, drawn, hiker) { hiker == center and identical(drawn, trail) }
 
   var frame = Frame((postcard_columns, postcard_rows))
   landscape.draw(edit frame, trail, center)
@@ -167,19 +183,26 @@ fn print_ground(center: Pace, trail: Trail) -> Outcome {
   :success
 }
 
-// The pace after a walk's last.
-fn end_of_walk(start: Pace, count: Count) -> Size {
+// The paces that `digits` prints, all of which are on the trail.
+type Walk { pub readonly start: Pace, pub readonly count: Count }
+  where count - 1 <= last_pace - start
+
+fn Walk.new(start: Pace, count: Count) -> Walk {
+  claim fails == (start + count - 1 > last_pace)
+  claim if succeeds { result.start == start and result.count == count }
+
   if count - 1 > last_pace - start { fail place.Refusal.past_end }
-  start + count
+  Walk { start, count }
 }
 
-// No pace is known whose height is in doubt, so tests pass in surveys of their own.
 fn print_digits(
-  start: Pace,
-  count: Count,
-  edit kept: Keeper?,
-  next_stretch: fn(Pace, Size) -> Stretch,
+  walk: Walk,
+  edit source: any Ground,
+  run_survey: fn(Pace, Size) -> Stretch,
 ) -> Outcome {
+  spec start = walk.start
+  spec count = walk.count
+
   // Whatever land the surveys describe, what's printed is that land from `start` onward.
   claim every land: List<Digit> {
     if succeeds and surveys_describe(land) {
@@ -187,13 +210,8 @@ fn print_digits(
     }
   }
 
-  // It fails only for a walk that would leave the trail, a file that can't be made, or lost output.
-  claim (fails place.Refusal) == (start + count - 1 > last_pace)
-  claim if fails {
-    fails place.Refusal or set_out failed _ or io.write_stdout failed _
-  }
-
-  // Lost output always stops it, before another survey.
+  // It fails only for lost output, which always stops it, before another survey.
+  claim if fails { io.write_stdout failed _ }
   claim every io.write_stdout failed lost { fails io.Error(e) and e.reason == lost.reason }
   claim before heights_from(_, _, _, _) { not io.write_stdout failed _ }
 
@@ -211,14 +229,8 @@ fn print_digits(
     last heights_from returned heights and heights.is_empty()
   }
 
-  // With no hike, it saves nothing.
-  claim (kept is none) == ((old kept) is none)
-  claim if (old kept) is none { HikeFile.save never called }
-
-  end = end_of_walk(start, count)
-  set_out(edit kept)
-
-  var at = start
+  end = walk.start + walk.count
+  var at = walk.start
   while at < end {
     invariant start <= at <= end and io.printed() is some(out) and out.size == at - start
     invariant every land: List<Digit> {
@@ -227,7 +239,7 @@ fn print_digits(
       }
     }
 
-    heights = heights_from(at, end - at, edit kept, next_stretch)
+    heights = heights_from(at, end - at, edit source, run_survey)
     if heights.is_empty() {
       return Outcome.in_doubt.report("rounding leaves the height at pace {at} in doubt")
     }
@@ -240,23 +252,16 @@ fn print_digits(
   :success
 }
 
+// A claim can't ask about the calls of a trait's member, so the claims above ask about this.
 fn heights_from(
   start: Pace,
-  most: Size,
-  edit kept: Keeper?,
-  next_stretch: fn(Pace, Size) -> Stretch,
+  count: Size,
+  edit source: any Ground,
+  run_survey: fn(Pace, Size) -> Stretch,
 ) -> List<Digit> {
-  claim result.size <= most
-  claim (kept is none) == ((old kept) is none)
-  claim result
-    == if kept is some(keeper) {
-      keeper.hike.trail.heights_from(start, min(most, batch_size))
-    } else {
-      next_stretch(start, most).heights.first_items(most)
-    }
+  claim result.size <= count
 
-  if edit kept is some(keeper) { return keeper.heights_from(start, most, next_stretch) }
-  next_stretch(start, most).heights.first_items(most)
+  source.heights_from(start, count, run_survey)
 }
 
 spec fn surveys_describe(land: [Digit]) -> Bool {
@@ -272,7 +277,10 @@ spec fn spells(text: [u8], count: Int, land: [Digit], start: Int) -> Bool {
 }
 
 // A `?` isn't a height, so a line that has one can't exit with 0.
-fn print_known_digits(start: Pace, count: Count, trail: Trail) -> Outcome {
+fn print_known_digits(walk: Walk, trail: Trail) -> Outcome {
+  spec start = walk.start
+  spec count = walk.count
+
   // It prints one character for each pace: its height if the trail has it, and otherwise a `?`.
   claim if succeeds {
     io.printed() is some(out)
@@ -290,13 +298,12 @@ fn print_known_digits(start: Pace, count: Count, trail: Trail) -> Outcome {
       }
   }
 
-  // It fails only for a walk that would leave the trail, or for lost output, which always stops it.
-  claim (fails place.Refusal) == (start + count - 1 > last_pace)
-  claim if fails { fails place.Refusal or io.write_stdout failed _ }
+  // It fails only for lost output, which always stops it.
+  claim if fails { io.write_stdout failed _ }
   claim every io.write_stdout failed lost { fails io.Error(e) and e.reason == lost.reason }
 
-  end = end_of_walk(start, count)
-  var at = start, has_fog = false
+  end = walk.start + walk.count
+  var at = walk.start, has_fog = false
   while at < end {
     invariant start <= at <= end
       and io.printed() is some(out)
@@ -313,19 +320,16 @@ fn print_known_digits(start: Pace, count: Count, trail: Trail) -> Outcome {
   if has_fog { Outcome.in_fog.report("the paces marked ? are still in fog") } else { :success }
 }
 
-// A peek shows what a hike already has. It neither surveys nor holds the hike's file.
-fn Command.is_peek(self) -> Bool {
-  self is :look(_, LookOptions { known: true }) | :digits(_, DigitsOptions { known: true, .. })
-}
+fn run(options: Options) -> Outcome {
+  spec command = options.command
 
-fn run(command: Command?, file: Path?, edit kept: Keeper?) -> Outcome {
   // Each command goes to the place that was typed.
   claim before place.read(typed, from) {
     if command is some(:look(asked, _) | :digits(asked, _)) {
       typed == asked
-        and if command?.is_peek() == true {
+        and if is_peek(command) {
           any hike_file.read returned hike { from == hike.pace }
-        } else if file is none {
+        } else if options.hike is none {
           from == 0
         } else {
           any Keeper.open returned keeper { from == keeper.hike.pace }
@@ -334,12 +338,7 @@ fn run(command: Command?, file: Path?, edit kept: Keeper?) -> Outcome {
   }
 
   claim before print_postcard(center, _) { last place.read returned pace and pace == center }
-  claim before print_digits(start, count, _, _) {
-    last place.read returned pace
-      and pace == start
-      and command is some(:digits(_, asked))
-      and count == asked.count
-  }
+  claim before print_digits(walk, _, _) { is_as_typed(walk, command) }
 
   // A peek shows the ground of the hike that it read, at the place that was typed.
   claim before print_ground(center, trail) {
@@ -348,44 +347,69 @@ fn run(command: Command?, file: Path?, edit kept: Keeper?) -> Outcome {
       and every hike_file.read returned hike { identical(trail, hike.trail) }
   }
 
-  claim before print_known_digits(start, count, trail) {
-    last place.read returned pace
-      and pace == start
-      and command is some(:digits(_, asked))
-      and count == asked.count
+  claim before print_known_digits(walk, trail) {
+    is_as_typed(walk, command)
       and last hike_file.read returned hike
       and identical(trail, hike.trail)
   }
 
   // Without a file, `look` and `digits` keep no hike. `journal` and a peek only ever read.
-  claim if command is some(asked) and (file is none or asked is :journal or asked.is_peek()) {
+  claim if only_reads(command) or (command is not none and options.hike is none) {
     hike_file.open never called and HikeFile.save never called
   }
 
-  claim if hike_file.read called {
-    command is some(asked) and (asked is :journal or asked.is_peek())
-  }
+  claim if hike_file.read called { only_reads(command) }
 
-  is_kept =
-    file is not none and command is some(asked) and not (asked is :journal or asked.is_peek())
-  kept = if is_kept { Keeper.open(hike_file.locate(file)) } else { none }
-  here = kept?.hike.pace else 0
-  match command {
-    none => play(hike_file.locate(file))
-    some(:look(center, look)) if look.known => {
-      hike = hike_file.read(hike_file.locate(file))
-      print_ground(place.read(center, hike.pace), hike.trail)
-    }
-    some(:look(center, _)) => print_postcard(place.read(center, here), edit kept)
-    some(:digits(start, digits)) if digits.known => {
-      hike = hike_file.read(hike_file.locate(file))
-      print_known_digits(place.read(start, hike.pace), digits.count, hike.trail)
-    }
-    some(:digits(start, digits)) =>
-      print_digits(place.read(start, here), digits.count, edit kept, survey.run_to_cover)
-    some(:journal) => print_journal(hike_file.read(hike_file.locate(file)))
+  file = options.hike?.path()
+  match options.task() {
+    :play => play(hike_file.locate(file))
+    :read(reading) => print_saved(reading, hike_file.read(hike_file.locate(file)))
+    :survey(query) if file is none => survey_without_hike(query)
+    :survey(query) => survey_in_hike(query, hike_file.locate(file))
   }
 }
+
+fn print_saved(reading: Reading, hike: Hike) -> Outcome {
+  match reading {
+    :journal => print_journal(hike)
+    :peek(query) => match query.resolve(hike.pace) {
+      :postcard(center) => print_ground(center, hike.trail)
+      :walk(walk) => print_known_digits(walk, hike.trail)
+    }
+  }
+}
+
+fn survey_without_hike(query: Query) -> Outcome {
+  var scratch = Scratch()
+  print_surveyed(query.resolve(0), edit scratch)
+}
+
+fn survey_in_hike(query: Query, location: Location) -> Outcome {
+  var keeper = Keeper.open(location)
+
+  // A refusal leaves from here, so it creates and saves nothing. Any later failure still saves.
+  target = query.resolve(keeper.hike.pace)
+  outcome = {
+    keeper.create_if_missing()
+    print_surveyed(target, edit keeper)
+  } catch e {
+    match e {
+      Trouble(trouble) => report_trouble(trouble)
+      io.Error(lost) => report_lost_output(lost)
+    }
+  }
+
+  keeper.finish(outcome)
+}
+
+fn print_surveyed(target: Target, edit source: any Ground) -> Outcome {
+  match target {
+    :postcard(center) => print_postcard(center, edit source)
+    :walk(walk) => print_digits(walk, edit source, survey.run_to_cover)
+  }
+}
+
+fn report_trouble(trouble: Trouble) -> Outcome { Outcome.file_trouble.report("{trouble}") }
 
 // Ends a command in the same ways that a failed `Console.print` would, but lets it save first.
 fn report_lost_output(lost: io.Error) -> Outcome {
@@ -402,7 +426,7 @@ fn main() -> u8 {
       and (result == 1) == (print_digits returned :in_doubt)
   }
 
-  claim after print_digits(_, _, _, _) returned :success {
+  claim after print_digits(_, _, _) returned :success {
     result == 0 or (result == 3 and HikeFile.finish returned :file_trouble)
   }
 
@@ -420,12 +444,15 @@ fn main() -> u8 {
     ..,
   } {
     result == 2
-      or (result == 3 and (hike_file.locate failed _ or Keeper.open failed _))
+      or (result == 3
+        and (hike_file.locate failed _
+          or Keeper.open failed _
+          or Keeper.create_if_missing failed _))
       or print_digits called
   }
 
   // With --known it ends as its walk does, unless it's refused or its output is lost.
-  claim after print_known_digits(_, _, _) returned outcome {
+  claim after print_known_digits(_, _) returned outcome {
     result == if outcome is :success { 0 } else { 4 }
   }
 
@@ -462,14 +489,29 @@ fn main() -> u8 {
   claim if succeeds and result == 2 { HikeFile.save never called }
 
   options = cli.read<Options>("pi-hike") catch e { return cli.report(e) }
-  var kept: Keeper? = none
-  outcome = run(options.command, options.hike?.path(), edit kept) catch e {
+  outcome = run(options) catch e {
     match e {
       place.Refusal(refusal) => Outcome.refused.report("{refusal.message}")
-      Trouble(trouble) => Outcome.file_trouble.report("{trouble}")
+      Trouble(trouble) => report_trouble(trouble)
       io.Error(lost) => report_lost_output(lost)
     }
   }
 
-  (if edit kept is some(keeper) { keeper.finish(outcome) } else { outcome }).exit_code
+  outcome.exit_code
+}
+
+// What the claims mean
+
+spec fn is_peek(command: Command?) -> Bool {
+  command
+    is some(:look(_, LookOptions { known: true }) | :digits(_, DigitsOptions { known: true, .. }))
+}
+
+spec fn only_reads(command: Command?) -> Bool { command is some(:journal) or is_peek(command) }
+
+spec fn is_as_typed(walk: Walk, command: Command?) -> Bool {
+  last place.read returned pace
+    and pace == walk.start
+    and command is some(:digits(_, asked))
+    and walk.count == asked.count
 }

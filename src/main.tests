@@ -118,8 +118,15 @@ fn short_of_doubt(start: Pace, _count: Size) -> Stretch {
 // Stands in for main.
 fn walk_with_doubt(start: Pace, count: Count, has_file: Bool) -> u8 {
   {
-    var kept: Keeper? = if has_file { Keeper.open(hike_file.locate("my.hike")) } else { none }
-    print_digits(start, count, edit kept, short_of_doubt).exit_code
+    walk = Walk(start, count)
+    if has_file {
+      var keeper = Keeper.open(hike_file.locate("my.hike"))
+      keeper.create_if_missing()
+      print_digits(walk, edit keeper, short_of_doubt).exit_code
+    } else {
+      var scratch = Scratch()
+      print_digits(walk, edit scratch, short_of_doubt).exit_code
+    }
   } catch _ {
     2
   }

@@ -2,7 +2,6 @@
 import bytes { Bytes }
 import ./fraction { Digit }
 import ./heights { Heights }
-import ./next_survey
 import ./pace { Pace, last_pace }
 import ./survey { Stretch }
 
@@ -71,22 +70,6 @@ pub fn Trail.learn(edit self, stretch: Stretch) {
   }
 }
 
-// Runs surveys until the fog within `reach` of `center` has cleared, and reports each as it ends.
-pub fn Trail.explore(edit self, center: Pace, reach: u16, report: fn(Stretch)) {
-  claim @remembers(old self) and @is_explored(center, reach)
-
-  // If the surveys describe the same land as the trail did, the trail still does.
-  claim every land: List<Digit> {
-    if (old self).describes(land) and surveys_describe(land) { @describes(land) }
-  }
-
-  while next_survey.for_look(self, center, reach) is some(choice) {
-    stretch = choice.run()
-    @learn(stretch)
-    report(stretch)
-  }
-}
-
 // What the claims mean
 
 pub spec fn Trail.remembers(self, earlier: Trail) -> Bool {
@@ -116,22 +99,5 @@ pub spec fn Trail.is_spelled_by(self, text: [u8], start: Int, count: Int) -> Boo
   every pace in start..start + count {
     text.get(pace - start)
       == if @height(pace) is some(height) { fraction.letter_for(height) } else { u8('?') }
-  }
-}
-
-spec fn Trail.describes(self, land: [Digit]) -> Bool {
-  every pace: Int {
-    if @height(pace) is some(height) { land.get(pace) == height }
-  }
-}
-
-spec fn surveys_describe(land: [Digit]) -> Bool {
-  (every survey.run_to_cover returned stretch { is_part_of(stretch, land) })
-    and every survey.run returned stretch { is_part_of(stretch, land) }
-}
-
-spec fn is_part_of(stretch: Stretch, land: [Digit]) -> Bool {
-  every pace in stretch.start..stretch.start + stretch.heights.size {
-    land.get(pace) == stretch.heights[pace - stretch.start]
   }
 }
