@@ -3,8 +3,15 @@ import server/scenarios {
   CommandResult, HostProcess, becomes_true, main_host, read_file_bytes, remove_file, run_command,
   set_disk_fault, start_command, write_file,
 }
+import tasks
 import extra/tui
+import ./digits { Count }
+import ./fraction { Digit }
 import ./hike_format
+import ./keeper { batch_size }
+import ./pace { Pace, last_pace }
+import ./survey { Stretch }
+import ./trail { Trail }
 import ./known
 import ./next_survey
 
@@ -122,10 +129,10 @@ fn walk_with_doubt(start: Pace, count: Count, has_file: Bool) -> u8 {
     if has_file {
       var keeper = Keeper.open(hike_file.locate("my.hike"))
       keeper.create_if_missing()
-      print_digits(walk, edit keeper, short_of_doubt).exit_code
+      digits.print(walk, edit keeper, short_of_doubt).exit_code
     } else {
       var scratch = Scratch()
-      print_digits(walk, edit scratch, short_of_doubt).exit_code
+      digits.print(walk, edit scratch, short_of_doubt).exit_code
     }
   } catch _ {
     2
