@@ -21,9 +21,10 @@ fn run(options: Options) -> Outcome {
   spec command = options.command
 
   // Each command goes to the place that was typed.
-  claim before place.read(typed, from) {
+  claim never uses place.read except [Query.resolve, game.play]
+  claim before Query.resolve(query, from) {
     if command is some(:look(asked, _) | :digits(asked, _)) {
-      typed == asked
+      query.place() == asked
         and if is_peek(command) {
           any hike_file.read returned hike { from == hike.pace }
         } else if options.hike is none {

@@ -62,8 +62,18 @@ pub type Target = postcard(center: Pace) | walk(Walk)
 
 // A place with a sign counts from `here`.
 pub fn Query.resolve(self, here: Pace) -> Target {
+  claim before place.read(typed, from) { typed == @place() and from == here }
+
   match self {
     :look(center) => :postcard(place.read(center, here))
     :digits(start, count) => :walk(Walk(place.read(start, here), count))
+  }
+}
+
+// What the claims mean
+
+pub spec fn Query.place(self) -> Text {
+  match self {
+    :look(typed) | :digits(typed, _) => typed
   }
 }
