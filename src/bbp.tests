@@ -1,5 +1,5 @@
 import big { Nat }
-import ./known
+import ./reference
 
 fn whole_sum(pace: Pace, width: Width) -> Fraction {
   sum_terms(pace, width, 0, term_count(pace, width))
@@ -15,11 +15,11 @@ fn Fraction.as_number(self) -> Nat {
 
 test "the trailhead has pi's known digits" {
   digits = whole_sum(0, 8).certain_digits(tolerance(0, 8))
-  expect digits.size >= 60 and known.opening.starts_with(fraction.spell(digits))
+  expect digits.size >= 60 and reference.opening.starts_with(fraction.spell(digits))
 }
 
 test "the sum is within its tolerance of pi, as Machin's formula gives it" {
-  pi = known.machin_digits(700)
+  pi = reference.machin_digits(700)
   width = each(2, 8, 11)
   digit_count = width * word_digits
   for pace in List.filled_by(70, n => n) + [255, 256, 600] {
@@ -37,7 +37,7 @@ type Denominator = Int where 1 <= it < 1 << 47
 test "a power's fraction is what big numbers give" (bits: u16, denominator: Denominator) {
   fraction_bits = 256
   units = Int(bits) % 1024
-  exact = known.divide(Nat.from_u64(1).shl(units), u64(denominator)).low_bits(fraction_bits)
+  exact = reference.divide(Nat.from_u64(1).shl(units), u64(denominator)).low_bits(fraction_bits)
   var columns = List<Column>.filled(fraction_bits / word_bits, 0)
   add_power_over(edit columns, 1, units - fraction_bits, denominator)
   expect fraction.from_columns(columns).as_number() == exact

@@ -1,7 +1,7 @@
 import random
-import ./known
 import ./modular
 import ./plain_shares
+import ./reference
 import ./shares { Class }
 import ./sieve { Sieve }
 
@@ -22,9 +22,9 @@ fn agrees_by(denominator: Int, terms: Int, stride: Int, class: Class, near: Int)
   var totals = Totals(4)
   segment = Sieve(stride, sieve.odd_primes((first + 100 * stride).isqrt())).segment(first, count)
   add_shares(edit totals, terms, segment, denominator)
-  expected =
-    candidates.filter(known.is_prime).map(prime => (plain_shares.share(terms, prime, prime), prime))
-  known.is_sum_of(totals.sum(), expected, tolerance: expected.size)
+  expected = candidates.filter(reference.is_prime)
+    .map(prime => (plain_shares.share(terms, prime, prime), prime))
+  reference.is_sum_of(totals.sum(), expected, tolerance: expected.size)
 }
 
 test "the shares are the plain ones on both sides of every band's edge" {
@@ -71,8 +71,8 @@ test "the seed is right for the smallest prime that can share it with a larger o
   var primes = [F64(largest); batch_size], weighed = [0.0; batch_size], totals = Totals(4)
   (primes[0], weighed[0], weighed[1]) = (F64(smallest), 1.0, 1.0)
   add_groups(edit totals, primes, weighed, 1, Power.biased(twos, smallest, largest))
-  expected = [smallest, largest].map(prime => (known.power_modulo(2, twos, prime), prime))
-  expect known.is_sum_of(totals.sum(), expected, tolerance: 2)
+  expected = [smallest, largest].map(prime => (reference.power_modulo(2, twos, prime), prime))
+  expect reference.is_sum_of(totals.sum(), expected, tolerance: 2)
 }
 
 test "the largest residue of the largest narrow prime is squared exactly" {

@@ -1,10 +1,10 @@
-import ./known
+import ./reference
 
 type NearPace = Int where 0 <= it <= 300
 type Visits = List<NearPace> where it.size <= 6
 
 test "the ground is pi, in whatever order it's explored" (visits: Visits) {
-  pi = known.machin_digits(400)
+  pi = reference.machin_digits(400)
   var scratch = Scratch()
   for center in visits {
     explore(edit scratch, center, 30)
@@ -58,7 +58,8 @@ type PatchSize = Int where 1 <= it <= 25
 type Patches = List<(PatchStart, PatchSize)> where it.size <= 5
 
 fn patched(patches: [(PatchStart, PatchSize)]) -> Trail {
-  pi = known.machin_digits(140).bytes.map(letter => Digit(letter.to_digit(16) else panic("hex")))
+  pi = reference.machin_digits(140).bytes
+    .map(letter => Digit(letter.to_digit(16) else panic("hex")))
   var trail = Trail()
   for (start, size) in patches {
     trail.learn(Stretch { start, heights: pi[start..start + size] })

@@ -1,4 +1,4 @@
-import ./known
+import ./reference
 
 const reach: u16 = 12
 
@@ -37,7 +37,7 @@ type Move = walk(Direction, u8) | teleport(NearPace) | back
 type Moves = List<Move> where it.size <= 6
 
 test "the ground underfoot is pi, however the hiker got there" (moves: Moves) {
-  pi = known.machin_digits(700)
+  pi = reference.machin_digits(700)
   var hike = Hike(), expected = 0, departures = List<Int>()
   for move in moves {
     match move {

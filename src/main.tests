@@ -9,19 +9,19 @@ import ./digits { Count }
 import ./fraction { Digit }
 import ./hike_format
 import ./keeper { batch_size }
+import ./next_survey
 import ./pace { Pace, last_pace }
+import ./reference
 import ./survey { Stretch }
 import ./trail { Trail }
-import ./known
-import ./next_survey
 
 fn with_tool(scene: fn()) { scenarios.run(main, autostart: false, scene) }
 
 test "digits prints pi, across several stretches" with scenarios {
   with_tool(() => {
-    expect run_command("digits 0") == CommandResult { stdout: "{known.opening[..32]}\n" }
+    expect run_command("digits 0") == CommandResult { stdout: "{reference.opening[..32]}\n" }
     expect run_command("digits 1 -n 1") == CommandResult { stdout: "2\n" }
-    expect run_command("digits 7 -n 293").stdout == "{known.machin_digits(300)[7..]}\n"
+    expect run_command("digits 7 -n 293").stdout == "{reference.machin_digits(300)[7..]}\n"
   })
 }
 
@@ -36,7 +36,7 @@ test "digits refuses what isn't on the trail" with scenarios {
 
 test "a place on the command line can be written in any of the game's ways" with scenarios {
   with_tool(() => {
-    expect run_command("digits 2^6 -n 4").stdout == "{known.opening[64..68]}\n"
+    expect run_command("digits 2^6 -n 4").stdout == "{reference.opening[64..68]}\n"
     expect run_command("digits 3.14")
       == CommandResult { exit_code: 2, stderr: "pi-hike: that falls between two paces\n" }
   })
@@ -264,7 +264,7 @@ test "digits creates a hike, and adds to its ground" with scenarios {
     expect run_command("digits 1441 -n 3 --hike my.hike") == CommandResult { stdout: "E1F\n" }
     expect saved_hike().trail.heights_from(1441, 3) == [0xE, 1, 0xF]
     walk = run_command("digits +1,400 -n 120 --hike my.hike")
-    expect walk == CommandResult { stdout: "{known.machin_digits(1520)[1400..]}\n" }
+    expect walk == CommandResult { stdout: "{reference.machin_digits(1520)[1400..]}\n" }
     expect saved_hike().trail.heights_from(1400, 120).size == 120
     expect run_command("journal --hike my.hike").stdout == "pace 0\nsights 0/11\n"
   })
@@ -287,7 +287,7 @@ test "digits prints the same heights across a short known stretch" with scenario
 }
 
 test "digits prints the same heights up to a long known stretch, and on it" with scenarios {
-  pi = known.machin_digits(1700)
+  pi = reference.machin_digits(1700)
   with_tool(() => {
     expect run_command("digits 200 -n 1500 --hike b.hike")
       == CommandResult { stdout: "{pi[200..]}\n" }
@@ -752,7 +752,7 @@ test "whatever fails during a game, its file is the hike as it was at some momen
 
     hike = saved_hike()
     expect moments.has((hike.pace, hike.departures.map(pace => Int(pace))))
-    expect fraction.spell(hike.trail.heights_from(0, 80)) == known.opening[..80]
+    expect fraction.spell(hike.trail.heights_from(0, 80)) == reference.opening[..80]
   })
 }
 
@@ -850,7 +850,7 @@ test "digits --known prints pi on each patch of known ground, and nowhere else" 
   start: NearPace,
   count: ShortWalk,
 ) with scenarios {
-  pi = known.machin_digits(300)
+  pi = reference.machin_digits(300)
   var hike = Hike(), map = List.filled(300, u8('?'))
   for (first, size) in patches {
     letters = pi.bytes[first..first + size]

@@ -1,7 +1,7 @@
 // A prime power's share, straight from its definition, for the tests to compare with.
 import ./bbp { Part }
 import ./fraction { Fraction }
-import ./known
+import ./reference
 import ./shares { Rounds }
 
 // The numerator of the share of `modulus`, a power of `prime`, in the terms from `first` to before
@@ -18,8 +18,8 @@ pub fn part_share(terms: Int, prime: Int, modulus: Int, part: Part, first: Int, 
       * modulus {
     cofactor = denominator / modulus
     if cofactor % prime == 0 { continue }
-    power = known.power_modulo(2, 4 * (terms - denominator / part.stride) + part.shift, modulus)
-    inverse = known.power_modulo(cofactor, modulus - modulus / prime - 1, modulus)
+    power = reference.power_modulo(2, 4 * (terms - denominator / part.stride) + part.shift, modulus)
+    inverse = reference.power_modulo(cofactor, modulus - modulus / prime - 1, modulus)
     sum = (sum + part.sign * Int(i128(power) * inverse % modulus)).floor_mod(modulus)
   }
 
@@ -43,7 +43,7 @@ pub fn by_periods(
   skipped = periods * modulus * modulus
   closing =
     parts.sum(part => part_share(terms, prime, modulus, part, skipped + first, skipped + end))
-  ratio = known.power_modulo((modulus + 1) / 2, 4 * modulus * modulus, modulus)
+  ratio = reference.power_modulo((modulus + 1) / 2, 4 * modulus * modulus, modulus)
   [Int(geometric_sum(ratio, periods, modulus) * opening % modulus), closing % modulus]
 }
 
@@ -63,12 +63,16 @@ test "the shares add up to the head of the series" {
     var fractions = List<(Int, Int)>()
     for prime in 3..8 * terms {
       var modulus = prime
-      while known.is_prime(prime) and modulus < 8 * terms {
+      while reference.is_prime(prime) and modulus < 8 * terms {
         fractions.push((share(terms, prime, modulus), modulus))
         modulus *= prime
       }
     }
 
-    expect known.is_sum_of(bbp.sum_terms(terms + 1, 8, 0, terms), fractions, tolerance: 4 * terms)
+    expect reference.is_sum_of(
+      bbp.sum_terms(terms + 1, 8, 0, terms),
+      fractions,
+      tolerance: 4 * terms,
+    )
   }
 }

@@ -1,8 +1,8 @@
 import random
-import ./known
 import ./lanes
 import ./pace { last_pace }
 import ./plain_shares
+import ./reference
 
 fn sum_of_jobs(plan: Plan) -> Estimate {
   var sum = fraction.nothing(plan.width)
@@ -17,7 +17,7 @@ fn agrees_with_plain_sum(pace: Pace, width: Width) -> Bool {
   plain = fraction.Fraction { words: wide.words[..width] }
   found = sum_of_jobs(Plan(pace, width))
   sum_of_jobs(Plan(pace, width + 2)).value.words[..width] == plain.words
-    and known.is_near(found.value, plain, found.tolerance)
+    and reference.is_near(found.value, plain, found.tolerance)
 }
 
 test "the last pace's denominators are small enough to be exact" {
@@ -84,7 +84,7 @@ fn Plan.moduli_of(self, job: Job) -> List<(Int, Int)> {
   }
 
   for number in job.low / stride * stride + remainder..job.high by stride {
-    if number >= job.low and known.is_prime(number) { found.push((number, number)) }
+    if number >= job.low and reference.is_prime(number) { found.push((number, number)) }
   }
 
   found
@@ -95,7 +95,7 @@ fn powers_between(low: Int, high: Int) -> List<(Int, Int)> {
   for exponent in 2..40 {
     var base = max((F64(low).pow(1.0 / F64(exponent)).to_int() else 0) - 1, 3)
     while base.checked_pow(exponent) is some(power) and power < high {
-      if power >= low and known.is_prime(base) { found.push((base, power)) }
+      if power >= low and reference.is_prime(base) { found.push((base, power)) }
       base += 1
     }
   }
@@ -129,7 +129,7 @@ fn Plan.check_to_the_last_bit(self, job: Job) -> Int {
       .map(numerator => (numerator, modulus))
   )
   found = @run_job(job)
-  expect known.is_rounded_sum_of(found.value, fractions)
+  expect reference.is_rounded_sum_of(found.value, fractions)
   expect found.tolerance >= fractions.count(((numerator, _)) => numerator != 0)
   moduli.size
 }

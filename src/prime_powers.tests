@@ -1,7 +1,7 @@
 import random
-import ./known
 import ./pace { last_pace }
 import ./plain_shares
+import ./reference
 
 // Takes the rounds in pieces of this size.
 fn sum_of(terms: Int, powers: [PrimePower], piece: Int) -> Totals {
@@ -25,7 +25,7 @@ test "every power's share is the plain one, in any number of pieces" (seed: u64)
   powers = between(sieve.odd_primes((8 * terms).isqrt()), 0, 8 * terms)
   expected =
     powers.map(power => (plain_shares.share(terms, power.prime, power.modulus), power.modulus))
-  expect known.is_sum_of(
+  expect reference.is_sum_of(
     sum_of(terms, powers, 5 + rng.below(60)).sum(),
     expected,
     tolerance: 4 * terms,
@@ -35,11 +35,17 @@ test "every power's share is the plain one, in any number of pieces" (seed: u64)
 test "the largest powers' shares are the plain ones, at every scale" {
   for bits in [20, 28, 33, 38, 44] {
     terms = min(1 << bits, last_pace)
-    primes = [3, 5, 89, known.prime_from(terms.isqrt()), known.prime_from((7 * terms).isqrt())]
+    primes = [
+      3,
+      5,
+      89,
+      reference.prime_from(terms.isqrt()),
+      reference.prime_from((7 * terms).isqrt()),
+    ]
     powers = between(primes.map(prime => Prime(prime)), terms / 200, 8 * terms)
     expected =
       powers.map(power => (plain_shares.share(terms, power.prime, power.modulus), power.modulus))
-    expect known.is_sum_of(sum_of(terms, powers, 256).sum(), expected, tolerance: 100)
+    expect reference.is_sum_of(sum_of(terms, powers, 256).sum(), expected, tolerance: 100)
   }
 }
 
@@ -48,9 +54,9 @@ test "at the last pace, a small power's share grows by just the terms that are a
   powers = [PrimePower { prime, modulus }]
   added = 10_007
   before = plain_shares.numerator_of(sum_of(last_pace - added, powers, 256).sum(), modulus)
-  after = before * known.power_modulo(16, added, modulus)
+  after = before * reference.power_modulo(16, added, modulus)
     + plain_shares.share(last_pace, prime, modulus, first: last_pace - added)
-  expect known.is_sum_of(
+  expect reference.is_sum_of(
     sum_of(last_pace, powers, 256).sum(),
     [(after % modulus, modulus)],
     tolerance: 100,

@@ -1,6 +1,6 @@
 import random
-import ./known
 import ./modular
+import ./reference
 
 test "ratios add up to what whole numbers give, at any size and width" (seed: u64) {
   var rng = random.new(seed), ratios = Ratios { count: rng.below(80) }
@@ -10,11 +10,11 @@ test "ratios add up to what whole numbers give, at any size and width" (seed: u6
   for lane in 0..capacity { ratios.numerators[lane] = F64.nan() }
   for lane in 0..ratios.count {
     is_square = rng.below(4) == 0
-    prime = known.prime_from(3 + rng.below(lanes.max_modulus.isqrt() - 999))
+    prime = reference.prime_from(3 + rng.below(lanes.max_modulus.isqrt() - 999))
     modulus = if is_square {
       prime * prime
     } else {
-      known.prime_from(3 + rng.below((lanes.max_modulus - 999) >> rng.below(40)))
+      reference.prime_from(3 + rng.below((lanes.max_modulus - 999) >> rng.below(40)))
     }
 
     numerator = rng.below(modulus) - modulus / 2
@@ -26,12 +26,14 @@ test "ratios add up to what whole numbers give, at any size and width" (seed: u6
 
     inverse = modular.negative_inverse((-denominator).floor_mod(modulus), modulus)
     ratio = modular.multiply(numerator.floor_mod(modulus), inverse, modulus)
-    expected.push((modular.multiply(ratio, known.power_modulo(2, twos, modulus), modulus), modulus))
+    expected.push(
+      (modular.multiply(ratio, reference.power_modulo(2, twos, modulus), modulus), modulus)
+    )
   }
 
   var totals = Totals(width)
   ratios.add_to(edit totals, twos)
-  expect known.is_sum_of(totals.sum(), expected, tolerance: ratios.count)
+  expect reference.is_sum_of(totals.sum(), expected, tolerance: ratios.count)
 }
 
 test "totals stay exact for as many additions as they allow" {
@@ -41,14 +43,18 @@ test "totals stay exact for as many additions as they allow" {
     totals.add(edit remainders, [[9.0; row_size]; row_count], [[1.0 / 9.0; row_size]; row_count])
   }
 
-  expect known.is_sum_of(totals.sum(), [(5 * (rows_size << 15) % 9, 9)], tolerance: rows_size << 15)
+  expect reference.is_sum_of(
+    totals.sum(),
+    [(5 * (rows_size << 15) % 9, 9)],
+    tolerance: rows_size << 15,
+  )
 }
 
 test "the error bound holds when every lane is rounded the same way, by almost half a unit" {
   (width, modulus) = (each(2, 16, 17), 1_000_003)
   half = (modulus + 1) / 2
   numerator =
-    modular.multiply(half - each(0, 1), known.power_modulo(half, 32 * width, modulus), modulus)
+    modular.multiply(half - each(0, 1), reference.power_modulo(half, 32 * width, modulus), modulus)
   nearest = F64(if numerator < half { numerator } else { numerator - modulus })
   var totals = Totals(width)
   for additions in 1..=5 {
@@ -56,8 +62,8 @@ test "the error bound holds when every lane is rounded the same way, by almost h
     moduli = [[F64(modulus); row_size]; row_count]
     totals.add(edit remainders, moduli, lanes.inverses_of(moduli))
     (found, added) = (totals.estimate(), List.filled(additions * rows_size, (numerator, modulus)))
-    expect known.is_sum_of(found.value, added, found.tolerance)
-    expect not known.is_sum_of(found.value, added, found.tolerance * 49 / 100)
+    expect reference.is_sum_of(found.value, added, found.tolerance)
+    expect not reference.is_sum_of(found.value, added, found.tolerance * 49 / 100)
   }
 }
 
@@ -67,7 +73,11 @@ fn rounds_closely(numerator: Int, modulus: Int, width: Width) -> Bool {
   moduli = [[F64(modulus); row_size]; row_count]
   var totals = Totals(width), remainders = [[nearest; row_size]; row_count]
   totals.add(edit remainders, moduli, lanes.inverses_of(moduli))
-  known.is_sum_of(totals.sum(), [(rows_size * numerator, modulus)], tolerance: rows_size / 2 + 1)
+  reference.is_sum_of(
+    totals.sum(),
+    [(rows_size * numerator, modulus)],
+    tolerance: rows_size / 2 + 1,
+  )
 }
 
 // This share of pace 119,809,365 is so near a tie that its inverse's rounding tips it the far way.
@@ -80,7 +90,7 @@ test "the fractions that are nearest to a tie keep within the bound, at any size
 
   // A tie in an earlier word leaves the largest remainder for the next.
   for tied_words in [width, 1 + rng.below(width)] {
-    unit = known.power_modulo(half, 32 * tied_words, modulus)
+    unit = reference.power_modulo(half, 32 * tied_words, modulus)
     expect rounds_closely(modular.multiply(half - rng.below(2), unit, modulus), modulus, width)
   }
 }

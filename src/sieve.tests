@@ -1,5 +1,5 @@
 import random
-import ./known
+import ./reference
 
 fn primes_in(segment: Segment) -> List<Int> {
   var primes = List<Int>()
@@ -14,7 +14,7 @@ fn primes_in(segment: Segment) -> List<Int> {
 test "the odd primes are those that nothing divides" {
   for limit in 0..200 {
     expect odd_primes(limit).map(prime => Int(prime))
-      == List.filled_by(limit + 1, n => n).filter(n => n > 2 and known.is_prime(n))
+      == List.filled_by(limit + 1, n => n).filter(n => n > 2 and reference.is_prime(n))
   }
 }
 
@@ -36,19 +36,20 @@ test "any part of any segment has just its primes" (seed: u64) {
     to = min(from + 100, count)
     candidates = List.filled_by(to - from, at => first + (from + at) * stride)
     expect primes.filter(prime => first + from * stride <= prime < first + to * stride)
-      == candidates.filter(known.is_prime)
+      == candidates.filter(reference.is_prime)
   }
 }
 
 test "a segment beyond the last pace's largest denominator has just its primes" {
   first = 81_000_000_000_011
   segment = Sieve(420, odd_primes(9_000_100)).segment(first, 4000)
-  expect primes_in(segment) == List.filled_by(4000, at => first + 420 * at).filter(known.is_prime)
+  expect primes_in(segment)
+    == List.filled_by(4000, at => first + 420 * at).filter(reference.is_prime)
 }
 
 test "a whole segment hands over just what the plain sieve leaves, up to the last pace" {
   (stride, near) = each((4, 3_000_000), (420, 1 << 29), (4620, 1 << 40), (4620, 80_000_000_000_000))
-  first = known.prime_from(near)
+  first = reference.prime_from(near)
   sieve = Sieve(stride, odd_primes((first + max_candidates * stride).isqrt()))
   for count in [max_candidates, max_candidates / 2 - 63] {
     marks = sieve.plain_marks(first, count)

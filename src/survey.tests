@@ -1,11 +1,11 @@
 import ./bbp
-import ./known
+import ./reference
 
 type NearPace = Int where 0 <= it <= 1000
 type SliceSize = Int where 1 <= it <= 200
 
 test "every stretch near the trailhead is a long piece of pi" {
-  pi = known.machin_digits(300)
+  pi = reference.machin_digits(300)
   for start in 0..200 {
     heights = run(start).heights
     expect heights.size >= 56 and pi[start..].starts_with(fraction.spell(heights))
@@ -31,7 +31,7 @@ test "no term is lost or repeated where jobs meet" {
 test "a wide survey gives a long stretch" {
   heights = run(300, 40).heights
   expect heights.size >= 312
-    and known.machin_digits(620)[300..].starts_with(fraction.spell(heights))
+    and reference.machin_digits(620)[300..].starts_with(fraction.spell(heights))
 }
 
 test "a walk's surveys are as wide as it needs, where that pays" {
@@ -44,7 +44,7 @@ test "asking for the most paces that a survey covers makes it no narrower" (star
 }
 
 test "a survey for a few heights has them all" {
-  pi = known.machin_digits(800)
+  pi = reference.machin_digits(800)
   for start in 490..700 by 7 {
     heights = run_to_cover(start, 1 + start % 30).heights
     expect heights.size > start % 30 and pi[start..].starts_with(fraction.spell(heights))
@@ -71,7 +71,7 @@ test "a narrow survey that's in doubt is tried again at the usual width, and no 
 
 // With only 16 digits, the last few are wrong unless the bound holds them back.
 test "the narrowest survey's last heights are pi's too, where the shares do most of the rounding" {
-  pi = known.machin_digits(3100)
+  pi = reference.machin_digits(3100)
   for start in 3000..3060 {
     heights = run(start, 2).heights
     expect heights.size >= 8 and pi[start..].starts_with(fraction.spell(heights))
