@@ -1,3 +1,4 @@
+import ./made_up
 import ./reference
 
 type NearPace = Int where 0 <= it <= 300
@@ -58,13 +59,9 @@ type PatchSize = Int where 1 <= it <= 25
 type Patches = List<(PatchStart, PatchSize)> where it.size <= 5
 
 fn patched(patches: [(PatchStart, PatchSize)]) -> Trail {
-  pi = reference.machin_digits(140).bytes
-    .map(letter => Digit(letter.to_digit(16) else panic("hex")))
+  pi = reference.machin_digits(140)
   var trail = Trail()
-  for (start, size) in patches {
-    trail.learn(Stretch { start, heights: pi[start..start + size] })
-  }
-
+  for (start, size) in patches { trail.learn(made_up.spelled(start, pi[start..start + size])) }
   trail
 }
 

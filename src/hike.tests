@@ -1,3 +1,4 @@
+import ./made_up { flat }
 import ./reference
 
 const reach: u16 = 12
@@ -26,7 +27,7 @@ test "a survey outlasts a few steps away from it, but not a teleport" {
   var hike = Hike()
   hike.teleport(1000)
   expect hike.wanted_survey(976, reach) == 976
-  hike.learn(Stretch { start: 976, heights: List.filled(50, 7) })
+  hike.learn(flat(976, 50))
   expect hike.wanted_survey(1026, reach) == 1026
   hike.teleport(1090)
   expect hike.wanted_survey(1026, reach) == 1066

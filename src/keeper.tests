@@ -1,4 +1,5 @@
 import system { FakeDisk }
+import ./made_up { flat }
 import ./survey
 
 with Fs, Disk, FileInfo, FileControl = FakeDisk.new()
@@ -6,18 +7,13 @@ with Fs, Disk, FileInfo, FileControl = FakeDisk.new()
 // This far out, each survey takes seconds.
 const far = 10_000_000_000
 
-// Stands in for a survey.
-fn flat(start: Pace, count: Size) -> Stretch {
-  Stretch { start, heights: List.filled(min(count, survey.most_paces(start)), 7) }
-}
-
 // Walks `count` paces from `far`, and returns the start and the length of each survey.
 fn surveys_on_walk(hike: Hike, count: Size) -> List<(Int, Int)> {
   var keeper = Keeper { hike, file: hike_file.open(hike_file.locate("my.hike")).0 }
   var surveys = List<(Int, Int)>(), at = far
   while at < far + count {
     at += keeper.heights_from(at, far + count - at, (start, paces) => {
-      stretch = flat(start, paces)
+      stretch = flat(start, min(paces, survey.most_paces(start)))
       surveys.push((start, stretch.heights.size))
       stretch
     }).size

@@ -1,3 +1,4 @@
+import ./made_up
 import ./pace { last_pace }
 import ./sights { Sight }
 import ./survey { Stretch }
@@ -53,7 +54,7 @@ type Crowd = List<Sight> where it.size <= 5
 // A block that was drawn over would make its mountain too short.
 test "no label or hiker covers a mountain, on a frame of any height" (crowd: Crowd, spare: u8) {
   letters = crowd.map(sight => sight.spelling).join("").first_bytes(16)
-  heights = letters.bytes.map(letter => Digit(letter.to_digit(16) else panic("it's hex")))
+  heights = made_up.heights_of(letters)
   ridge_rows = 2 + Int(spare) % 15
   rows = picture(1000, heights, hiker: 1008, (80, ridge_rows + 4))
   for at, height in heights {

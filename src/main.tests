@@ -9,6 +9,7 @@ import ./digits { Count }
 import ./fraction { Digit }
 import ./hike_format
 import ./keeper { batch_size }
+import ./made_up
 import ./next_survey
 import ./pace { Pace, last_pace }
 import ./reference
@@ -853,10 +854,9 @@ test "digits --known prints pi on each patch of known ground, and nowhere else" 
   pi = reference.machin_digits(300)
   var hike = Hike(), map = List.filled(300, u8('?'))
   for (first, size) in patches {
-    letters = pi.bytes[first..first + size]
-    map[first..first + size].copy_from(letters)
-    heights = letters.map(letter => Digit(letter.to_digit(16) else panic("it's hex")))
-    hike.learn(Stretch { start: first, heights })
+    letters = pi[first..first + size]
+    map[first..first + size].copy_from(letters.bytes)
+    hike.learn(made_up.spelled(first, letters))
   }
 
   line = map[start..start + count].utf8_lossy()

@@ -1,5 +1,5 @@
+import ./made_up { flat }
 import ./pace { last_pace }
-import ./trail { flat }
 
 test "a survey is centered on a new place, and then extends the ground each way" {
   var trail = Trail()

@@ -1,11 +1,9 @@
-import ./fraction
-import ./survey { Stretch }
+import ./made_up
 
 // A trail whose heights start at pace 100.
 fn trail_of(spelling: Str) -> Trail {
   var trail = Trail()
-  heights = spelling.bytes.map(letter => fraction.Digit(letter.to_digit(16) else panic("it's hex")))
-  trail.learn(Stretch { start: 100, heights })
+  trail.learn(made_up.spelled(100, spelling))
   trail
 }
 

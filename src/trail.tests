@@ -1,8 +1,7 @@
 import sim
 import tasks
+import ./made_up { flat }
 import ./pace { last_pace }
-
-pub fn flat(start: Pace, size: Size) -> Stretch { Stretch { start, heights: List.filled(size, 7) } }
 
 test "a stretch is remembered wherever it falls, and nothing around it is" {
   (start, size) = (each(0, 1, 63, 64, last_pace - 1, last_pace), each(0, 1, 63, 64, 65, 200))

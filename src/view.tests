@@ -1,7 +1,7 @@
 // A Session runs the view with no terminal, and these tests do the scout's work by hand.
 import ./fraction { Digit }
+import ./made_up
 import ./scout { Errand }
-import ./survey { Stretch }
 
 with Scout = Errand()
 
@@ -166,8 +166,7 @@ table Move | keys: Str {
 
 // Makes up ground that spells these hexadecimal digits.
 fn Player.learn(edit self, start: Pace, ground: Str) {
-  heights = ground.bytes.map(letter => Digit(letter.to_digit(16) else panic("it's hex")))
-  @app.hike.learn(Stretch { start, heights })
+  @app.hike.learn(made_up.spelled(start, ground))
 }
 
 // Puts the first sights in the journal, from made-up ground that's out of the way of round paces.
