@@ -256,7 +256,7 @@ fn saved_hike() -> Hike {
 test "without --hike, look and digits touch no file" with scenarios {
   with_tool(() => {
     expect run_command("HOME=/me {each("look 0", "digits 0")}").exit_code == 0
-    expect file_names() == [] and main_host().edit_disk(disk => disk.changes_tried == 0)
+    expect file_names() == [] and changes_tried() == 0
   })
 }
 
@@ -605,29 +605,6 @@ test "a game doesn't write over a file that's damaged while it runs" with scenar
   })
 }
 
-test "quitting puts back a file that was removed after the last save" with scenarios {
-  with_tool(() => {
-    game = start_game()
-    press(game, "t64\r", until: "pace 64   height 9")
-    _ = tasks.sleep(2s)
-    saved = read_file_bytes("my.hike")
-    remove_file("my.hike")
-    game.type_text("q")
-    expect game.wait_for_exit(1s) == 0 and read_file_bytes("my.hike") == saved
-  })
-}
-
-test "quitting says so if the file was cut short after the last save" with scenarios {
-  with_tool(() => {
-    game = start_game()
-    _ = tasks.sleep(2s)
-    write_file("my.hike", "pi-hike\n")
-    game.type_text("q")
-    expect game.wait_for_exit(1s) == 3 and read_file_bytes("my.hike") == "pi-hike\n".bytes
-    expect game.terminal_output().contains(`not saved: "my.hike" has been damaged`)
-  })
-}
-
 // What another program may do to a file that's in use.
 type Mishap = nothing | copied_back | removed | cut_short | altered | other_hike
 
@@ -665,13 +642,16 @@ test "whatever befell its file, a game ends with its hike there, or says that it
   (keys, pace) = each(("", 64), ("l", 65))
   with_tool(() => {
     game = start_resting_game()
+    last_save = read_file_bytes("my.hike")
     foreign = befall(each(Mishap.all))
     code = stop(game, keys, each(Stop.all))
     expect game.wait_for_exit(1s) == if code == 0 and foreign is not none { 3 } else { code }
     expect game.terminal_output().contains(`not saved: "my.hike"`) == (foreign is not none)
     if foreign is none {
       expect_whole_hike(pace)
+      if keys == "" { expect read_file_bytes("my.hike") == last_save }
     } else {
+      expect game.terminal_output().contains(`not saved: "my.hike" has been damaged`)
       expect read_file_bytes("my.hike") == foreign
     }
   })
@@ -726,12 +706,12 @@ test "a resting hiker's file isn't written again" with scenarios {
   with_tool(() => {
     game = start_game()
     _ = tasks.sleep(2s)
-    changes = main_host().edit_disk(disk => disk.changes_tried)
+    changes = changes_tried()
     press(game, "hrt0\rj", until: "Journal")
     _ = tasks.sleep(5s)
     game.type_text("jq")
     expect game.wait_for_exit(1s) == 0
-    expect main_host().edit_disk(disk => disk.changes_tried) == changes
+    expect changes_tried() == changes
   })
 }
 
