@@ -2,13 +2,9 @@
 """Checks the built program's digits against other sources, and what a long jump costs."""
 import os
 import shutil
-import subprocess
 import time
 
-
-def digits(pace, count, *options, **env):
-    command = [os.environ["PROGRAM"], "digits", str(pace), "-n", str(count), *options]
-    return subprocess.check_output(command, env=os.environ | env, text=True).strip()
+from harness import digits, on_cores
 
 
 def machin_digits(count):
@@ -35,7 +31,7 @@ assert jump.startswith("17AF5863EFED8D")
 
 # A place has the same height on any number of cores, and from any start.
 heights = digits(2_000_000, 48)
-assert digits(2_000_000, 48, STET_CORES="1") == heights
+assert digits(2_000_000, 48, env=on_cores(1)) == heights
 for back in (1, 17, 50):
     assert digits(2_000_000 - back, 48 + back)[back:] == heights
 
@@ -55,12 +51,12 @@ assert digits("+999,999", 12) == "626C65E52CB4"
 assert digits("00.5k", 12) == "486AF7C72E99"
 
 # A hike gives the same heights, whether it has all, some or none of them.
-hike = ("--hike", "my.hike")
-assert digits(1441, 3, *hike) == "E1F"
-assert digits("+1,400", 120, *hike) == machin_digits(1520)[1400:]
+hike = "--hike my.hike"
+assert digits(1441, 3, hike) == "E1F"
+assert digits("+1,400", 120, hike) == machin_digits(1520)[1400:]
 for _ in range(2):
-    assert digits("10m", 14, *hike) == "17AF5863EFED8D"
-    assert digits(0, 10_000, *hike) == machin_digits(10_000)
+    assert digits("10m", 14, hike) == "17AF5863EFED8D"
+    assert digits(0, 10_000, hike) == machin_digits(10_000)
 
 
 def work_for(*walks):
@@ -68,11 +64,11 @@ def work_for(*walks):
     shutil.copy("long.hike", "copy.hike")
     began = os.times().children_user
     for pace, count in walks:
-        digits(pace, count, "--hike", "copy.hike", STET_CORES="1")
+        digits(pace, count, "--hike copy.hike", env=on_cores(1))
     return os.times().children_user - began
 
 
 # Known ground at the end of a walk doesn't slow the fog before it.
-digits(20_000, 1_000_000, "--hike", "long.hike")
+digits(20_000, 1_000_000, "--hike long.hike")
 at_once, fog_first = work_for((0, 1_020_000)), work_for((0, 20_000), (0, 1_020_000))
 assert at_once < 2 * fog_first + 0.2, f"it took {at_once:.2f} s, against {fog_first:.2f} s"

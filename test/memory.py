@@ -5,7 +5,10 @@ import subprocess
 import sys
 import time
 
-from game import ENVIRONMENT, PROGRAM, Game
+from harness import Game, digits, on_cores, start
+
+# Each core has buffers of its own, so the limits are for at most four, as a Game has.
+FOUR_CORES = on_cores(4)
 
 if not os.path.exists("/proc/self/status"):
     with open(os.environ["SKIP_FILE"], "w") as reason:
@@ -20,8 +23,7 @@ def peak_kb(process):
 
 
 def command_kb(arguments):
-    command = [PROGRAM, *arguments.split()]
-    with subprocess.Popen(command, stdout=subprocess.DEVNULL, env=ENVIRONMENT) as process:
+    with start(arguments, stdout=subprocess.DEVNULL, env=FOUR_CORES) as process:
         peak = 0
         while process.poll() is None:
             peak = max(peak, peak_kb(process))
@@ -56,15 +58,9 @@ with Game("new.hike") as game:
     game.press("j", until="Journal")
     check("setting out for the last pace", peak_kb(game.process), 15_000)
 
-
-def digits(pace, count, hike):
-    command = [PROGRAM, "digits", str(pace), "-n", str(count), "--hike", hike]
-    subprocess.run(command, stdout=subprocess.DEVNULL, check=True)
-
-
-digits(0, 100_000, "one.hike")
+digits(0, 100_000, "--hike one.hike")
 for stretch in range(2000):
-    digits(stretch * 200, 50, "many.hike")
+    digits(stretch * 200, 50, "--hike many.hike")
 
 for hike in ("one.hike", "many.hike"):
     # Other scripts are running too, so the quickest of a few tries is the one that counts.
@@ -84,16 +80,13 @@ for hike in ("one.hike", "many.hike"):
         check(f"{arguments} in {hike}", command_kb(f"{arguments} --hike {hike}"), 5500)
 
 # This walk is held up by its reader, so that it can be measured though it needs no survey.
-command = [PROGRAM, "digits", "0", "-n", "100000", "--hike", "one.hike"]
-with subprocess.Popen(command, stdout=subprocess.PIPE, bufsize=0, env=ENVIRONMENT) as walk:
+with start("digits 0 -n 100000 --hike one.hike", bufsize=0, env=FOUR_CORES) as walk:
     walk.stdout.read(1)
     check("a long walk over known ground", peak_kb(walk), 4500)
     assert len(walk.stdout.read()) == 100_000
 
 # So is this peek, whose line is far longer than the memory that it may take.
-command = [PROGRAM, "digits", "0", "-n", "20000000", "--known", "--hike", "many.hike"]
-pipes = {"stdout": subprocess.PIPE, "stderr": subprocess.DEVNULL}
-with subprocess.Popen(command, env=ENVIRONMENT, **pipes) as peek:
+with start("digits 0 -n 20000000 --known --hike many.hike", env=FOUR_CORES) as peek:
     peek.stdout.read(19_000_000)
     check("a long peek", peak_kb(peek), 4500)
     assert len(peek.stdout.read()) == 1_000_001

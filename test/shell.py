@@ -5,11 +5,10 @@ import os
 import re
 import resource
 import signal
-import subprocess
 import termios
 import time
 
-from game import PATIENCE, PROGRAM, Game
+from harness import PATIENCE, Game, output_of
 
 
 def wait_for_end(game, job):
@@ -99,6 +98,6 @@ for caught in (signal.SIGTERM, signal.SIGHUP, signal.SIGINT, signal.SIGQUIT):
             check_screen(game.output)
             assert termios.tcgetattr(game.terminal) == settings
 
-        journal = subprocess.check_output([PROGRAM, "journal", "--hike", "my.hike"], text=True)
+        journal = output_of("journal --hike my.hike")
         assert journal.startswith(f"pace {pace}\n"), journal
         os.remove("my.hike")

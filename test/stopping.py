@@ -1,36 +1,24 @@
 #!/usr/bin/env python3
 """Stops the built program in each real way, and checks what's left of its hike."""
+import contextlib
 import os
 import pathlib
 import random
 import resource
 import signal
-import subprocess
 import time
 
-from game import PATIENCE, PROGRAM, Game
-
-
-def run(arguments, **options):
-    options = {"stdout": subprocess.PIPE, "stderr": subprocess.PIPE} | options
-    return subprocess.run([PROGRAM, *arguments.split()], text=True, timeout=PATIENCE, **options)
+from harness import LONG_WALK, PATIENCE, Game, limit_files, output_of, run, start
 
 
 def saved_pace(hike):
-    journal = run(f"journal --hike {hike}")
-    assert journal.returncode == 0, journal
-    return int(journal.stdout.split()[1].replace(",", ""))
+    return int(output_of(f"journal --hike {hike}").split()[1].replace(",", ""))
 
 
 def wait_until_free(hike):
     deadline = time.monotonic() + PATIENCE
     while run(f"digits 0 --hike {hike}").returncode != 0:
         assert time.monotonic() < deadline, f"{hike} is still in use"
-
-
-def limit_files(size):
-    """Stands in for a full disk."""
-    return resource.RLIMIT_FSIZE, (size, resource.RLIM_INFINITY)
 
 
 # Each way of ending saves the very last step.
@@ -100,9 +88,7 @@ line = run("digits 0 -n 200000 --hike read.hike").stdout.encode()
 whole = pathlib.Path("read.hike").read_bytes()
 cut_short = lambda name: os.truncate(name, 9)
 for mishap, code, left in [(os.remove, 0, whole), (cut_short, 3, whole[:9])]:
-    command = [PROGRAM, "digits", "0", "-n", "200000", "--hike", "read.hike"]
-    pipes = {"stdout": subprocess.PIPE, "stderr": subprocess.PIPE}
-    with subprocess.Popen(command, bufsize=0, **pipes) as walk:
+    with start("digits 0 -n 200000 --hike read.hike", bufsize=0) as walk:
         assert walk.stdout.read(1) == b"3"
         mishap("read.hike")
         rest, errors = walk.communicate(timeout=PATIENCE)
@@ -115,24 +101,20 @@ for mishap, code, left in [(os.remove, 0, whole), (cut_short, 3, whole[:9])]:
 pi = run("digits 0 -n 3000").stdout
 chance = random.Random(1)
 for attempt in range(20):
-    command = [PROGRAM, "digits", "0", "-n", "1000000000", "--hike", "walk.hike"]
-    with subprocess.Popen(command, stdout=subprocess.PIPE) as walk:
-        try:
-            assert walk.stdout.read(1) == b"3"
-            for _ in range(chance.randrange(10)):
-                assert "in use" in run("digits 0 --hike walk.hike").stderr
-                assert saved_pace("walk.hike") == 0
-        finally:
-            walk.kill()
+    with start(f"{LONG_WALK} --hike walk.hike") as walk:
+        assert walk.stdout.read(1) == b"3"
+        for _ in range(chance.randrange(10)):
+            assert "in use" in run("digits 0 --hike walk.hike").stderr
+            assert saved_pace("walk.hike") == 0
     assert run("digits 0 -n 3000 --hike walk.hike").stdout == pi
     os.remove("walk.hike")
 
 # Of several runs that start at once, each has its turn or is told that the hike is in use.
 for attempt in range(20):
-    command = [PROGRAM, "digits", "0", "-n", "3000", "--hike", f"race{attempt % 10}.hike"]
-    options = {"stdout": subprocess.PIPE, "stderr": subprocess.PIPE, "text": True}
-    rivals = [subprocess.Popen(command, **options) for _ in range(4)]
-    endings = [(*rival.communicate(timeout=PATIENCE), rival.returncode) for rival in rivals]
+    walk = f"digits 0 -n 3000 --hike race{attempt % 10}.hike"
+    with contextlib.ExitStack() as running:
+        rivals = [running.enter_context(start(walk, text=True)) for _ in range(4)]
+        endings = [(*rival.communicate(timeout=PATIENCE), rival.returncode) for rival in rivals]
     assert (pi, "", 0) in endings, endings
     for output, errors, code in endings:
         assert (output, code) == (pi, 0) or (output, code, "in use" in errors) == ("", 3, True)

@@ -1,10 +1,11 @@
-"""Plays the built game, PROGRAM, on a terminal of its own. The other scripts import this."""
+"""How the scripts run the built program, as a command or as a game on a terminal of its own."""
 import codecs
 import contextlib
 import fcntl
 import os
 import pty
 import re
+import resource
 import select
 import subprocess
 import termios
@@ -14,11 +15,50 @@ PROGRAM = os.environ["PROGRAM"]
 PATIENCE = 120
 ROWS, COLUMNS = 24, 80
 
-# Each core has buffers of its own, so the limits on memory are for at most four.
-ENVIRONMENT = os.environ | {"STET_CORES": "4", "TERM": "xterm-256color"}
+# This would take days if it went on surveying.
+LONG_WALK = "digits 0 -n 1000000000"
+
+PIPES = {"stdout": subprocess.PIPE, "stderr": subprocess.PIPE}
 
 # A control sequence, or else one character.
 TOKEN = re.compile(r"\x1b\[([0-?]*)[ -/]*([@-~])|[^\x1b]")
+
+
+def on_cores(count):
+    """An environment in which the program uses at most this many cores."""
+    return os.environ | {"STET_CORES": str(count)}
+
+
+def run(arguments, **options):
+    """Runs a command to its end. The options are those of `subprocess.run`."""
+    command = [PROGRAM, *arguments.split()]
+    return subprocess.run(command, text=True, timeout=PATIENCE, **PIPES | options)
+
+
+def output_of(arguments, **options):
+    """What a command prints, which has to succeed."""
+    ended = run(arguments, **options)
+    assert ended.returncode == 0, ended
+    return ended.stdout
+
+
+def digits(place, count, flags="", **options):
+    return output_of(f"digits {place} -n {count} {flags}", **options).strip()
+
+
+@contextlib.contextmanager
+def start(arguments, **options):
+    """Starts a command, whose output is bytes, and kills it if it outlasts the block."""
+    with subprocess.Popen([PROGRAM, *arguments.split()], **PIPES | options) as process:
+        try:
+            yield process
+        finally:
+            process.kill()
+
+
+def limit_files(size):
+    """Stands in for a full disk."""
+    return resource.RLIMIT_FSIZE, (size, resource.RLIM_INFINITY)
 
 
 class Game:
@@ -33,7 +73,7 @@ class Game:
             stdin=inner,
             stdout=inner,
             stderr=inner if in_shell else subprocess.PIPE,
-            env=ENVIRONMENT | {"HISTFILE": ""},
+            env=on_cores(4) | {"TERM": "xterm-256color", "HISTFILE": ""},
             start_new_session=True,
             preexec_fn=lambda: fcntl.ioctl(0, termios.TIOCSCTTY, 0),
         )
