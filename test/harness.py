@@ -46,6 +46,10 @@ def digits(place, count, flags="", **options):
     return output_of(f"digits {place} -n {count} {flags}", **options).strip()
 
 
+def saved_pace(hike):
+    return int(output_of(f"journal --hike {hike}").split()[1].replace(",", ""))
+
+
 @contextlib.contextmanager
 def start(arguments, **options):
     """Starts a command, whose output is bytes, and kills it if it outlasts the block."""
@@ -59,6 +63,16 @@ def start(arguments, **options):
 def limit_files(size):
     """Stands in for a full disk."""
     return resource.RLIMIT_FSIZE, (size, resource.RLIM_INFINITY)
+
+
+def check(steps):
+    """Runs a function at once, in an empty folder, where it may leave only hikes."""
+    print(steps.__name__, flush=True)
+    os.mkdir(steps.__name__)
+    os.chdir(steps.__name__)
+    steps()
+    assert all(name.endswith(".hike") for name in os.listdir()), os.listdir()
+    os.chdir("..")
 
 
 class Game:

@@ -1,7 +1,6 @@
 #!/usr/bin/env python3
 """Peeks with the built program at hikes that are in use, and checks that they're undisturbed."""
 import os
-import signal
 import subprocess
 
 from harness import LONG_WALK, PATIENCE, Game, digits, output_of, run, start
@@ -56,13 +55,3 @@ with start(f"{LONG_WALK} --hike my.hike", stdout=subprocess.DEVNULL) as walk:
         assert 30_000 - line.count("?") >= had
         had = 30_000 - line.count("?")
     assert walk.poll() is None
-
-# A signal ends a command at once, whether or not it's a peek.
-for stop in (signal.SIGINT, signal.SIGTERM):
-    for flag in ("", "--known"):
-        # If the tests are run in the background, they inherit a SIGINT that's ignored.
-        heed_ctrl_c = lambda: signal.signal(signal.SIGINT, signal.SIG_DFL)
-        with start(f"{LONG_WALK} --hike my.hike {flag}", preexec_fn=heed_ctrl_c) as walk:
-            assert walk.stdout.read(1) == b"3"
-            walk.send_signal(stop)
-            assert (walk.wait(PATIENCE), walk.stderr.read()) == (-stop, b"")

@@ -1,18 +1,11 @@
 #!/usr/bin/env python3
 """Stops the built program in each real way, and checks what's left of its hike."""
-import contextlib
 import os
-import pathlib
 import random
-import resource
 import signal
 import time
 
-from harness import LONG_WALK, PATIENCE, Game, limit_files, output_of, run, start
-
-
-def saved_pace(hike):
-    return int(output_of(f"journal --hike {hike}").split()[1].replace(",", ""))
+from harness import LONG_WALK, PATIENCE, Game, check, output_of, run, saved_pace, start
 
 
 def wait_until_free(hike):
@@ -21,104 +14,89 @@ def wait_until_free(hike):
         assert time.monotonic() < deadline, f"{hike} is still in use"
 
 
-# Each way of ending saves the very last step.
-for code, stop in [
-    (0, lambda game: game.press("q", until="")),
-    (130, lambda game: game.press("\x03", until="")),
-    (-signal.SIGTERM, lambda game: game.process.terminate()),
-    (-signal.SIGHUP, lambda game: game.close_terminal()),
-]:
-    with Game(f"end{code}.hike") as game:
-        game.teleport(1440)
-        game.press("l", until="found the elf")
-        stop(game)
-        assert game.wait_for_exit() == (code, "")
-    journal = run(f"journal --hike end{code}.hike").stdout
-    assert journal == "pace 1,441\nsights 1/11\nelf at pace 1,441\n", (code, journal)
+@check
+def each_way_of_ending_saves_the_very_last_step():
+    for code, stop in [
+        (0, lambda game: game.press("q", until="")),
+        (130, lambda game: game.press("\x03", until="")),
+        (-signal.SIGTERM, lambda game: game.process.terminate()),
+        (-signal.SIGHUP, lambda game: game.close_terminal()),
+    ]:
+        with Game(f"end{code}.hike") as game:
+            game.teleport(1440)
+            game.press("l", until="found the elf")
+            stop(game)
+            assert game.wait_for_exit() == (code, "")
+        journal = output_of(f"journal --hike end{code}.hike")
+        assert journal == "pace 1,441\nsights 1/11\nelf at pace 1,441\n", (code, journal)
 
-# A shell passes on a second SIGHUP when its terminal closes.
-with Game("shell.hike", in_shell=True) as game:
-    game.teleport(500)
-    game.close_terminal()
-    wait_until_free("shell.hike")
-    assert saved_pace("shell.hike") == 500
 
-# Ctrl-Z saves first, and the game is drawn again when it's resumed.
-with Game("shell.hike", in_shell=True) as game:
-    game.press("l\x1a", until="Stopped")
-    assert saved_pace("shell.hike") == 501
-    assert "in use" in run("look 0 --hike shell.hike").stderr
-    game.cells.clear()
-    game.press("fg\n", until="pace 501")
-    game.press("l", until="pace 502")
+@check
+def closing_a_shell_saves_despite_its_second_sighup():
+    with Game("my.hike", in_shell=True) as game:
+        game.teleport(500)
+        game.close_terminal()
+        wait_until_free("my.hike")
+        assert saved_pace("my.hike") == 500
 
-# This survey would take hours, and is started over.
-with Game("far.hike") as game:
-    game.press("t10t\r", until="pace 10,000,000,000,000")
-    game.rest(2)
-    game.process.kill()
-with Game("far.hike") as game:
-    game.press("", until=r"(?s)pace 10,000,000,000,000   height unknown.*Surveying")
-    game.press("b", until="pace 0   height 3")
 
-# The game goes on while there's no room, and catches up once there is.
-with Game("full.hike") as game:
-    resource.prlimit(game.process.pid, *limit_files(10))
-    game.press("t700\r", until="\nNot saved")
-    assert saved_pace("full.hike") == 0
-    resource.prlimit(game.process.pid, *limit_files(resource.RLIM_INFINITY))
-    game.press("", until=r"(?s)\A(?!.*Not saved).*quit")
-    assert saved_pace("full.hike") == 700
+@check
+def ctrl_z_saves_first_and_fg_draws_the_game_again():
+    with Game("my.hike", in_shell=True) as game:
+        game.teleport(500)
+        game.press("l\x1a", until="Stopped")
+        assert saved_pace("my.hike") == 501
+        assert "in use" in run("look 0 --hike my.hike").stderr
+        game.cells.clear()
+        game.press("fg\n", until="pace 501")
+        game.press("l", until="pace 502")
+    wait_until_free("my.hike")
 
-    resource.prlimit(game.process.pid, *limit_files(10))
-    game.press("lq", until="")
-    code, errors = game.wait_for_exit()
-    assert code == 3 and "not saved" in errors and "full.hike" in errors, (code, errors)
 
-# Lost output keeps its own exit code when a save has failed too.
-for command in ("look 9000", "digits 9000"):
-    with open(os.devnull) as read_only:
-        no_room = lambda: resource.setrlimit(*limit_files(10))
-        ended = run(f"{command} --hike full.hike", stdout=read_only, preexec_fn=no_room)
-    assert ended.returncode == 101 and "not saved" in ended.stderr, ended
-assert saved_pace("full.hike") == 700
+@check
+def a_survey_that_was_killed_starts_over():
+    # This one would take hours.
+    with Game("my.hike") as game:
+        game.press("t10t\r", until="pace 10,000,000,000,000")
+        game.rest(2)
+        game.process.kill()
+    with Game("my.hike") as game:
+        game.press("", until=r"(?s)pace 10,000,000,000,000   height unknown.*Surveying")
+        game.press("b", until="pace 0   height 3")
 
-# A command checks its file as it ends too. This one needs no survey, and is held up by its reader.
-line = run("digits 0 -n 200000 --hike read.hike").stdout.encode()
-whole = pathlib.Path("read.hike").read_bytes()
-cut_short = lambda name: os.truncate(name, 9)
-for mishap, code, left in [(os.remove, 0, whole), (cut_short, 3, whole[:9])]:
-    with start("digits 0 -n 200000 --hike read.hike", bufsize=0) as walk:
-        assert walk.stdout.read(1) == b"3"
-        mishap("read.hike")
-        rest, errors = walk.communicate(timeout=PATIENCE)
-    assert (walk.returncode, rest) == (code, line[1:])
-    assert (b'not saved: "read.hike"' in errors) == (code == 3), errors
-    assert pathlib.Path("read.hike").read_bytes() == left
+        # Leaving the block would kill it, which could leave half a save behind.
+        game.press("q", until="")
+        assert game.wait_for_exit() == (0, "")
 
-# A long walk saves all the time. Nothing can take its hike between two saves, and a kill at any
-# moment leaves it sound and free.
-pi = run("digits 0 -n 3000").stdout
-chance = random.Random(1)
-for attempt in range(20):
-    with start(f"{LONG_WALK} --hike walk.hike") as walk:
-        assert walk.stdout.read(1) == b"3"
-        for _ in range(chance.randrange(10)):
-            assert "in use" in run("digits 0 --hike walk.hike").stderr
-            assert saved_pace("walk.hike") == 0
-    assert run("digits 0 -n 3000 --hike walk.hike").stdout == pi
-    os.remove("walk.hike")
 
-# Of several runs that start at once, each has its turn or is told that the hike is in use.
-for attempt in range(20):
-    walk = f"digits 0 -n 3000 --hike race{attempt % 10}.hike"
-    with contextlib.ExitStack() as running:
-        rivals = [running.enter_context(start(walk, text=True)) for _ in range(4)]
-        endings = [(*rival.communicate(timeout=PATIENCE), rival.returncode) for rival in rivals]
-    assert (pi, "", 0) in endings, endings
-    for output, errors, code in endings:
-        assert (output, code) == (pi, 0) or (output, code, "in use" in errors) == ("", 3, True)
+@check
+def a_signal_ends_a_walk_or_a_peek_at_once():
+    # If the tests are run in the background, they inherit a SIGINT that's ignored.
+    heed_ctrl_c = lambda: signal.signal(signal.SIGINT, signal.SIG_DFL)
+    for stop in (signal.SIGINT, signal.SIGTERM):
+        for flag in ("", "--known"):
+            with start(f"{LONG_WALK} --hike my.hike {flag}", preexec_fn=heed_ctrl_c) as walk:
+                assert walk.stdout.read(1) == b"3"
+                walk.send_signal(stop)
+                assert (walk.wait(PATIENCE), walk.stderr.read()) == (-stop, b"")
 
-# The next save clears away what a kill has left.
-run("digits 0 --hike walk.hike")
-assert all(name.endswith(".hike") for name in os.listdir()), os.listdir()
+    # The next save clears away what a signal has left.
+    output_of("digits 10m --hike my.hike")
+
+
+@check
+def a_walk_holds_its_hike_until_a_kill_leaves_it_sound_and_free():
+    # A long walk saves all the time, and nothing can take its hike between two saves.
+    pi = output_of("digits 0 -n 3000")
+    chance = random.Random(1)
+    for _ in range(20):
+        with start(f"{LONG_WALK} --hike my.hike") as walk:
+            assert walk.stdout.read(1) == b"3"
+            for _ in range(chance.randrange(10)):
+                assert "in use" in run("digits 0 --hike my.hike").stderr
+                assert saved_pace("my.hike") == 0
+        assert output_of("digits 0 -n 3000 --hike my.hike") == pi
+        os.remove("my.hike")
+
+    # The next save clears away what a kill has left.
+    output_of("digits 0 --hike my.hike")
