@@ -23,27 +23,32 @@ None.
 - The trail ends at pace 10^13. A place beyond it is refused, though the land there is still drawn.
 - A place has to be a whole pace.
 - In a number with commas, the first group has one to three digits and doesn't begin with 0, and each later group has three. Any other comma means that it "isn't a place", even if it would also be off the trail or between two paces.
-- A survey is dropped, with its progress, when the hiker leaves its neighborhood.
+- A survey is dropped, with its progress, when the hiker leaves its neighborhood or the game ends.
+- A survey for `look` or `digits` may cross up to 500 known paces in a row, where that saves a second survey, but never more.
 - From known ground with fog on just one side, `look` clears about 50 paces that way, as the game would.
 - A pace whose own survey leaves it in doubt stays in fog, and can be passed only by teleporting. With `--known` it's a `?` like any other fog. That would take a run of about fifty 0s or Fs.
 
 ### The game
 - A step into fog is refused, and isn't saved up for when the fog lifts.
-- Teleporting to where you stand isn't a teleport that `b` undoes.
+- `b` works even before a teleport's fog has lifted. Teleporting to where you stand isn't a teleport that it undoes.
 - A sight counts once all of its paces are out of the fog, and the journal keeps the first place where it was found.
 - A heading that doesn't fit, with three spaces between its parts, loses its title, and then its count of sights. Each is shown whole or not at all.
-- In 40 columns by 12 rows or more, no dialog covers the heading, and the hiker is in view unless one is open.
-- Ctrl-C in the game exits with 130. A game with no terminal exits with 1, and creates no file.
+- In 40 columns by 12 rows or more, no dialog covers the heading, and the hiker is in view unless one is open. A smaller terminal may cut things short, but the keys still work.
+- A game with no terminal creates no file.
 
 ### The commands
 - `--known` comes after `look` or `digits`, as `-n` comes after `digits`. Anywhere else it's an unknown option.
-- A refused command line exits with 2. But a hike's file is opened before a PLACE is read, since that may count from the saved pace, so a bad place exits with 3 if the file is refused too.
+- A place with a sign counts from the saved pace, or from 0 with no hike. So the file is opened first, and a bad place exits with 3, and not 2, if the file is refused too.
+- A refused command line creates and changes no file.
+- `look` and `digits` find a sight only by lifting the fog from one that's underfoot.
 - Ctrl-C or SIGTERM ends `look` or `digits` at once, even with something unsaved.
 
 ### The file
 - A hike doesn't keep which rumor is showing, or an open dialog.
 - A hike stays in use while its game is suspended.
 - A file that's removed, damaged or replaced during a run is noticed at the next save, on Ctrl-Z, or as the run ends, unless its command line was refused. A resting game doesn't check, and a sound file isn't written again. Saves over a damaged or replaced file fail until it's removed or put back.
+- Trouble with a file is reported with the file's name, and so is a run that ends with something unsaved, whatever its exit code.
+- A forged file can show wrong heights, and stops the program if a survey disagrees with it.
 - A read-only hike opens, and its saves fail.
 - `HOME` is used as it's given, even if it isn't an absolute path.
 - If `--hike` names a symbolic link, the hike is saved where that leads, and is in use under both names. The usual file can't be a link out of its folder, though the folder can be one.
