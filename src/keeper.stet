@@ -62,4 +62,8 @@ pub Keeper is Ground {
   }
 }
 
-pub fn Keeper.finish(edit self, outcome: Outcome) -> Outcome { @file.finish(@hike, outcome) }
+pub fn Keeper.finish(edit self, outcome: Outcome) -> Outcome {
+  claim @is_saved() or HikeFile.save failed _
+
+  @file.finish(@hike, outcome)
+}
