@@ -119,4 +119,4 @@ The tests are the .tests files there, and the scripts in test/ run the built pro
     stet prove --thorough
     stet test --thorough --scripts
 
-The scripts need `--thorough`, since without it they get an unoptimized build that's too slow for them. Between edits, `stet test` runs the other tests. slow/far.sh takes several minutes more, and is run by hand with `PROGRAM` set to the built program.
+The scripts need `--thorough`, since without it they get an unoptimized build that's too slow for them. Between edits, `stet test` runs the other tests. slow/far.sh takes about twelve minutes more, and is run by hand with `PROGRAM` set to the built program.
